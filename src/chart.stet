@@ -1,4 +1,5 @@
 // A crane's load chart, which says how much it can lift at each radius.
+import ./geometry { Span }
 import ./units { Length, Weight }
 
 pub data Entry { radius: Length, capacity: Weight }
@@ -6,10 +7,6 @@ pub data Entry { radius: Length, capacity: Weight }
 pub data Chart { entries: List<Entry> }
   where entries.size >= 2
     and every i in 1..entries.size { entries[i - 1].radius < entries[i].radius }
-
-// The radii that a load passes through. A radius that isn't a whole number of decimetres is the
-// span between its two neighbours, so rounding never favours the lift.
-pub data Span { near: Int, far: Int } where near <= far
 
 pub fn Chart.min_radius(self) -> Length { @entries[0].radius }
 
