@@ -79,3 +79,85 @@ pub fn Leg.span_from(self, centre: Point) -> Span {
 
   span
 }
+
+pub data Rect { west: Distance, south: Distance, east: Distance, north: Distance }
+  where west <= east and south <= north
+
+pub fn Rect.between(a: Point, b: Point) -> Rect {
+  Rect { west: min(a.x, b.x), south: min(a.y, b.y), east: max(a.x, b.x), north: max(a.y, b.y) }
+}
+
+pub fn Rect.has(self, point: Point) -> Bool {
+  @west <= point.x <= @east and @south <= point.y <= @north
+}
+
+// What has to be kept free around a point, seen from above: a rectangle that's centred on it, and
+// everything within `radius` of that. With no rectangle, it's a circle.
+pub data Outline { half_width: Extent = 0, half_depth: Extent = 0, radius: Radius }
+
+pub type Extent = Int where 0 <= it <= 2_000
+pub type Radius = Int where 1 <= it <= 4_000
+
+// Whether an outline that's centred on (x / whole, y / whole) keeps off the rectangle. They may
+// touch.
+pub spec fn is_clear_at(x: Int, y: Int, whole: Int, outline: Outline, rect: Rect) -> Bool {
+  across =
+    beyond(x, (rect.west - outline.half_width) * whole, (rect.east + outline.half_width) * whole)
+  along =
+    beyond(y, (rect.south - outline.half_depth) * whole, (rect.north + outline.half_depth) * whole)
+  across * across + along * along >= outline.radius * outline.radius * whole * whole
+}
+
+spec fn beyond(position: Int, low: Int, high: Int) -> Int {
+  if position < low { position - low } else if position > high { position - high } else { 0 }
+}
+
+// Whether that's so at every place in the triangle, each of which is a weighted mean of its
+// corners.
+pub spec fn is_clear_all_over(a: Point, b: Point, c: Point, outline: Outline, rect: Rect) -> Bool {
+  every i: Int, j: Int, k: Int {
+    if i >= 0 and j >= 0 and k >= 0 {
+      is_clear_at(
+        a.x * i + b.x * j + c.x * k,
+        a.y * i + b.y * j + c.y * k,
+        i + j + k,
+        outline,
+        rect,
+      )
+    }
+  }
+}
+
+// Whether the outline keeps off the rectangle wherever it's centred in the triangle, which may be
+// flat. It does if there's a direction in which they're far enough apart. Any direction is sound,
+// and the shortest line between the two shapes always has one of those that are tried.
+pub fn clears(a: Point, b: Point, c: Point, outline: Outline, rect: Rect) -> Bool {
+  claim if result { is_clear_all_over(a, b, c, outline, rect) }
+
+  for (x, y) in [(1, 0), (-1, 0), (0, 1), (0, -1)] {
+    if is_apart(a, b, c, outline, rect, x, y) { return true }
+  }
+
+  for (from, to) in [(a, b), (b, c), (c, a)] {
+    if is_apart(a, b, c, outline, rect, to.y - from.y, from.x - to.x) { return true }
+    if is_apart(a, b, c, outline, rect, from.y - to.y, to.x - from.x) { return true }
+    x = from.x - from.x.clamp(rect.west - outline.half_width, rect.east + outline.half_width)
+    y = from.y - from.y.clamp(rect.south - outline.half_depth, rect.north + outline.half_depth)
+    if is_apart(a, b, c, outline, rect, x, y) { return true }
+  }
+
+  false
+}
+
+// Whether the whole triangle is far enough past the rectangle, in the direction (x, y).
+fn is_apart(a: Point, b: Point, c: Point, outline: Outline, rect: Rect, x: Int, y: Int) -> Bool {
+  claim if result { is_clear_all_over(a, b, c, outline, rect) }
+
+  edge_x = if x > 0 { rect.east + outline.half_width } else { rect.west - outline.half_width }
+  edge_y = if y > 0 { rect.north + outline.half_depth } else { rect.south - outline.half_depth }
+  gap = min(min(a.x * x + a.y * y, b.x * x + b.y * y), c.x * x + c.y * y)
+    - (edge_x * x + edge_y * y)
+  if gap <= 0 or gap * gap < outline.radius * outline.radius * (x * x + y * y) { return false }
+  proof apart_is_clear(a, b, c, outline, rect, x, y, edge_x, edge_y, gap)
+  true
+}

@@ -88,3 +88,140 @@ proof fn below_quotient(a: Int, root: Int, divisor: Int) {
 
   mul_monotonic(a, root * root / divisor, divisor)
 }
+
+// If each corner of the triangle is `gap` past the rectangle in one direction, so is all of it.
+proof fn apart_is_clear(
+  a: Point,
+  b: Point,
+  c: Point,
+  outline: Outline,
+  rect: Rect,
+  x: Int,
+  y: Int,
+  edge_x: Int,
+  edge_y: Int,
+  gap: Int,
+) {
+  spec edge = edge_x * x + edge_y * y
+
+  require edge_x
+    == if x > 0 { rect.east + outline.half_width } else { rect.west - outline.half_width }
+  require edge_y
+    == if y > 0 { rect.north + outline.half_depth } else { rect.south - outline.half_depth }
+  require a.x * x + a.y * y >= edge + gap,
+    b.x * x + b.y * y >= edge + gap,
+    c.x * x + c.y * y >= edge + gap
+  require gap > 0, gap * gap >= outline.radius * outline.radius * norm(x, y)
+
+  claim is_clear_all_over(a, b, c, outline, rect)
+
+  prove norm(x, y) > 0 by { cases x == 0 and y == 0 }
+  prove every i: Int, j: Int, k: Int {
+    if i >= 0 and j >= 0 and k >= 0 {
+      is_clear_at(
+        a.x * i + b.x * j + c.x * k,
+        a.y * i + b.y * j + c.y * k,
+        i + j + k,
+        outline,
+        rect,
+      )
+    }
+  } by {
+    mean_is_past(a, b, c, i, j, k, x, y, edge + gap)
+    past_is_clear(
+      a.x * i + b.x * j + c.x * k,
+      a.y * i + b.y * j + c.y * k,
+      i + j + k,
+      outline,
+      rect,
+      x,
+      y,
+      edge_x,
+      edge_y,
+      gap,
+    )
+  }
+}
+
+proof fn mean_is_past(
+  a: Point,
+  b: Point,
+  c: Point,
+  i: Int,
+  j: Int,
+  k: Int,
+  x: Int,
+  y: Int,
+  least: Int,
+) {
+  require i >= 0, j >= 0, k >= 0
+  require a.x * x + a.y * y >= least, b.x * x + b.y * y >= least, c.x * x + c.y * y >= least
+  claim (a.x * i + b.x * j + c.x * k) * x + (a.y * i + b.y * j + c.y * k) * y >= least * (i + j + k)
+
+  mul_monotonic(least, a.x * x + a.y * y, i)
+  mul_monotonic(least, b.x * x + b.y * y, j)
+  mul_monotonic(least, c.x * x + c.y * y, k)
+}
+
+proof fn past_is_clear(
+  at_x: Int,
+  at_y: Int,
+  whole: Int,
+  outline: Outline,
+  rect: Rect,
+  x: Int,
+  y: Int,
+  edge_x: Int,
+  edge_y: Int,
+  gap: Int,
+) {
+  spec west = rect.west - outline.half_width
+  spec east = rect.east + outline.half_width
+  spec south = rect.south - outline.half_depth
+  spec north = rect.north + outline.half_depth
+
+  require edge_x == if x > 0 { east } else { west }, edge_y == if y > 0 { north } else { south }
+  require whole >= 0, gap > 0, norm(x, y) > 0
+  require gap * gap >= outline.radius * outline.radius * norm(x, y)
+  require at_x * x + at_y * y >= (edge_x * x + edge_y * y + gap) * whole
+
+  claim is_clear_at(at_x, at_y, whole, outline, rect)
+
+  past_edge(at_x, west, east, whole, x, edge_x)
+  past_edge(at_y, south, north, whole, y, edge_y)
+  far_enough(
+    beyond(at_x, west * whole, east * whole),
+    beyond(at_y, south * whole, north * whole),
+    x,
+    y,
+    gap,
+    whole,
+    outline.radius,
+  )
+}
+
+proof fn past_edge(position: Int, low: Int, high: Int, whole: Int, direction: Int, edge: Int) {
+  require low <= high, whole >= 0, edge == if direction > 0 { high } else { low }
+  claim beyond(position, low * whole, high * whole) * direction
+    >= (position - edge * whole) * direction
+
+  mul_monotonic(low, high, whole)
+  outside = beyond(position, low * whole, high * whole)
+  if direction > 0 {
+    mul_monotonic(position - edge * whole, outside, direction)
+  } else {
+    mul_monotonic(outside, position - edge * whole, -direction)
+  }
+}
+
+// A line is at least as long as it is in any one direction.
+proof fn far_enough(across: Int, along: Int, x: Int, y: Int, gap: Int, whole: Int, radius: Int) {
+  require whole >= 0, gap > 0, norm(x, y) > 0, gap * gap >= radius * radius * norm(x, y)
+  require across * x + along * y >= gap * whole
+  claim norm(across, along) >= radius * radius * whole * whole
+
+  cauchy_schwarz(across, along, x, y)
+  product_grows(gap * whole, gap * whole, across * x + along * y, across * x + along * y)
+  mul_monotonic(radius * radius * norm(x, y), gap * gap, whole * whole)
+  cancel(radius * radius * whole * whole, norm(across, along), norm(x, y))
+}
