@@ -87,6 +87,8 @@ pub fn Rect.between(a: Point, b: Point) -> Rect {
   Rect { west: min(a.x, b.x), south: min(a.y, b.y), east: max(a.x, b.x), north: max(a.y, b.y) }
 }
 
+pub fn Rect.size(self) -> Int { (@east - @west) * (@north - @south) }
+
 pub fn Rect.has(self, point: Point) -> Bool {
   @west <= point.x <= @east and @south <= point.y <= @north
 }

@@ -7,7 +7,7 @@ import screen_io { ScreenIo }
 import terminal
 import extra/term_ui as ui
 import ./app { App }
-import ./plan { Plan }
+import ./example
 import ./view
 
 // Plans a crane lift across an offshore deck.
@@ -31,7 +31,7 @@ fn run_on_screen(edit app: App) -> ui.Ending {
 
 fn main() -> u8 {
   _ = cli.read<Options>("liftplan") catch e { return cli.report(e) }
-  var app = App.new(Plan {})
+  var app = App.new(example.sketch)
   ending = run_on_screen(edit app) catch e {
     return io.report(1, "liftplan: can't use the terminal: {e}")
   }

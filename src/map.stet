@@ -1,7 +1,9 @@
 // Draws the deck from above, with north at the top.
 import extra/tui { Frame, Style }
 import ./app { App }
-import ./plan { Deck }
+import ./plan { Area, Deck, Kind, Plan }
+import ./sheet { Sheet }
+import ./units { metres }
 import ./viewport { Viewport }
 
 // The columns on the left that are kept for the scale.
@@ -9,17 +11,45 @@ const gutter = 4
 
 const faint = Style { dim: true }
 
+// Each kind has its own glyph, so the map can be read without colour.
+table fill(kind: Kind) -> (Str, Style) {
+  :equipment(_) => ("░", Style { color: :blue })
+  :landing(_)   => ("·", Style { color: :green })
+  :zone(_)      => ("/", Style { color: :magenta })
+}
+
 pub fn draw(edit frame: Frame, app: App) {
   if frame.columns <= gutter or frame.rows <= 1 { return }
-  var sheet = Frame.new((frame.columns - gutter, frame.rows - 1))
-  viewport = Viewport.new(app.plan.deck, sheet.columns, sheet.rows, app.zoom, app.cursor)
-  draw_deck_edge(edit sheet, viewport, app.plan.deck)
+  (columns, rows) = (frame.columns - gutter, frame.rows - 1)
+  viewport = Viewport.new(app.plan.deck, columns, rows, app.zoom, app.cursor)
+  var sheet = Sheet.new(columns, rows, viewport)
+  draw_deck_edge(edit sheet, app.plan.deck)
+  draw_areas(edit sheet, app.plan.areas)
+  draw_cranes(edit sheet, app.plan)
+  sheet.mark(app.cursor, "+", Style { reverse: true, bold: true })
 
-  (column, row) = viewport.cell(app.cursor.x, app.cursor.y)
-  sheet.put(column, row, "+", Style { reverse: true, bold: true })
-
-  frame.put_frame(gutter, 0, sheet)
+  frame.put_frame(gutter, 0, sheet.frame)
   draw_scales(edit frame, viewport, app.plan.deck)
+}
+
+// Smaller areas go on top, so that none is hidden.
+fn draw_areas(edit sheet: Sheet, areas: [Area]) {
+  for area in areas.sorted_by(each_area => -each_area.rect.size()) {
+    (glyph, style) = fill(area.kind)
+    sheet.fill(area.rect, glyph, style)
+    sheet.caption(area.rect, area.name, Style { ..style, bold: true })
+    if area.top() is some(top) and top > 0 {
+      sheet.caption(area.rect, "{metres(top)}m", style, is_at_bottom: true)
+    }
+  }
+}
+
+fn draw_cranes(edit sheet: Sheet, sketch: Plan) {
+  for i, crane in sketch.cranes {
+    style = Style { color: :yellow, bold: true, reverse: i == sketch.lifting_crane }
+    sheet.fill(crane.pedestal(), "▓", Style { color: :yellow })
+    sheet.mark(crane.at, "C{i + 1}", style)
+  }
 }
 
 // Returns a round distance that leaves room between the scale's numbers.
@@ -28,14 +58,14 @@ fn grid_spacing(viewport: Viewport) -> Int {
     else 2_000
 }
 
-fn draw_deck_edge(edit sheet: Frame, viewport: Viewport, deck: Deck) {
-  (left, top) = viewport.cell(0, deck.depth)
-  (right, bottom) = viewport.cell(deck.width, 0)
-  for column in max(left, 0)..=min(right, sheet.columns) {
+fn draw_deck_edge(edit sheet: Sheet, deck: Deck) {
+  (left, top) = sheet.viewport.cell(0, deck.depth)
+  (right, bottom) = sheet.viewport.cell(deck.width, 0)
+  for column in max(left, 0)..=min(right, sheet.frame.columns) {
     for row in [top, bottom] { sheet.put(column, row, "─", faint) }
   }
 
-  for row in max(top, 0)..=min(bottom, sheet.rows) {
+  for row in max(top, 0)..=min(bottom, sheet.frame.rows) {
     sides = if row == top { ("┌", "┐") } else if row == bottom { ("└", "┘") } else { ("│", "│") }
     sheet.put(left, row, sides.0, faint)
     sheet.put(right, row, sides.1, faint)

@@ -1,15 +1,58 @@
 // The crew's sketch.
-import ./geometry { Point }
-import ./units { Distance }
+import ./chart { Chart }
+import ./geometry { Point, Rect }
+import ./load { Load }
+import ./units { Distance, Height, Length }
 
 pub type DeckSide = Distance where it >= 10
 
 pub data Deck { width: DeckSide = 600, depth: DeckSide = 400 }
 
-pub data Plan { deck: Deck = Deck {} }
+pub data Crane {
+  name: Text,
+  at: Point,
+  pedestal_width: Length,
+  hook_height: Height,  // the highest that the hook can go
+  chart: Chart,
+}
+
+pub type Kind = equipment(Height) | landing(Height) | zone(Zone)
+
+pub data Zone { is_open_to_boom: Bool }
+
+pub data Area { name: Text, rect: Rect, kind: Kind }
+
+pub data Plan {
+  deck: Deck = Deck {},
+  cranes: List<Crane> = [],
+  areas: List<Area> = [],
+  load: Load? = none,
+  path: List<Point> = [],
+  lifting_crane: Size = 0,  // the crane that picks the load up, if there are any
+} where lifting_crane < max(cranes.size, 1)
 
 pub fn Deck.middle(self) -> Point { Point { x: @width / 20 * 10, y: @depth / 20 * 10 } }
 
 pub fn Deck.nearest_point(self, x: Int, y: Int) -> Point {
   Point { x: x.clamp(0, @width), y: y.clamp(0, @depth) }
+}
+
+// Any part that's west or south of the deck is left out. A load that would hit that part would hit
+// the rest too, since the load's centre stays over the deck.
+pub fn Crane.pedestal(self) -> Rect {
+  half = @pedestal_width.ceil_div(2)
+  Rect {
+    west: max(@at.x - half, 0),
+    south: max(@at.y - half, 0),
+    east: min(@at.x + half, units.max_distance),
+    north: min(@at.y + half, units.max_distance),
+  }
+}
+
+// Returns none for a zone, which no height clears.
+pub fn Area.top(self) -> Height? {
+  match @kind {
+    :equipment(height) | :landing(height) => height
+    :zone(_) => none
+  }
 }

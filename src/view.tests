@@ -1,4 +1,5 @@
 // A Session runs the view with no terminal.
+import ./example
 import ./plan { Plan }
 
 const up = "\x1b[A"
@@ -29,4 +30,12 @@ test "the cursor moves by a metre, five metres or a tenth" {
 test "the cursor stays on the deck" {
   var desk = Desk.new(Plan {})
   expect desk.press("L".repeat(10) + "J".repeat(10)).contains("60.0 E 0.0 N")
+}
+
+test "the map names the areas and the cranes, and gives heights" {
+  var desk = Desk.new(example.sketch)
+  screen = desk.press("")
+  expect ["Derrick", "45.0m", "Wellheads", "Workshop", "C1", "C2"].all(
+    word => screen.contains(word)
+  )
 }
