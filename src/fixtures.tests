@@ -1,0 +1,48 @@
+// Small sketches for the tests. Lengths are in decimetres.
+import ./chart { Chart, Entry }
+import ./geometry { Point, Rect }
+import ./load { Load }
+import ./plan { Area, Crane, Kind, Zone }
+import ./units { Distance }
+
+pub const closed_zone: Kind = :zone(Zone { is_open_to_boom: false })
+pub const open_zone: Kind = :zone(Zone { is_open_to_boom: true })
+
+// With its gap, it takes a circle of radius 3 m. It hangs 5 m below the hook.
+pub const crate = Load {
+  weight: 7_700,
+  sling_weight: 300,
+  length: 40,
+  width: 30,
+  height: 20,
+  sling_height: 30,
+  facing: :any,
+  side_gap: 5,
+  under_gap: 10,
+}
+
+// It can carry the crate from 5 m to 20 m, reach to 30 m, and lift it over 14 m.
+pub fn crane_at(x: Distance, y: Distance) -> Crane {
+  entries: List<Entry> = [
+    Entry { radius: 50, capacity: 20_000 },
+    Entry { radius: 200, capacity: 8_000 },
+    Entry { radius: 300, capacity: 4_000 },
+  ]
+
+  Crane {
+    name: "Crane {x}",
+    at: Point { x, y },
+    pedestal_width: 20,
+    hook_height: 200,
+    chart: Chart { entries },
+  }
+}
+
+pub fn area(from: (Distance, Distance), to: (Distance, Distance), kind: Kind) -> Area {
+  rect = Rect.between(Point { x: from.0, y: from.1 }, Point { x: to.0, y: to.1 })
+  Area { name: "Area {from.0}", rect, kind }
+}
+
+pub fn points(places: [(Distance, Distance)]) -> List<Point> {
+  places.map(((x, y)) => Point { x, y })
+}

@@ -1,0 +1,213 @@
+// Decides whether one crane may carry the load along a path, and if not, why.
+part lift_rules
+
+import ./chart
+import ./geometry { Leg, Outline, Point, Rect, Span }
+import ./load { Load }
+import ./plan { Area, Crane }
+
+// One of the deck's cranes, with the load on its hook.
+pub data Job { areas: [Area], cranes: [Crane], crane_index: Size, load: Load }
+  where crane_index < cranes.size
+
+// Areas and cranes are named by their positions in the sketch.
+pub type Fault =
+  | too_near
+  | too_far
+  | too_heavy
+  | too_tall  // the hook can't even lift the load clear of the bare deck
+  | hits_area(Size)
+  | hits_crane(Size)
+  | boom_hits_area(Size)
+  | boom_hits_crane(Size)
+  | no_room(Size)  // an area is in the way of picking up or setting down
+
+// Where on the path a fault is. A fault at an end has a leg of no length.
+pub data Finding { leg: Leg, fault: Fault }
+
+pub fn Job.crane(self) -> read Crane { @cranes[@crane_index] }
+
+pub fn Job.span(self, leg: Leg) -> Span { leg.span_from(@crane().at) }
+
+// The highest that the load's underside can go.
+pub fn Job.ceiling(self) -> Int { @crane().hook_height - @load.drop() }
+
+fn Job.passes_over(self, leg: Leg, rect: Rect) -> Bool {
+  claim result or load_keeps_off(self, leg, rect)
+
+  not geometry.clears(leg.from, leg.to, leg.to, @load.outline(), rect)
+}
+
+// The boom sweeps the triangle between the crane and the leg.
+fn Job.boom_passes_over(self, leg: Leg, rect: Rect) -> Bool {
+  claim result or boom_keeps_off(self, leg, rect)
+
+  not geometry.clears(@crane().at, leg.from, leg.to, Outline { radius: @load.side_gap }, rect)
+}
+
+// Returns the chart's least capacity over the part of the leg that the crane can reach.
+pub fn Job.capacity(self, leg: Leg) -> Int? {
+  (span, limits) = (@span(leg), @crane().chart)
+  (near, far) = (max(span.near, limits.min_radius()), min(span.far, limits.max_radius()))
+  if near > far { none } else { limits.capacity(Span { near, far }) }
+}
+
+fn Job.can_clear(self, area: Area) -> Bool {
+  area.top() is some(top) and top + @load.under_gap <= @ceiling()
+}
+
+fn Job.stops_boom(self, area: Area) -> Bool {
+  match area.kind {
+    :equipment(height) | :landing(height) => height >= @crane().hook_height
+    :zone(zone) => not zone.is_open_to_boom
+  }
+}
+
+// Returns the height of what the load stands on at a point: the highest thing under its centre.
+pub fn resting_height(areas: [Area], point: Point) -> Int {
+  claim result == 0 or any area in areas { area.rect.has(point) and area.top() == result }
+  claim every area in areas {
+    if area.rect.has(point) and area.top() is some(top) { top <= result }
+  }
+
+  surface_under(areas, point)?.top() else 0
+}
+
+pub fn surface_under(areas: [Area], point: Point) -> Area? {
+  areas
+    .filter(area => area.rect.has(point) and area.top() is not none)
+    .max_by(area => area.top() else 0)
+}
+
+pub fn Job.has_fault(self, leg: Leg, fault: Fault) -> Bool {
+  match fault {
+    :too_near => @span(leg).near < @crane().chart.min_radius()
+    :too_far => @span(leg).far > @crane().chart.max_radius()
+    :too_heavy => @capacity(leg) is some(most) and @load.gross_weight() > most
+    :too_tall => @load.under_gap > @ceiling()
+    :hits_area(i) => not @can_clear(@areas[i]) and @passes_over(leg, @areas[i].rect)
+    :hits_crane(i) => @passes_over(leg, @cranes[i].pedestal())
+    :boom_hits_area(i) => @stops_boom(@areas[i]) and @boom_passes_over(leg, @areas[i].rect)
+    :boom_hits_crane(i) => i != @crane_index and @boom_passes_over(leg, @cranes[i].pedestal())
+    :no_room(i) => @areas[i].top() is some(top)
+      and @passes_over(leg, @areas[i].rect)
+      and top > resting_height(@areas, leg.from)
+  }
+}
+
+// Returns what forbids carrying the load along a leg.
+pub fn Job.leg_faults(self, leg: Leg) -> List<Fault> {
+  claim if result.is_empty() { is_safe_leg(self, leg) }
+
+  @chart_faults(leg) + @area_faults(leg) + @crane_faults(leg)
+}
+
+fn Job.chart_faults(self, leg: Leg) -> List<Fault> {
+  claim if result.is_empty() { is_within_chart(self, leg) }
+
+  var faults = List<Fault>()
+  if @has_fault(leg, :too_near) { faults.push(:too_near) }
+  if @has_fault(leg, :too_far) { faults.push(:too_far) }
+  if @has_fault(leg, :too_heavy) { faults.push(:too_heavy) }
+  faults
+}
+
+// The boom is only mentioned where the load itself gets by.
+fn Job.area_faults(self, leg: Leg) -> List<Fault> {
+  claim if result.is_empty() { is_within_hook(self, @travel_height(leg)) }
+  claim if result.is_empty() { is_clear_at_height(self, leg, @travel_height(leg)) }
+  claim if result.is_empty() {
+    every area in @areas { boom_is_clear_of(self, leg, area) }
+  }
+
+  var faults = List<Fault>()
+  if @has_fault(leg, :too_tall) { faults.push(:too_tall) }
+  for i in 0..@areas.size {
+    invariant if faults.is_empty() {
+      @load.under_gap <= @ceiling() and every area in @areas[..i] {
+        (@can_clear(area) or not @passes_over(leg, area.rect)) and boom_is_clear_of(self, leg, area)
+      }
+    }
+
+    if @has_fault(leg, :hits_area(i)) {
+      faults.push(:hits_area(i))
+    } else if @has_fault(leg, :boom_hits_area(i)) {
+      faults.push(:boom_hits_area(i))
+    }
+  }
+
+  faults
+}
+
+fn Job.crane_faults(self, leg: Leg) -> List<Fault> {
+  claim if result.is_empty() {
+    every i in 0..@cranes.size { is_clear_of_crane(self, leg, i) }
+  }
+
+  var faults = List<Fault>()
+  for i in 0..@cranes.size {
+    invariant if faults.is_empty() {
+      every done in 0..i { is_clear_of_crane(self, leg, done) }
+    }
+
+    if @has_fault(leg, :hits_crane(i)) {
+      faults.push(:hits_crane(i))
+    } else if @has_fault(leg, :boom_hits_crane(i)) {
+      faults.push(:boom_hits_crane(i))
+    }
+  }
+
+  faults
+}
+
+// Returns what's in the way of picking the load up at a point, or of setting it down there.
+pub fn Job.end_faults(self, point: Point) -> List<Fault> {
+  claim if result.is_empty() { has_room(self, point) }
+
+  var faults = List<Fault>()
+  for i in 0..@areas.size {
+    if @has_fault(Leg.at(point), :no_room(i)) { faults.push(:no_room(i)) }
+  }
+
+  faults
+}
+
+// Returns all that forbids the lift, leg by leg.
+pub fn Job.findings(self, path: [Point]) -> List<Finding> {
+  require path.size >= 2
+  claim if result.is_empty() { is_safe_lift(self, path) }
+
+  (start, end) = (path[0], path[path.size - 1])
+  var found = @end_faults(start).map(fault => Finding { leg: Leg.at(start), fault })
+  for i in 1..path.size {
+    invariant if found.is_empty() {
+      has_room(self, start) and every done in 1..i {
+        is_safe_leg(self, Leg { from: path[done - 1], to: path[done] })
+      }
+    }
+
+    leg = Leg { from: path[i - 1], to: path[i] }
+    found.append(@leg_faults(leg).map(fault => Finding { leg, fault }))
+  }
+
+  found + @end_faults(end).map(fault => Finding { leg: Leg.at(end), fault })
+}
+
+// Returns the lowest height at which the load's underside clears everything along a leg.
+pub fn Job.travel_height(self, leg: Leg) -> Int {
+  claim result >= @load.under_gap
+  claim every area in @areas {
+    if area.top() is some(top) and @passes_over(leg, area.rect) { result >= top + @load.under_gap }
+  }
+
+  claim result == @load.under_gap or any area in @areas {
+    area.top() is some(top) and @passes_over(leg, area.rect) and result == top + @load.under_gap
+  }
+
+  var highest = 0
+  for area in @areas {
+    if area.top() is some(top) and @passes_over(leg, area.rect) { highest = max(highest, top) }
+  }
+
+  highest + @load.under_gap
+}

@@ -1,0 +1,96 @@
+import ./fixtures { area, closed_zone, crane_at, crate, open_zone, points }
+import ./units { Distance }
+
+// Passes 12 m north of the crane.
+const across: List<(Distance, Distance)> = [(180, 220), (420, 220)]
+
+fn faults(path: [(Distance, Distance)], areas: [Area] = [], load: Load = crate) -> List<Fault> {
+  cranes = [crane_at(300, 100)]
+  Job { areas, cranes, crane_index: 0, load }.findings(points(path)).map(finding => finding.fault)
+}
+
+test "a load that equals the capacity may go right out to that entry" {
+  expect faults([(300, 200), (300, 300)]) == []
+  expect faults([(300, 200), (420, 260)]) == []
+}
+
+test "just past an entry, the next one's lower capacity applies" {
+  expect faults([(300, 200), (300, 301)]) == [:too_heavy]
+  expect faults([(300, 200), (301, 300)]) == [:too_heavy]
+}
+
+test "the slings count toward the load" {
+  expect faults(across) == []
+  expect faults(across, load: Load { ..crate, sling_weight: 301 }) == [:too_heavy]
+}
+
+test "a leg that leaves the chart is out of reach" {
+  light = Load { ..crate, weight: 100 }
+  expect faults([(300, 200), (300, 400)], load: light) == []
+  expect faults([(300, 200), (300, 401)], load: light) == [:too_far]
+  expect faults([(300, 200), (300, 401)]) == [:too_far, :too_heavy]
+}
+
+test "the middle of a leg can be too near, though both ends are in reach" {
+  expect faults([(200, 150), (400, 150)]) == []
+  expect faults([(200, 149), (400, 149)]) == [:too_near]
+  expect faults([(200, 100), (400, 100)]) == [:too_near, :hits_crane(0)]
+}
+
+test "the load's edge may not pass over a zone, though its centre doesn't" {
+  expect faults(across, [area((290, 250), (310, 300), closed_zone)]) == []
+  expect faults(across, [area((290, 249), (310, 300), closed_zone)]) == [:hits_area(0)]
+}
+
+test "a load that's held gets through a gap that it couldn't spin in" {
+  walls = [area((290, 240), (310, 300), open_zone), area((290, 180), (310, 200), open_zone)]
+  expect faults(across, walls) == [:hits_area(0), :hits_area(1)]
+  expect faults(across, walls, Load { ..crate, facing: :east_west }) == []
+  expect faults(across, walls, Load { ..crate, facing: :north_south }).size == 2
+}
+
+test "equipment is cleared only if the gap, the load and the slings fit under the hook" {
+  expect faults(across, [area((290, 200), (310, 240), :equipment(140))]) == []
+  expect faults(across, [area((290, 200), (310, 240), :equipment(141))]) == [:hits_area(0)]
+  expect faults(across, [area((290, 200), (310, 240), :landing(141))]) == [:hits_area(0)]
+}
+
+test "a load can be too tall for a bare deck" {
+  expect faults(across, load: Load { ..crate, height: 160 }) == []
+  expect faults(across, load: Load { ..crate, height: 161 }) == [:too_tall]
+}
+
+test "the boom may not pass over a zone, or through what's as high as the hook" {
+  from: (Distance, Distance) = (295, 150)
+  to: (Distance, Distance) = (305, 160)
+  expect faults(across, [area(from, to, closed_zone)]) == [:boom_hits_area(0)]
+  expect faults(across, [area(from, to, open_zone)]) == []
+  expect faults(across, [area(from, to, :equipment(200))]) == [:boom_hits_area(0)]
+  expect faults(across, [area(from, to, :equipment(199))]) == []
+}
+
+test "another crane is in the way of the load and of the boom" {
+  cranes = [crane_at(300, 100), crane_at(300, 240), crane_at(300, 160)]
+  found = Job { areas: [], cranes, crane_index: 0, load: crate }.findings(points(across))
+  expect found.map(finding => finding.fault) == [:hits_crane(1), :boom_hits_crane(2)]
+}
+
+test "the load needs room beside it at both ends" {
+  beside_start = area((140, 200), (160, 240), :equipment(20))
+  beside_end = area((440, 200), (460, 240), :equipment(20))
+  expect faults(across, [beside_start, beside_end]) == [:no_room(0), :no_room(1)]
+  expect faults(across, [beside_start, area((170, 200), (200, 240), :landing(20))]) == []
+}
+
+test "the load travels just high enough for the tallest thing under its outline" {
+  areas = [
+    area((250, 200), (260, 240), :equipment(30)),
+    area((300, 249), (310, 300), :equipment(70)),
+    area((350, 250), (360, 300), :equipment(90)),
+  ]
+
+  (cranes, ends) = ([crane_at(300, 100)], points(across))
+  job = Job { areas, cranes, crane_index: 0, load: crate }
+  expect job.travel_height(Leg { from: ends[0], to: ends[1] }) == 80
+  expect job.travel_height(Leg.at(ends[0])) == 10
+}

@@ -1,0 +1,70 @@
+// What makes a lift safe. The claims in lift.stet are stated in these terms.
+part of lift
+
+pub spec fn load_keeps_off(job: Job, leg: Leg, rect: Rect) -> Bool {
+  geometry.is_clear_all_over(leg.from, leg.to, leg.to, job.load.outline(), rect)
+}
+
+pub spec fn boom_keeps_off(job: Job, leg: Leg, rect: Rect) -> Bool {
+  pivot = job.cranes[job.crane_index].at
+  geometry.is_clear_all_over(pivot, leg.from, leg.to, Outline { radius: job.load.side_gap }, rect)
+}
+
+// The chart allows the load and its slings at every radius that the leg passes through.
+pub spec fn is_within_chart(job: Job, leg: Leg) -> Bool {
+  crane = job.cranes[job.crane_index]
+  chart.allows(crane.chart, leg.span_from(crane.at), job.load.weight + job.load.sling_weight)
+}
+
+// The hook can hold the load's underside at this height.
+pub spec fn is_within_hook(job: Job, height: Int) -> Bool {
+  height + job.load.height + job.load.sling_height <= job.cranes[job.crane_index].hook_height
+}
+
+// With its underside at this height, the load clears the deck and every area, and is over no zone.
+pub spec fn is_clear_at_height(job: Job, leg: Leg, height: Int) -> Bool {
+  height >= job.load.under_gap and every area in job.areas {
+    load_keeps_off(job, leg, area.rect) or match area.kind {
+      :equipment(top) | :landing(top) => height >= top + job.load.under_gap
+      :zone(_) => false
+    }
+  }
+}
+
+pub spec fn boom_is_clear_of(job: Job, leg: Leg, area: Area) -> Bool {
+  boom_keeps_off(job, leg, area.rect) or match area.kind {
+    :equipment(top) | :landing(top) => top < job.cranes[job.crane_index].hook_height
+    :zone(zone) => zone.is_open_to_boom
+  }
+}
+
+pub spec fn is_clear_of_crane(job: Job, leg: Leg, index: Int) -> Bool {
+  crane = job.cranes.get(index) else return true
+  load_keeps_off(job, leg, crane.pedestal())
+    and (index == job.crane_index or boom_keeps_off(job, leg, crane.pedestal()))
+}
+
+pub spec fn is_safe_leg(job: Job, leg: Leg) -> Bool {
+  height = job.travel_height(leg)
+  is_within_chart(job, leg)
+    and is_within_hook(job, height)
+    and is_clear_at_height(job, leg, height)
+    and (every area in job.areas { boom_is_clear_of(job, leg, area) })
+    and every i in 0..job.cranes.size { is_clear_of_crane(job, leg, i) }
+}
+
+// Nothing within the load's outline is higher than what it stands on.
+pub spec fn has_room(job: Job, point: Point) -> Bool {
+  every area in job.areas {
+    if area.top() is some(top) and top > resting_height(job.areas, point) {
+      load_keeps_off(job, Leg.at(point), area.rect)
+    }
+  }
+}
+
+pub spec fn is_safe_lift(job: Job, path: [Point]) -> Bool {
+  path.size >= 2
+    and has_room(job, path[0])
+    and has_room(job, path[path.size - 1])
+    and every i in 1..path.size { is_safe_leg(job, Leg { from: path[i - 1], to: path[i] }) }
+}
