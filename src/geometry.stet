@@ -29,6 +29,12 @@ pub fn Leg.at(point: Point) -> Leg { Leg { from: point, to: point } }
 
 pub fn Leg.length(self) -> F64 { @from.distance(@to) }
 
+pub fn legs(path: [Point]) -> List<Leg> {
+  List.filled_by(max(path.size - 1, 0), i => Leg { from: path[i], to: path[i + 1] })
+}
+
+pub fn length(path: [Point]) -> F64 { legs(path).sum(leg => leg.length()) }
+
 // The radii that a load passes through. A radius that isn't a whole number of decimetres is the
 // span between its two neighbours, so rounding never favours the lift.
 pub data Span { near: Int, far: Int } where near <= far
@@ -86,6 +92,8 @@ pub data Rect { west: Distance, south: Distance, east: Distance, north: Distance
 pub fn Rect.between(a: Point, b: Point) -> Rect {
   Rect { west: min(a.x, b.x), south: min(a.y, b.y), east: max(a.x, b.x), north: max(a.y, b.y) }
 }
+
+pub fn Rect.middle(self) -> Point { Point { x: (@west + @east) / 2, y: (@south + @north) / 2 } }
 
 pub fn Rect.size(self) -> Int { (@east - @west) * (@north - @south) }
 

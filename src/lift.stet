@@ -27,6 +27,8 @@ pub data Finding { leg: Leg, fault: Fault }
 
 pub fn Job.crane(self) -> read Crane { @cranes[@crane_index] }
 
+pub fn Job.with_crane(self, crane_index: Size) -> Job { Job { ..self, crane_index } }
+
 pub fn Job.span(self, leg: Leg) -> Span { leg.span_from(@crane().at) }
 
 // The highest that the load's underside can go.

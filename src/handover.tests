@@ -1,0 +1,76 @@
+import ./fixtures { area, closed_zone, crane_at, crate, points }
+import ./plan { Area }
+import ./units { Distance }
+
+// The cranes are at 20 E and 50 E on 10 N, and each can carry the crate out to 20 m.
+const west_to_east: List<(Distance, Distance)> = [(150, 200), (550, 200)]
+
+const between = area((310, 160), (390, 240), :landing(0))
+
+fn offers_for(
+  areas: [Area],
+  path: [(Distance, Distance)] = west_to_east,
+  load: Load = crate,
+) -> List<Offer> {
+  cranes = [crane_at(200, 100), crane_at(500, 100)]
+  offers(Job { areas, cranes, crane_index: 0, load }, points(path))
+}
+
+test "the load is handed over in the middle of an area that both cranes serve" {
+  expect offers_for([between]) == [
+    Offer {
+      landing: 0,
+      second_crane: 1,
+      spot: Point { x: 350, y: 200 },
+      way_in: points([(150, 200), (350, 200)]),
+      way_out: points([(350, 200), (550, 200)]),
+      skipped: 0,
+    },
+  ]
+}
+
+test "reaching an area isn't enough, if either crane can't carry the weight there" {
+  expect offers_for([area((220, 160), (300, 240), :landing(0))]) == []
+  expect offers_for([area((400, 160), (480, 240), :landing(0))]) == []
+}
+
+test "the slings count at a handover" {
+  expect offers_for([between], load: Load { ..crate, sling_weight: 301 }) == []
+}
+
+test "only a landing area will do, and the whole load has to fit on it" {
+  expect offers_for([Area { ..between, kind: :equipment(0) }]) == []
+  expect offers_for([area((325, 175), (375, 225), :landing(0))]).size == 1
+  expect offers_for([area((325, 175), (374, 225), :landing(0))]) == []
+}
+
+test "the spot moves off the middle to where both cranes can carry the load" {
+  [offer] = offers_for([area((310, 190), (390, 330), :landing(0))]) else panic("no offer")
+  expect offer.spot == Point { x: 350, y: 230 }
+}
+
+test "the load isn't set down on equipment that's in the landing area" {
+  expect offers_for([between, area((310, 160), (390, 240), :equipment(10))]) == []
+  areas = [area((310, 100), (390, 240), :landing(0)), area((310, 160), (390, 240), :equipment(10))]
+  expect offers_for(areas).map(offer => offer.spot) == points([(350, 129)])
+}
+
+test "there's no offer if either half of the lift is blocked" {
+  x = each(250, 440)
+  expect offers_for([between, area((x, 130), (x + 10, 400), closed_zone)]) == []
+}
+
+test "the drawn points are kept, unless neither crane can get to them" {
+  [kept] =
+    offers_for([between], [(150, 200), (250, 250), (450, 250), (550, 200)]) else panic("no offer")
+  expect kept.way_in == points([(150, 200), (250, 250), (350, 200)])
+  expect kept.way_out == points([(350, 200), (450, 250), (550, 200)]) and kept.skipped == 0
+
+  [cut] = offers_for([between], [(150, 200), (350, 390), (550, 200)]) else panic("no offer")
+  expect cut.way_in == points([(150, 200), (350, 200)]) and cut.skipped == 1
+}
+
+test "an area off the path is offered, after one that's on it" {
+  aside = area((320, 100), (380, 160), :landing(0))
+  expect offers_for([aside, between]).map(offer => offer.landing) == [1, 0]
+}
