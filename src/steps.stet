@@ -22,9 +22,8 @@ pub type Motion =
   | travel(swing: Int, reach: Int)  // to the right and outward if they're positive
   | set_down
 
-// `at`, `pose` and the underside's `height` are where the step ends. `leg` is the one it belongs
-// to.
-pub data Step { motion: Motion, at: Point, pose: Pose, height: Int, leg: Leg }
+// `at`, `pose` and the underside's `height` are where the step ends.
+pub data Step { motion: Motion, at: Point, pose: Pose, height: Int }
 
 // A place that needn't be on whole decimetres.
 type Place { x: F64, y: F64 }
@@ -38,7 +37,6 @@ pub fn for_lift(job: Job, path: [Point]) -> List<Step> {
     at: start,
     pose: pose_at(job.crane().at, place_on(Leg.at(start), 0.0)),
     height: lift.resting_height(job.areas, start),
-    leg: Leg.at(start),
   }
 
   var steps: List<Step> = [step]
@@ -47,7 +45,7 @@ pub fn for_lift(job: Job, path: [Point]) -> List<Step> {
     leg = Leg { from: path[i - 1], to: path[i] }
     height = job.travel_height(leg)
     if height != step.height {
-      step = Step { ..step, motion: :hoist(height - step.height), at: leg.from, height, leg }
+      step = Step { ..step, motion: :hoist(height - step.height), at: leg.from, height }
       steps.push(step)
     }
 
@@ -55,13 +53,13 @@ pub fn for_lift(job: Job, path: [Point]) -> List<Step> {
       pose = pose_at(job.crane().at, place)
       if pose == step.pose { continue }
       motion: Motion = :travel(swing_between(step.pose, pose), pose.radius - step.pose.radius)
-      step = Step { motion, at: place.nearest_point(), pose, height, leg }
+      step = Step { motion, at: place.nearest_point(), pose, height }
       steps.push(step)
     }
   }
 
   height = lift.resting_height(job.areas, end)
-  steps + [Step { ..step, motion: :set_down, at: end, height, leg: Leg.at(end) }]
+  steps + [Step { ..step, motion: :set_down, at: end, height }]
 }
 
 // Returns where each step ends, between two shares of the leg. The halving ends because rounding a

@@ -1,0 +1,60 @@
+// Narrows each fault down from a whole leg to the stretches of it that are to blame. This only says
+// where to look. Whether there's a fault at all is decided exactly, in lift.stet.
+import ./geometry { Leg, Point }
+import ./lift { Fault, Finding, Job }
+
+// Stretches that are closer than this are shown as one.
+const smallest_break = 10.0
+
+pub data Trouble { fault: Fault, stretch: Leg }
+
+// Returns at least one stretch for each finding, in the order that the load would meet them.
+pub fn locate(job: Job, findings: [Finding]) -> List<Trouble> {
+  var troubles = List<Trouble>()
+  for same_leg in findings.chunks_by(finding => finding.leg) {
+    start = same_leg[0].leg.from
+    on_leg = same_leg.flat_map(finding => {
+      stretches(job, finding).map(stretch => Trouble { fault: finding.fault, stretch })
+    })
+
+    troubles.append(on_leg.sorted_by(trouble => trouble.stretch.from.distance(start)))
+  }
+
+  troubles
+}
+
+fn stretches(job: Job, finding: Finding) -> List<Leg> {
+  var found = List<Leg>()
+  for point in points_along(finding.leg) {
+    if not job.has_fault(Leg.at(point), finding.fault) { continue }
+    if found.last() is some(open) and open.to.distance(point) < smallest_break {
+      found[found.size - 1].to = point
+    } else {
+      found.push(Leg.at(point))
+    }
+  }
+
+  // A graze of a few centimetres can fall between the points.
+  if found.is_empty() { [finding.leg] } else { found }
+}
+
+// Returns the whole-decimetre points on both sides of the leg, in order.
+fn points_along(leg: Leg) -> List<Point> {
+  (run, rise) = (leg.to.x - leg.from.x, leg.to.y - leg.from.y)
+  count = max(max(run.abs(), rise.abs()), 1)
+  var points = List<Point>()
+  for i in 0..=count {
+    points.push(Point {
+      x: leg.from.x + (run * i).floor_div(count),
+      y: leg.from.y + (rise * i).floor_div(count),
+    })
+
+    points.push(Point {
+      x: leg.from.x + (run * i).ceil_div(count),
+      y: leg.from.y + (rise * i).ceil_div(count),
+    })
+  }
+
+  points.dedup()
+  points
+}

@@ -1,0 +1,31 @@
+import ./fixtures { area, crane_at, crate, points }
+import ./plan { Area }
+import ./units { Distance }
+
+// Returns each fault with how far east it begins and ends.
+fn located(path: [(Distance, Distance)], areas: [Area] = []) -> List<(Fault, Int, Int)> {
+  cranes = [crane_at(400, 100)]
+  job = Job { areas, cranes, crane_index: 0, load: crate }
+  locate(job, job.findings(points(path))).map(trouble => {
+    (trouble.fault, Int(trouble.stretch.from.x), Int(trouble.stretch.to.x))
+  })
+}
+
+test "a path away from the crane is first too heavy, and then out of reach" {
+  expect located([(500, 100), (800, 100)]) == [(:too_heavy, 601, 700), (:too_far, 701, 800)]
+}
+
+test "one leg can have the same fault at both ends, with others between" {
+  tower = area((390, 200), (410, 240), :equipment(150))
+  expect located([(600, 220), (200, 220)], [tower])
+    == [(:too_heavy, 600, 561), (:hits_area(0), 439, 361), (:too_heavy, 239, 200)]
+}
+
+test "no finding is dropped" (from: (u8, u8), to: (u8, u8), corner: (u8, u8)) {
+  cranes = [crane_at(128, 128)]
+  areas = [area((corner.0, corner.1), (corner.0, 300), :equipment(150))]
+  job = Job { areas, cranes, crane_index: 0, load: crate }
+  findings = job.findings(points([(from.0, from.1), (to.0, to.1)]))
+  troubles = locate(job, findings)
+  expect findings.all(finding => troubles.any(trouble => trouble.fault == finding.fault))
+}
