@@ -21,15 +21,15 @@ table fill(kind: Kind) -> (Str, Style) {
 pub fn draw(edit frame: Frame, app: App) {
   if frame.columns <= gutter or frame.rows <= 1 { return }
   (columns, rows) = (frame.columns - gutter, frame.rows - 1)
-  viewport = Viewport.new(app.plan.deck, columns, rows, app.zoom, app.cursor)
+  viewport = Viewport.new(app.plan().deck, columns, rows, app.zoom, app.cursor)
   var sheet = Sheet.new(columns, rows, viewport)
-  draw_deck_edge(edit sheet, app.plan.deck)
-  draw_areas(edit sheet, app.plan.areas)
-  draw_cranes(edit sheet, app.plan)
+  draw_deck_edge(edit sheet, app.plan().deck)
+  draw_areas(edit sheet, app.plan().areas)
+  draw_cranes(edit sheet, app.plan())
   sheet.mark(app.cursor, "+", Style { reverse: true, bold: true })
 
   frame.put_frame(gutter, 0, sheet.frame)
-  draw_scales(edit frame, viewport, app.plan.deck)
+  draw_scales(edit frame, viewport, app.plan().deck)
 }
 
 // Smaller areas go on top, so that none is hidden.

@@ -1,8 +1,10 @@
 // What the screen shows, and what each key does.
 import extra/term_ui as ui
-import extra/tui { Key }
+import extra/tui { Color, Key, Run, Style }
 import ./app { App }
+import ./listing
 import ./map
+import ./report
 
 // Shift moves the cursor this many times as far.
 const long_move = 5
@@ -18,10 +20,64 @@ const directions = [
 ]
 
 pub fn show(edit state: App) {
-  ui.canvas((edit frame) => map.draw(edit frame, state))
-  ui.label(state.cursor.label())
+  verdict(state)
+  ui.with_size((columns, _) => ui.row(height: :fill, gap: 1, () => {
+    ui.canvas((edit frame) => map.draw(edit frame, state))
+    ui.canvas(
+      width: :fixed((columns / 3).clamp(35, 60)),
+      (edit frame) => listing.draw(edit frame, state),
+    )
+  }))
+
+  status_line(state)
   cursor_keys(edit state)
+  review_keys(edit state)
   if ui.is_pressed(:char('q')) { ui.quit() }
+}
+
+fn verdict(state: App) {
+  (word, color, sentence) = verdict_words(state)
+  badge = Run { text: " {word} ", style: Style { color, reverse: true, bold: true } }
+  ui.column(height: :fixed(2), () => ui.styled_text([badge, Run { text: " {sentence}" }]))
+}
+
+fn verdict_words(state: App) -> (Text, Color, Text) {
+  sketch = state.plan()
+  match state.review() {
+    :incomplete(missing) => ("SKETCH", :cyan, report.advice(missing))
+    :allowed(route) => ("ALLOWED", :green, report.summary(sketch, route))
+    :forbidden(_, options) if state.option is some(index) => {
+      ("OPTION {index + 1} of {options.size}", :yellow, report.summary(sketch, options[index]))
+    }
+    :forbidden(_, options) => {
+      way_out = match options.first() {
+        some(route) => "Press o for another way: {report.summary(sketch, route)}"
+        none => "No other crane or handover was found."
+      }
+
+      (
+        "FORBIDDEN",
+        :red,
+        "{sketch.cranes[sketch.lifting_crane].name} can't make this lift. {way_out}",
+      )
+    }
+  }
+}
+
+fn status_line(state: App) {
+  var parts: List<Text> = [state.cursor.label()]
+  if state.plan().cranes.get(state.shown_crane()) is some(crane) {
+    parts.push(report.reach(crane, state.cursor))
+  }
+
+  ui.label(parts.join(" │ "))
+}
+
+fn review_keys(edit state: App) {
+  if ui.is_pressed(:char('n')) { state.select_by(1) }
+  if ui.is_pressed(:char('p')) { state.select_by(-1) }
+  if ui.is_pressed(:char('o')) { state.next_option() }
+  if ui.is_pressed(:tab) { state.next_crane() }
 }
 
 fn cursor_keys(edit state: App) {

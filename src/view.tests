@@ -1,5 +1,6 @@
 // A Session runs the view with no terminal.
 import ./example
+import ./fixtures
 import ./plan { Plan }
 
 const up = "\x1b[A"
@@ -34,8 +35,39 @@ test "the cursor stays on the deck" {
 
 test "the map names the areas and the cranes, and gives heights" {
   var desk = Desk.new(example.sketch)
+  desk.session.resize((120, 36))
   screen = desk.press("")
   expect ["Derrick", "45.0m", "Wellheads", "Workshop", "C1", "C2"].all(
     word => screen.contains(word)
   )
+}
+
+test "a forbidden lift has its faults listed, and no steps" {
+  var desk = Desk.new(example.sketch)
+  screen = desk.press("")
+  expect ["FORBIDDEN", "Too heavy: 7.8 t", "Out of reach"].all(words => screen.contains(words))
+  expect not screen.contains("Hook on")
+}
+
+test "n takes the cursor to where the first fault begins" {
+  var desk = Desk.new(example.sketch)
+  expect desk.press("n").contains("32.9 E 18.0 N │ West crane: 5 t at 24.1 m")
+}
+
+test "o shows the handover's steps, and then the drawn path again" {
+  var desk = Desk.new(example.sketch)
+  screen = desk.press("o")
+  expect screen.contains("OPTION 1 of 1  West crane hands over to East crane at Mid laydown.")
+  expect screen.contains("West crane: 7.8 t of 8 t allowed")
+    and screen.contains("From Pump skid at 0.5 m")
+  last_step = desk.press("p")
+  expect last_step.contains("Unhook on Workshop")
+    and last_step.contains("54.0 E 18.0 N │ East crane")
+  expect desk.press("o").contains("FORBIDDEN")
+}
+
+test "Tab gives the lift to the next crane" {
+  var desk = Desk.new(Plan { ..example.sketch, path: fixtures.points([(400, 90), (540, 180)]) })
+  expect desk.press("o\t").contains("ALLOWED  East crane can make the whole lift.")
+  expect desk.press("\t").contains("FORBIDDEN  West crane can't make this lift.")
 }

@@ -1,0 +1,9 @@
+// A sketch together with its review, which is too slow to work out for every frame.
+import ./plan { Plan }
+import ./review { Review }
+
+pub type Draft { pub readonly plan: Plan, pub readonly review: Review }
+  // The review is never stale.
+  claim identical(@review, review.of(@plan))
+
+pub fn Draft.new(take sketch: Plan) -> Draft { Draft { review: review.of(sketch), plan: sketch } }

@@ -1,0 +1,149 @@
+// Puts a review into words.
+import ./geometry { Leg, Point }
+import ./lift { Fault, Job }
+import ./plan { Plan }
+import ./review { Missing, Route, Stage }
+import ./steps { Step }
+import ./trouble { Trouble }
+import ./units { metres, tonnes }
+
+// An entry in the list beside the map, which is about `crane` with its load over `at`.
+pub data Item { heading: Text? = none, tag: Text, lines: List<Text>, crane: Size, at: Point }
+
+pub table advice(missing: Missing) -> Str {
+  :crane => "Move the cursor to a crane's place, and press c."
+  :load  => "Press w to enter the load."
+  :path  => "Press Space at the pick-up, at each turn and at the set-down."
+}
+
+// The letter that marks a fault on the map.
+pub table letter(fault: Fault) -> Str {
+  :too_near or :too_far                          => "R"
+  :too_heavy                                     => "W"
+  :too_tall                                      => "H"
+  :hits_area(_) or :hits_crane(_) or :no_room(_) => "X"
+  :boom_hits_area(_) or :boom_hits_crane(_)      => "B"
+}
+
+pub fn trouble_items(job: Job, troubles: [Trouble]) -> List<Item> {
+  troubles.map(each_trouble => Item {
+    tag: letter(each_trouble.fault),
+    lines: [explanation(job, each_trouble), extent(each_trouble.stretch)],
+    crane: job.crane_index,
+    at: each_trouble.stretch.from,
+  })
+}
+
+fn extent(stretch: Leg) -> Text {
+  if stretch.from == stretch.to { return "At {stretch.from.label()}" }
+  "{stretch.from.label()} → {stretch.to.label()}"
+}
+
+fn explanation(job: Job, found: Trouble) -> Text {
+  (crane, span) = (job.crane(), job.span(found.stretch))
+  match found.fault {
+    :too_near => "Too near: {metres(span.near)} m, but the chart starts at {metres(crane.chart.min_radius())} m."
+    :too_far => "Out of reach: {metres(span.far)} m, but the chart ends at {metres(crane.chart.max_radius())} m."
+    :too_heavy => {
+      capacity = job.capacity(found.stretch) else panic("an overload is within the chart")
+      "Too heavy: {tonnes(job.load.gross_weight())} t with slings, but the chart allows {tonnes(capacity)} t."
+    }
+    :too_tall => hook_shortfall(job, "the deck", 0)
+    :hits_area(i) => match job.areas[i].top() {
+      some(top) => hook_shortfall(job, job.areas[i].name, top)
+      none => "No-go zone: the load passes over {job.areas[i].name}."
+    }
+    :hits_crane(i) => "The load hits the pedestal of {job.cranes[i].name}."
+    :boom_hits_area(i) if job.areas[i].kind is :zone(_) =>
+      "No-go zone: the boom passes over {job.areas[i].name}."
+    :boom_hits_area(i) => "The boom hits {job.areas[i].name}."
+    :boom_hits_crane(i) => "The boom hits {job.cranes[i].name}."
+    :no_room(i) => "No room for the load to stand: {job.areas[i].name} is in the way."
+  }
+}
+
+fn hook_shortfall(job: Job, obstacle: Str, top: Int) -> Text {
+  needed = top + job.load.under_gap + job.load.drop()
+  "Too high: clearing {obstacle} needs the hook at {metres(needed)} m, but it stops at {metres(job.crane().hook_height)} m."
+}
+
+// The steps are numbered straight through a handover.
+pub fn step_items(job: Job, route: Route) -> List<Item> {
+  var items = List<Item>()
+  for stage in route.stages {
+    for i, step in stage.steps {
+      items.push(Item {
+        heading: if i == 0 { stage_heading(job, stage) } else { none },
+        tag: "{items.size + 1}",
+        lines: instructions(job, step),
+        crane: stage.crane,
+        at: step.at,
+      })
+    }
+  }
+
+  items
+}
+
+fn stage_heading(job: Job, stage: Stage) -> Text {
+  "{job.cranes[stage.crane].name}: {tonnes(job.load.gross_weight())} t of {tonnes(stage.capacity)} t allowed"
+}
+
+fn instructions(job: Job, step: Step) -> List<Text> {
+  (bearing, radius, height) =
+    (degrees(step.pose.bearing), metres(step.pose.radius), metres(step.height))
+  match step.motion {
+    :hook_on => [
+      "Hook on at {bearing}, {radius} m out",
+      "From {surface(job, step.at)} at {height} m",
+    ]
+    :hoist(rise) => [
+      "Hoist {if rise > 0 { "up" } else { "down" }} {metres(rise.abs())} m to {height} m",
+    ]
+    :travel(swing, reach) => {
+      var lines = List<Text>()
+      if swing != 0 {
+        lines.push(
+          "Swing {if swing > 0 { "right" } else { "left" }} {degrees(swing.abs())} to {bearing}"
+        )
+      }
+
+      if reach != 0 {
+        verb = if swing == 0 { "Reach" } else { "and reach" }
+        lines.push(
+          "{verb} {if reach > 0 { "out" } else { "in" }} {metres(reach.abs())} m to {radius} m"
+        )
+      }
+
+      lines
+    }
+    :set_down => ["Hoist down to {height} m", "Unhook on {surface(job, step.at)}"]
+  }
+}
+
+fn degrees(tenths: Int) -> Text { "{tenths / 10}.{tenths % 10}°" }
+
+fn surface(job: Job, at: Point) -> Text { lift.surface_under(job.areas, at)?.name else "the deck" }
+
+pub fn summary(sketch: Plan, route: Route) -> Text {
+  first = sketch.cranes[route.stages[0].crane].name
+  offer = route.handover else return "{first} can make the whole lift."
+  (second, landing) = (sketch.cranes[offer.second_crane].name, sketch.areas[offer.landing].name)
+  detour = if offer.skipped == 0 {
+    ""
+  } else {
+    ", leaving out {offer.skipped.with_noun("path point", "path points")}"
+  }
+
+  "{first} hands over to {second} at {landing}{detour}."
+}
+
+// Says how far a point is from a crane, and what its chart allows there.
+pub fn reach(crane: plan.Crane, at: Point) -> Text {
+  span = Leg.at(at).span_from(crane.at)
+  match crane.chart.capacity(span) {
+    some(capacity) => "{crane.name}: {tonnes(capacity)} t at {metres(span.far)} m"
+    none if span.far > crane.chart.max_radius() => "{crane.name}: too far at {metres(span.far)} m"
+    none => "{crane.name}: too near at {metres(span.near)} m"
+  }
+}
