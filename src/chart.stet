@@ -51,3 +51,11 @@ pub fn Chart.can_carry(self, span: Span, weight: Int) -> Bool {
 
   @capacity(span) is some(most) and weight <= most
 }
+
+// Returns the radii at which a weight goes from liftable to not, or back.
+pub fn Chart.limits_for(self, weight: Int) -> List<Length> {
+  @entries.map(entry => entry.radius).filter(radius => {
+    can_go_in = @can_carry(Span { near: radius - 1, far: radius }, weight)
+    can_go_in != @can_carry(Span { near: radius, far: radius + 1 }, weight)
+  })
+}

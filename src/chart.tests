@@ -33,3 +33,8 @@ test "a weight that equals the capacity can be carried" {
   span = Span { near: 60, far: 70 }
   expect chart.can_carry(span, 12_000) and not chart.can_carry(span, 12_001)
 }
+
+test "the limits for a weight are the entries between which it can be carried" {
+  expect chart.limits_for(5_000) == [30, 200] and chart.limits_for(12_000) == [30, 100]
+  expect chart.limits_for(25_000) == []
+}

@@ -1,7 +1,9 @@
 // Draws the deck from above, with north at the top.
 import extra/tui { Frame, Style }
 import ./app { App }
-import ./plan { Area, Deck, Kind, Plan }
+import ./geometry { Leg, Outline }
+import ./plan { Area, Deck, Kind }
+import ./report
 import ./sheet { Sheet }
 import ./units { metres }
 import ./viewport { Viewport }
@@ -24,8 +26,11 @@ pub fn draw(edit frame: Frame, app: App) {
   viewport = Viewport.new(app.plan().deck, columns, rows, app.zoom, app.cursor)
   var sheet = Sheet.new(columns, rows, viewport)
   draw_deck_edge(edit sheet, app.plan().deck)
+  draw_reach(edit sheet, app)
   draw_areas(edit sheet, app.plan().areas)
-  draw_cranes(edit sheet, app.plan())
+  draw_hook(edit sheet, app)
+  draw_path(edit sheet, app)
+  draw_cranes(edit sheet, app)
   sheet.mark(app.cursor, "+", Style { reverse: true, bold: true })
 
   frame.put_frame(gutter, 0, sheet.frame)
@@ -44,9 +49,65 @@ fn draw_areas(edit sheet: Sheet, areas: [Area]) {
   }
 }
 
-fn draw_cranes(edit sheet: Sheet, sketch: Plan) {
-  for i, crane in sketch.cranes {
-    style = Style { color: :yellow, bold: true, reverse: i == sketch.lifting_crane }
+// A faint ring is the end of the chart. Between the yellow ones, the crane can carry this load.
+fn draw_reach(edit sheet: Sheet, app: App) {
+  crane = app.plan().cranes.get(app.shown_crane()) else return
+  deck = app.plan().deck.rect()
+  sheet.outline(crane.at, Outline { radius: crane.chart.max_radius() }, deck, faint)
+  for radius in crane.chart.limits_for(app.plan().load?.gross_weight() else 0) {
+    sheet.outline(crane.at, Outline { radius }, deck, Style { color: :yellow, dim: true })
+  }
+}
+
+// Shows the boom and the load's outline at the selected step or fault.
+fn draw_hook(edit sheet: Sheet, app: App) {
+  item = app.items()[app.selected else return]
+  load = app.plan().load else return
+  sheet.lines([Leg { from: app.plan().cranes[item.crane].at, to: item.at }], Style {
+    color: :yellow,
+  })
+
+  sheet.outline(item.at, load.outline(), app.plan().deck.rect(), Style { bold: true })
+}
+
+fn draw_path(edit sheet: Sheet, app: App) {
+  path = app.plan().path
+  sheet.lines(geometry.legs(path), if app.route() is none { Style { bold: true } } else { faint })
+  if app.route() is some(route) {
+    for i, stage in route.stages {
+      sheet.lines(geometry.legs(stage.path), Style {
+        color: if i == 0 { :green } else { :cyan },
+        bold: true,
+      })
+    }
+  } else if app.review() is :forbidden(troubles, _) {
+    // A long stretch goes underneath, so that it doesn't hide a short one.
+    for trouble in troubles.sorted_by(each_trouble => -each_trouble.stretch.length()) {
+      sheet.letter_line(trouble.stretch, report.letter(trouble.fault), Style {
+        color: :red,
+        bold: true,
+      })
+    }
+  }
+
+  for i, point in path {
+    is_at_fault = app.route() is none
+      and app.review() is :forbidden(troubles, _)
+      and troubles.any(trouble => trouble.stretch.from == point or trouble.stretch.to == point)
+    sheet.mark(point, "{i + 1}", Style {
+      color: if is_at_fault { :red } else { :usual },
+      reverse: true,
+    })
+  }
+
+  if app.route()?.handover is some(offer) {
+    sheet.mark(offer.spot, "◆", Style { color: :cyan, bold: true })
+  }
+}
+
+fn draw_cranes(edit sheet: Sheet, app: App) {
+  for i, crane in app.plan().cranes {
+    style = Style { color: :yellow, bold: true, reverse: i == app.shown_crane() }
     sheet.fill(crane.pedestal(), "▓", Style { color: :yellow })
     sheet.mark(crane.at, "C{i + 1}", style)
   }

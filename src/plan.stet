@@ -31,6 +31,8 @@ pub data Plan {
   lifting_crane: Size = 0,  // the crane that picks the load up, if there are any
 } where lifting_crane < max(cranes.size, 1)
 
+pub fn Deck.rect(self) -> Rect { Rect { west: 0, south: 0, east: @width, north: @depth } }
+
 pub fn Deck.middle(self) -> Point { Point { x: @width / 20 * 10, y: @depth / 20 * 10 } }
 
 pub fn Deck.nearest_point(self, x: Int, y: Int) -> Point {

@@ -1,6 +1,6 @@
-// A picture of the deck that's being drawn: filled rectangles and text.
+// A picture of the deck that's being drawn: filled rectangles, lines of Braille dots, and text.
 import extra/tui { Frame, Style }
-import ./geometry { Point, Rect }
+import ./geometry { Leg, Outline, Point, Rect }
 import ./viewport { Viewport }
 
 pub type Sheet { pub readonly frame: Frame, pub readonly viewport: Viewport }
@@ -37,4 +37,72 @@ pub fn Sheet.caption(edit self, rect: Rect, text: Str, style: Style, is_at_botto
   (left, top, right, bottom) = @cells(rect)
   if right - left < 2 or top > bottom or (is_at_bottom and top == bottom) { return }
   @put(left, if is_at_bottom { bottom } else { top }, tui.truncate(text, right - left + 1), style)
+}
+
+// Returns the dots of a straight line, whether or not they're in view.
+fn Sheet.dots_along(self, leg: Leg) -> List<(Int, Int)> {
+  from = @viewport.dot(F64(leg.from.x), F64(leg.from.y))
+  to = @viewport.dot(F64(leg.to.x), F64(leg.to.y))
+  count = max(max((to.0 - from.0).abs(), (to.1 - from.1).abs()), 1)
+  List.filled_by(count + 1, i => {
+    (
+      from.0 + (2 * (to.0 - from.0) * i + count).floor_div(2 * count),
+      from.1 + (2 * (to.1 - from.1) * i + count).floor_div(2 * count),
+    )
+  })
+}
+
+pub fn Sheet.lines(edit self, legs: [Leg], style: Style) {
+  @plot(legs.flat_map(leg => @dots_along(leg)), style)
+}
+
+// Writes a letter in each cell that the leg crosses.
+pub fn Sheet.letter_line(edit self, leg: Leg, letter: Str, style: Style) {
+  for (across, down) in @dots_along(leg) {
+    @put(across.floor_div(2), down.floor_div(4), letter, style)
+  }
+}
+
+// Draws the part of an outline's edge that's within `bounds`.
+pub fn Sheet.outline(edit self, centre: Point, outline: Outline, bounds: Rect, style: Style) {
+  (left, top) = @viewport.dot(F64(bounds.west), F64(bounds.north))
+  (right, bottom) = @viewport.dot(F64(bounds.east), F64(bounds.south))
+  var dots = List<(Int, Int)>()
+  for down in max(top, 0)..=min(bottom, 4 * @frame.rows) {
+    for across in max(left, 0)..=min(right, 2 * @frame.columns) {
+      (x, y) = @viewport.place(across, down)
+      east = max((x - F64(centre.x)).abs() - F64(outline.half_width), 0.0)
+      north = max((y - F64(centre.y)).abs() - F64(outline.half_depth), 0.0)
+
+      // A thin radius is widened to a dot, or the whole rectangle would be filled in.
+      radius = max(F64(outline.radius), 0.6 * @viewport.scale)
+      if ((east * east + north * north).sqrt() - radius).abs() <= @viewport.scale / 2.0 {
+        dots.push((across, down))
+      }
+    }
+  }
+
+  @plot(dots, style)
+}
+
+// The bit for each dot of a Braille character, by its column and then its row.
+const braille_bits: [[u32; 4]; 2] = [[0x01, 0x02, 0x04, 0x40], [0x08, 0x10, 0x20, 0x80]]
+const blank_braille: u32 = 0x2800
+
+fn Sheet.plot(edit self, dots: [(Int, Int)], style: Style) {
+  var patterns = Map<(Int, Int), u32>()
+  for (across, down) in dots {
+    if not (0 <= across < 2 * @frame.columns and 0 <= down < 4 * @frame.rows) { continue }
+    patterns.get_or_insert((across / 2, down / 4), blank_braille) |= braille_bits[across % 2][down
+      % 4]
+  }
+
+  for (column, row), pattern in patterns {
+    @put(
+      column,
+      row,
+      "{Char.of(pattern) else panic("every Braille pattern is a character")}",
+      style,
+    )
+  }
 }

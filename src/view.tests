@@ -71,3 +71,11 @@ test "Tab gives the lift to the next crane" {
   expect desk.press("o\t").contains("ALLOWED  East crane can make the whole lift.")
   expect desk.press("\t").contains("FORBIDDEN  West crane can't make this lift.")
 }
+
+test "the map marks each forbidden stretch with its letter, and a handover with a diamond" {
+  var desk = Desk.new(example.sketch)
+  screen = desk.press("K")  // This takes the cursor off the marks.
+  expect screen.contains("WWWWRRRR") and not screen.contains("◆")
+  option = desk.press("o")
+  expect option.contains("◆") and not option.contains("WW") and not option.contains("RR")
+}

@@ -24,6 +24,10 @@ pub fn Viewport.dot(self, x: F64, y: F64) -> (Int, Int) {
   (nearest_dot((x - @west) / @scale), nearest_dot((@north - y) / @scale))
 }
 
+pub fn Viewport.place(self, across: Int, down: Int) -> (F64, F64) {
+  (@west + F64(across) * @scale, @north - F64(down) * @scale)
+}
+
 fn nearest_dot(position: F64) -> Int { position.round().to_int_clamped(-(1 << 30), 1 << 30) }
 
 // Returns a column and a row, which may be off the screen.
