@@ -1,5 +1,6 @@
 // The state of the interface, and what the user can do to it. It knows nothing about the screen.
 import ./draft { Draft }
+import ./editing { Thing }
 import ./geometry { Point }
 import ./plan { Plan }
 import ./report { Item }
@@ -7,13 +8,20 @@ import ./review { Review, Route }
 
 pub type Zoom = Int where 0 <= it <= 6
 
+// Something that's been started at one place, and ends where the cursor is at Enter.
+pub type Gesture = moving(Thing, from: Point)
+
 pub type App {
   draft: Frozen<Draft>,
+  past: List<Frozen<Draft>> = [],
+  future: List<Frozen<Draft>> = [],
   pub readonly cursor: Point,
   pub readonly moves_finely: Bool = false,
   pub readonly zoom: Zoom = 0,
   pub readonly option: Size? = none,    // which option is shown in place of a forbidden lift
   pub readonly selected: Size? = none,  // in `items`
+  pub readonly gesture: Gesture? = none,
+  pub notice: Text = "",  // shown until the next key
 }
 
 pub fn App.new(take sketch: Plan) -> App {
@@ -26,9 +34,32 @@ pub fn App.review(self) -> read Review { @draft.review }
 
 // Every change to the sketch goes through here.
 fn App.change(edit self, take sketch: Plan) {
-  @draft = Frozen.of(Draft.new(sketch))
-  (@option, @selected) = (none, none)
+  if sketch == @plan() { return }
+  @past.push(@draft)
+  @future.clear()
+  @show(Frozen.of(Draft.new(sketch)))
 }
+
+// Whatever pointed into the last draft is dropped.
+fn App.show(edit self, take draft: Frozen<Draft>) {
+  (@option, @selected, @gesture) = (none, none, none)
+  @cursor = draft.plan.deck.nearest_point(@cursor.x, @cursor.y)
+  @draft = draft
+}
+
+pub fn App.undo(edit self) {
+  earlier = @past.pop() else return @say("There's nothing to undo.")
+  @future.push(@draft)
+  @show(earlier)
+}
+
+pub fn App.redo(edit self) {
+  later = @future.pop() else return @say("There's nothing to redo.")
+  @past.push(@draft)
+  @show(later)
+}
+
+fn App.say(edit self, notice: Str) { @notice = notice }
 
 // How far an arrow key moves the cursor.
 pub fn App.stride(self) -> Int {
@@ -88,4 +119,56 @@ pub fn App.next_crane(edit self) {
   sketch = @plan()
   if sketch.cranes.size < 2 { return }
   @change(Plan { ..sketch, lifting_crane: (sketch.lifting_crane + 1) % sketch.cranes.size })
+}
+
+pub fn App.add_point(edit self) {
+  if @plan().path.last() == @cursor { return @say("The path already ends here.") }
+  @change(Plan { ..@plan(), path: @plan().path + [@cursor] })
+}
+
+pub fn App.add_turn(edit self) {
+  @change(editing.with_turn(@plan(), @cursor) else return @say("The path has no leg to bend yet."))
+}
+
+pub fn App.remove_last_point(edit self) {
+  if @plan().path.is_empty() { return @say("There's no path.") }
+  @change(editing.without(@plan(), :point(@plan().path.size - 1)))
+}
+
+pub fn App.clear_path(edit self) { @change(Plan { ..@plan(), path: [] }) }
+
+pub fn App.clear_deck(edit self) {
+  @change(Plan {})
+  @say("This is a new deck. Press u to have the old one back.")
+}
+
+pub fn App.thing_at_cursor(self) -> Thing? { editing.thing_at(@plan(), @cursor) }
+
+pub fn App.remove_thing(edit self) {
+  thing = @thing_at_cursor() else return @say("There's nothing here to remove.")
+  @say("Removed {editing.name(@plan(), thing)}. Press u to undo.")
+  @change(editing.without(@plan(), thing))
+}
+
+pub fn App.start_moving(edit self) {
+  thing = @thing_at_cursor() else return @say("There's nothing here to move.")
+  @gesture = :moving(thing, @cursor)
+}
+
+pub fn App.finish_gesture(edit self) {
+  gesture = @gesture else return
+  match gesture {
+    :moving(thing, from) => {
+      sketch =
+        editing.moved(@plan(), thing, from, @cursor) else return @say("It wouldn't be on the deck.")
+      @change(sketch)
+    }
+  }
+
+  @gesture = none
+}
+
+// Leaves a gesture, or else whatever was being looked at.
+pub fn App.cancel(edit self) {
+  if @gesture.take() is none { (@option, @selected) = (none, none) }
 }

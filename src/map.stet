@@ -1,6 +1,7 @@
 // Draws the deck from above, with north at the top.
 import extra/tui { Frame, Style }
 import ./app { App }
+import ./editing
 import ./geometry { Leg, Outline }
 import ./plan { Area, Deck, Kind }
 import ./report
@@ -31,6 +32,7 @@ pub fn draw(edit frame: Frame, app: App) {
   draw_hook(edit sheet, app)
   draw_path(edit sheet, app)
   draw_cranes(edit sheet, app)
+  draw_gesture(edit sheet, app)
   sheet.mark(app.cursor, "+", Style { reverse: true, bold: true })
 
   frame.put_frame(gutter, 0, sheet.frame)
@@ -102,6 +104,19 @@ fn draw_path(edit sheet: Sheet, app: App) {
 
   if app.route()?.handover is some(offer) {
     sheet.mark(offer.spot, "◆", Style { color: :cyan, bold: true })
+  }
+}
+
+// Shows what Enter would do.
+fn draw_gesture(edit sheet: Sheet, app: App) {
+  some(:moving(thing, from)) = app.gesture else return
+  sketch = editing.moved(app.plan(), thing, from, app.cursor) else return
+  style = Style { color: :cyan }
+  match thing {
+    :point(i) =>
+      sheet.lines(geometry.legs(sketch.path[max(i - 1, 0)..min(i + 2, sketch.path.size)]), style)
+    :crane(i) => sheet.fill(sketch.cranes[i].pedestal(), "▒", style)
+    :area(i) => sheet.fill(sketch.areas[i].rect, "▒", style)
   }
 }
 

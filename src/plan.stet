@@ -35,6 +35,11 @@ pub fn Deck.rect(self) -> Rect { Rect { west: 0, south: 0, east: @width, north: 
 
 pub fn Deck.middle(self) -> Point { Point { x: @width / 20 * 10, y: @depth / 20 * 10 } }
 
+// Returns none if it's off the deck.
+pub fn Deck.point(self, x: Int, y: Int) -> Point? {
+  if 0 <= x <= @width and 0 <= y <= @depth { Point { x, y } } else { none }
+}
+
 pub fn Deck.nearest_point(self, x: Int, y: Int) -> Point {
   Point { x: x.clamp(0, @width), y: y.clamp(0, @depth) }
 }

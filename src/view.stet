@@ -2,6 +2,7 @@
 import extra/term_ui as ui
 import extra/tui { Color, Key, Run, Style }
 import ./app { App }
+import ./editing
 import ./listing
 import ./map
 import ./report
@@ -20,6 +21,11 @@ const directions = [
 ]
 
 pub fn show(edit state: App) {
+  ui.intercept_keys(_ => {
+    state.notice.clear()
+    false
+  })
+
   verdict(state)
   ui.with_size((columns, _) => ui.row(height: :fill, gap: 1, () => {
     ui.canvas((edit frame) => map.draw(edit frame, state))
@@ -30,8 +36,16 @@ pub fn show(edit state: App) {
   }))
 
   status_line(state)
+  hint_line(state)
   cursor_keys(edit state)
-  review_keys(edit state)
+  if ui.is_pressed(:escape) { state.cancel() }
+  if state.gesture is none {
+    review_keys(edit state)
+    editing_keys(edit state)
+  } else if ui.is_pressed(:enter) or ui.is_pressed(:char(' ')) {
+    state.finish_gesture()
+  }
+
   if ui.is_pressed(:char('q')) { ui.quit() }
 }
 
@@ -70,7 +84,32 @@ fn status_line(state: App) {
     parts.push(report.reach(crane, state.cursor))
   }
 
+  if state.thing_at_cursor() is some(thing) { parts.push(editing.name(state.plan(), thing)) }
   ui.label(parts.join(" │ "))
+}
+
+fn hint_line(state: App) {
+  if not state.notice.is_empty() {
+    return ui.label(state.notice, style: Style { color: :yellow, bold: true })
+  }
+
+  match state.gesture {
+    some(:moving(thing, _)) =>
+      ui.label("Moving {editing.name(state.plan(), thing)}. Enter puts it here, and Esc cancels.")
+    none => ui.label("")
+  }
+}
+
+fn editing_keys(edit state: App) {
+  if ui.is_pressed(:char(' ')) { state.add_point() }
+  if ui.is_pressed(:char('i')) { state.add_turn() }
+  if ui.is_pressed(:backspace) { state.remove_last_point() }
+  if ui.is_pressed(:char('X')) { state.clear_path() }
+  if ui.is_pressed(:char('N')) { state.clear_deck() }
+  if ui.is_pressed(:char('m')) { state.start_moving() }
+  if ui.is_pressed(:char('x')) or ui.is_pressed(:delete) { state.remove_thing() }
+  if ui.is_pressed(:char('u')) { state.undo() }
+  if ui.is_pressed(:char('r')) { state.redo() }
 }
 
 fn review_keys(edit state: App) {

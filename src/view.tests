@@ -4,6 +4,8 @@ import ./fixtures
 import ./plan { Plan }
 
 const up = "\x1b[A"
+const backspace = "\x7f"
+const escape = "\x1b"
 const right = "\x1b[C"
 
 // The program on a terminal of 80 by 24.
@@ -78,4 +80,33 @@ test "the map marks each forbidden stretch with its letter, and a handover with 
   expect screen.contains("WWWWRRRR") and not screen.contains("◆")
   option = desk.press("o")
   expect option.contains("◆") and not option.contains("WW") and not option.contains("RR")
+}
+
+test "a path is drawn with Space, and shortened with Backspace" {
+  var desk = Desk.new(example.sketch)
+  expect desk.press("X").contains("Press Space at the pick-up")
+  expect desk.press("J J ").contains("ALLOWED")
+  expect desk.press(" ").contains("The path already ends here.")
+  expect desk.press("LL ").contains("FORBIDDEN")
+  expect desk.press(backspace).contains("ALLOWED")
+  expect desk.state.plan().path == fixtures.points([(300, 150), (300, 100)])
+}
+
+test "a change puts away the option that was shown, and can be undone and redone" {
+  var desk = Desk.new(example.sketch)
+  removed = desk.press("Jox")
+  expect removed.contains("Removed Mid laydown.") and removed.contains("FORBIDDEN")
+  expect not removed.contains("hands over")
+  expect desk.press("u").contains("hands over") and desk.state.plan() == example.sketch
+  expect desk.press("u").contains("There's nothing to undo.")
+  expect not desk.press("r").contains("hands over")
+}
+
+test "a move takes effect at Enter, and not after Esc" {
+  var desk = Desk.new(example.sketch)
+  expect desk.press("JmL").contains("Moving Mid laydown.")
+  _ = desk.press(escape)
+  expect desk.state.plan() == example.sketch
+  expect desk.press("HmHHH\r").contains("No other crane or handover was")
+  expect desk.state.plan().areas[6].rect.west == 110
 }
