@@ -9,9 +9,9 @@ pub type SideGap = Length where it >= max_drift
 
 // Which way the load's length points. Without tag lines it can turn on the hook.
 pub table Facing | title: Str {
-  any            | "free to spin"
-  east_west      | "held east-west"
-  north_south    | "held north-south"
+  any            | "any way"
+  east_west      | "east-west"
+  north_south    | "north-south"
 }
 
 pub data Load {

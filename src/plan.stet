@@ -4,7 +4,9 @@ import ./geometry { Point, Rect }
 import ./load { Load }
 import ./units { Distance, Height, Length }
 
-pub type DeckSide = Distance where it >= 10
+pub const min_deck_side = 10
+
+pub type DeckSide = Distance where it >= min_deck_side
 
 pub data Deck { width: DeckSide = 600, depth: DeckSide = 400 }
 
@@ -61,5 +63,16 @@ pub fn Area.top(self) -> Height? {
   match @kind {
     :equipment(height) | :landing(height) => height
     :zone(_) => none
+  }
+}
+
+// Returns how far east and north the deck has to reach to hold everything.
+pub fn Plan.farthest_corner(self) -> Point {
+  points = @path
+    + @cranes.map(crane => crane.at)
+    + @areas.map(area => Point { x: area.rect.east, y: area.rect.north })
+  Point {
+    x: points.map(point => point.x).max() else 0,
+    y: points.map(point => point.y).max() else 0,
   }
 }

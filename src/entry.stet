@@ -1,0 +1,178 @@
+// The form for each thing that the crew enters, and what it does to the sketch. Weights, charts and
+// the heights of hooks, loads and equipment have no defaults, so they can't be overlooked.
+import ./form { Field, Form, Invalid, chart_field, metres_field, tonnes_field }
+import ./geometry { Point, Rect }
+import ./load { Facing, Load, max_drift }
+import ./plan { Area, Crane, Deck, Kind, Plan, Zone }
+import ./units { max_distance, max_length, metres }
+
+pub table Shape | title: Str {
+  equipment     | "Equipment"
+  landing       | "Landing area"
+  zone          | "No-go zone"
+}
+
+// An index that's just past the end of its list means a new one.
+pub type Subject =
+  | deck
+  | load
+  | crane(index: Size, at: Point)
+  | area(index: Size, shape: Shape, rect: Rect)
+
+pub table shape_of(kind: Kind) -> Shape {
+  :equipment(_) => :equipment
+  :landing(_)   => :landing
+  :zone(_)      => :zone
+}
+
+pub fn form_for(sketch: Plan, subject: Subject) -> Form {
+  match subject {
+    :deck => deck_form(sketch.deck)
+    :load => load_form(sketch.load)
+    :crane(index, at) => crane_form(sketch.cranes.get(index), index, at)
+    :area(index, shape, rect) => area_form(sketch.areas.get(index), index, shape, rect)
+  }
+}
+
+pub fn applied(take sketch: Plan, subject: Subject, filled: Form) -> Plan {
+  match subject {
+    :deck => sketch.deck = read_deck(filled, sketch)
+    :load => sketch.load = read_load(filled)
+    :crane(index, _) => {
+      crane = read_crane(filled, sketch.deck)
+      if index < sketch.cranes.size {
+        sketch.cranes[index] = crane
+      } else {
+        sketch.cranes.push(crane)
+      }
+    }
+    :area(index, shape, _) => {
+      area = read_area(filled, shape, sketch.deck)
+      if index < sketch.areas.size { sketch.areas[index] = area } else { sketch.areas.push(area) }
+    }
+  }
+
+  sketch
+}
+
+pub fn place_form(at: Point) -> Form { Form { title: "Go to", fields: place_fields(at) } }
+
+fn place_fields(at: Point) -> List<Field> {
+  [metres_field(:east, at.x), metres_field(:north, at.y)]
+}
+
+pub fn read_place(filled: Form, deck: Deck) -> Point {
+  Point { x: filled.decimetres(:east, 0, deck.width), y: filled.decimetres(:north, 0, deck.depth) }
+}
+
+fn deck_form(deck: Deck) -> Form {
+  Form {
+    title: "Deck",
+    fields: [metres_field(:east_west, deck.width), metres_field(:north_south, deck.depth)],
+  }
+}
+
+// The deck can't shrink past anything that's on it.
+fn read_deck(filled: Form, sketch: Plan) -> Deck {
+  used = sketch.farthest_corner()
+  Deck {
+    width: filled.decimetres(:east_west, max(used.x, plan.min_deck_side), max_distance),
+    depth: filled.decimetres(:north_south, max(used.y, plan.min_deck_side), max_distance),
+  }
+}
+
+fn load_form(current: Load?) -> Form {
+  Form {
+    title: "Load",
+    hint: "Count the hook block with the slings, if the chart doesn't.",
+    fields: [
+      tonnes_field(:weight, current?.weight),
+      tonnes_field(:sling_weight, current?.sling_weight),
+      metres_field(:length, current?.length),
+      metres_field(:width, current?.width),
+      metres_field(:height, current?.height),
+      metres_field(:sling_height, current?.sling_height),
+      Field {
+        name: :facing,
+        choices: Facing.all.map(facing => "{facing.title}"),
+        choice: Int(current?.facing else :any),
+      },
+      metres_field(:side_gap, current?.side_gap else 5),
+      metres_field(:under_gap, current?.under_gap else 10),
+    ],
+  }
+}
+
+fn read_load(filled: Form) -> Load {
+  Load {
+    weight: filled.weight(:weight),
+    sling_weight: filled.weight(:sling_weight),
+    length: filled.length(:length),
+    width: filled.length(:width),
+    height: filled.length(:height),
+    sling_height: filled.height(:sling_height),
+    facing: Facing.all[filled.choice(:facing)],
+    side_gap: filled.decimetres(:side_gap, max_drift, max_length),
+    under_gap: filled.length(:under_gap),
+  }
+}
+
+fn crane_form(current: Crane?, index: Size, at: Point) -> Form {
+  fields: List<Field> = [
+    Field { name: :name, kept: current?.name else "Crane {index + 1}" },
+    chart_field(current?.chart),
+    metres_field(:hook_height, current?.hook_height),
+    metres_field(:pedestal, current?.pedestal_width else 30),
+  ]
+
+  hint = "The chart 5:20 15:8 30:3 means 20 t at 5 m, 8 t at 15 m and 3 t at 30 m."
+  Form { title: "Crane", hint, fields: fields + place_fields(at) }
+}
+
+fn read_crane(filled: Form, deck: Deck) -> Crane {
+  Crane {
+    name: filled.text(:name),
+    chart: filled.chart(),
+    hook_height: filled.height(:hook_height),
+    pedestal_width: filled.length(:pedestal),
+    at: read_place(filled, deck),
+  }
+}
+
+fn area_form(current: Area?, index: Size, shape: Shape, rect: Rect) -> Form {
+  is_open = current?.kind is some(:zone(zone)) and zone.is_open_to_boom
+  detail = match shape {
+    :equipment => metres_field(:height, current?.top())
+    :landing => metres_field(:height, current?.top() else 0)
+    :zone => Field { name: :boom, choices: ["no", "yes"], choice: if is_open { 1 } else { 0 } }
+  }
+
+  Form {
+    title: shape.title,
+    hint: "East and North give its south-west corner.",
+    fields: [
+      Field { name: :name, kept: current?.name else "{shape.title} {index + 1}" },
+      detail,
+      metres_field(:east, rect.west),
+      metres_field(:north, rect.south),
+      metres_field(:east_west, rect.east - rect.west),
+      metres_field(:north_south, rect.north - rect.south),
+    ],
+  }
+}
+
+fn read_area(filled: Form, shape: Shape, deck: Deck) -> Area {
+  kind: Kind = match shape {
+    :equipment => :equipment(filled.height(:height))
+    :landing => :landing(filled.height(:height))
+    :zone => :zone(Zone { is_open_to_boom: filled.choice(:boom) == 1 })
+  }
+
+  corner = read_place(filled, deck)
+  opposite = Point {
+    x: corner.x + filled.decimetres(:east_west, 0, deck.width - corner.x),
+    y: corner.y + filled.decimetres(:north_south, 0, deck.depth - corner.y),
+  }
+
+  Area { name: filled.text(:name), rect: Rect.between(corner, opposite), kind }
+}
