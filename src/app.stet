@@ -1,7 +1,9 @@
 // The state of the interface, and what the user can do to it. It knows nothing about the screen.
 import ./draft { Draft }
 import ./editing { Thing }
-import ./geometry { Point }
+import ./entry { Shape, Subject }
+import ./form { Form }
+import ./geometry { Point, Rect }
 import ./plan { Plan }
 import ./report { Item }
 import ./review { Review, Route }
@@ -9,7 +11,10 @@ import ./review { Review, Route }
 pub type Zoom = Int where 0 <= it <= 6
 
 // Something that's been started at one place, and ends where the cursor is at Enter.
-pub type Gesture = moving(Thing, from: Point)
+pub type Gesture = moving(Thing, from: Point) | outlining(Shape, from: Point)
+
+// A form that's open. Without a subject, it asks where the cursor should go.
+pub data Question { form: Form, subject: Subject? }
 
 pub type App {
   draft: Frozen<Draft>,
@@ -21,6 +26,7 @@ pub type App {
   pub readonly option: Size? = none,    // which option is shown in place of a forbidden lift
   pub readonly selected: Size? = none,  // in `items`
   pub readonly gesture: Gesture? = none,
+  pub question: Question? = none,
   pub notice: Text = "",  // shown until the next key
 }
 
@@ -155,6 +161,8 @@ pub fn App.start_moving(edit self) {
   @gesture = :moving(thing, @cursor)
 }
 
+pub fn App.start_outlining(edit self, shape: Shape) { @gesture = :outlining(shape, @cursor) }
+
 pub fn App.finish_gesture(edit self) {
   gesture = @gesture else return
   match gesture {
@@ -163,6 +171,7 @@ pub fn App.finish_gesture(edit self) {
         editing.moved(@plan(), thing, from, @cursor) else return @say("It wouldn't be on the deck.")
       @change(sketch)
     }
+    :outlining(shape, from) => @ask(:area(@plan().areas.size, shape, Rect.between(from, @cursor)))
   }
 
   @gesture = none
@@ -171,4 +180,38 @@ pub fn App.finish_gesture(edit self) {
 // Leaves a gesture, or else whatever was being looked at.
 pub fn App.cancel(edit self) {
   if @gesture.take() is none { (@option, @selected) = (none, none) }
+}
+
+pub fn App.ask(edit self, subject: Subject) {
+  @question = Question { form: entry.form_for(@plan(), subject), subject }
+}
+
+pub fn App.ask_for_place(edit self) {
+  @question = Question { form: entry.place_form(@cursor), subject: none }
+}
+
+pub fn App.ask_for_crane(edit self) { @ask(:crane(@plan().cranes.size, @cursor)) }
+
+pub fn App.ask_about_thing(edit self) {
+  match @thing_at_cursor() {
+    some(:crane(i)) => @ask(:crane(i, @plan().cranes[i].at))
+    some(:area(i)) => @ask(:area(i, entry.shape_of(@plan().areas[i].kind), @plan().areas[i].rect))
+    some(:point(_)) => @start_moving()
+    none => @say("There's nothing here to edit.")
+  }
+}
+
+// A form that has a mistake stays open, and says what it is.
+pub fn App.submit(edit self) {
+  question = @question.take() else return
+  @apply(question) catch problem {
+    @question = Question { ..question, form: Form { ..question.form, problem } }
+  }
+}
+
+fn App.apply(edit self, question: Question) {
+  match question.subject {
+    some(subject) => @change(entry.applied(@plan(), subject, question.form))
+    none => @cursor = entry.read_place(question.form, @plan().deck)
+  }
 }

@@ -1,9 +1,9 @@
 // Draws the deck from above, with north at the top.
 import extra/tui { Frame, Style }
 import ./app { App }
-import ./editing
-import ./geometry { Leg, Outline }
-import ./plan { Area, Deck, Kind }
+import ./editing { Thing }
+import ./geometry { Leg, Outline, Rect }
+import ./plan { Area, Deck, Kind, Plan }
 import ./report
 import ./sheet { Sheet }
 import ./units { metres }
@@ -109,9 +109,18 @@ fn draw_path(edit sheet: Sheet, app: App) {
 
 // Shows what Enter would do.
 fn draw_gesture(edit sheet: Sheet, app: App) {
-  some(:moving(thing, from)) = app.gesture else return
-  sketch = editing.moved(app.plan(), thing, from, app.cursor) else return
   style = Style { color: :cyan }
+  match app.gesture {
+    some(:outlining(_, from)) => sheet.fill(Rect.between(from, app.cursor), "▒", style)
+    some(:moving(thing, from)) => {
+      sketch = editing.moved(app.plan(), thing, from, app.cursor) else return
+      draw_moved(edit sheet, sketch, thing, style)
+    }
+    none => {}
+  }
+}
+
+fn draw_moved(edit sheet: Sheet, sketch: Plan, thing: Thing, style: Style) {
   match thing {
     :point(i) =>
       sheet.lines(geometry.legs(sketch.path[max(i - 1, 0)..min(i + 2, sketch.path.size)]), style)

@@ -2,10 +2,12 @@
 import extra/term_ui as ui
 import extra/tui { Color, Key, Run, Style }
 import ./app { App }
+import ./dialogs
 import ./editing
 import ./listing
 import ./map
 import ./report
+import ./units { metres }
 
 // Shift moves the cursor this many times as far.
 const long_move = 5
@@ -47,6 +49,7 @@ pub fn show(edit state: App) {
   }
 
   if ui.is_pressed(:char('q')) { ui.quit() }
+  dialogs.question(edit state)
 }
 
 fn verdict(state: App) {
@@ -96,6 +99,11 @@ fn hint_line(state: App) {
   match state.gesture {
     some(:moving(thing, _)) =>
       ui.label("Moving {editing.name(state.plan(), thing)}. Enter puts it here, and Esc cancels.")
+    some(:outlining(shape, from)) => {
+      size =
+        "{metres((state.cursor.x - from.x).abs())} by {metres((state.cursor.y - from.y).abs())} m"
+      ui.label("{shape.title}, {size}. Enter at the opposite corner, or Esc to cancel.")
+    }
     none => ui.label("")
   }
 }
@@ -108,6 +116,13 @@ fn editing_keys(edit state: App) {
   if ui.is_pressed(:char('N')) { state.clear_deck() }
   if ui.is_pressed(:char('m')) { state.start_moving() }
   if ui.is_pressed(:char('x')) or ui.is_pressed(:delete) { state.remove_thing() }
+  if ui.is_pressed(:char('c')) { state.ask_for_crane() }
+  if ui.is_pressed(:char('e')) { state.start_outlining(:equipment) }
+  if ui.is_pressed(:char('a')) { state.start_outlining(:landing) }
+  if ui.is_pressed(:char('z')) { state.start_outlining(:zone) }
+  if ui.is_pressed(:char('w')) { state.ask(:load) }
+  if ui.is_pressed(:char('d')) { state.ask(:deck) }
+  if ui.is_pressed(:enter) { state.ask_about_thing() }
   if ui.is_pressed(:char('u')) { state.undo() }
   if ui.is_pressed(:char('r')) { state.redo() }
 }
@@ -130,6 +145,7 @@ fn cursor_keys(edit state: App) {
     }
   }
 
+  if ui.is_pressed(:char('g')) { state.ask_for_place() }
   if ui.is_pressed(:char('.')) { state.toggle_stride() }
   if ui.is_pressed(:char('+')) or ui.is_pressed(:char('=')) { state.zoom_by(1) }
   if ui.is_pressed(:char('-')) { state.zoom_by(-1) }

@@ -6,6 +6,7 @@ import ./plan { Plan }
 const up = "\x1b[A"
 const backspace = "\x7f"
 const escape = "\x1b"
+const down = "\x1b[B"
 const right = "\x1b[C"
 
 // The program on a terminal of 80 by 24.
@@ -109,4 +110,49 @@ test "a move takes effect at Enter, and not after Esc" {
   expect desk.state.plan() == example.sketch
   expect desk.press("HmHHH\r").contains("No other crane or handover was")
   expect desk.state.plan().areas[6].rect.west == 110
+}
+
+// Moves the cursor by the form.
+fn go(east: Int, north: Int) -> Text { "g{east}\t{north}\r" }
+
+test "a lift is planned from an empty deck" {
+  var desk = Desk.new(Plan {})
+  expect desk.press("").contains("press c")
+  expect desk.press(go(20, 10) + "cAft\t5:20 20:8 30:4\t20\r").contains("Press w")
+  expect desk.press("w7.7\t0.3\t4\t3\t2\t3\r").contains("Press Space")
+  expect desk.press(go(10, 20) + " " + go(30, 20) + " ")
+    .contains("ALLOWED  Aft can make the whole lift.")
+
+  expect desk.press(go(18, 22) + "eLk").contains("Equipment, 5.0 by 1.0 m")
+  expect desk.press("\rFlare\t14.1\r").contains("Too high: clearing Flare")
+  expect desk.press("\r\t14\r").contains("Hoist up 15.0 m to 15.0 m")
+
+  expect desk.press(go(20, 15) + "zl\r\r").contains("No-go zone: the boom")
+  expect desk.press("\r" + down + right + "\r").contains("ALLOWED")
+
+  expect desk.press(go(55, 20) + " ").contains("No other crane")
+  _ = desk.press(go(50, 10) + "cFore\t5:20 20:8\t20\r")
+  expect desk.press(go(31, 16) + "a" + go(39, 24) + "\rMid\ro")
+    .contains("Aft hands over to Fore at Mid.")
+}
+
+test "Enter in an unfinished form goes to the field that's missing" {
+  var desk = Desk.new(Plan {})
+  expect desk.press("w7.7\r").contains("Slings' weight, t: This needs a value.")
+  _ = desk.press("0.3\r4\r3\r2\r3\r")
+  expect desk.state.plan().load == fixtures.crate
+}
+
+test "letters in a form aren't commands, and Esc discards it" {
+  var desk = Desk.new(example.sketch)
+  expect desk.press("wqxN\r").contains("Type from 0 to 100000 tonnes")
+  _ = desk.press(escape)
+  expect not desk.session.has_quit() and desk.state.question is none
+  expect desk.state.plan() == example.sketch
+}
+
+test "a form can choose how the load is held" {
+  var desk = Desk.new(example.sketch)
+  _ = desk.press("w" + up + up + up + right + right + "\r")
+  expect desk.state.plan().load?.facing == :north_south
 }
