@@ -16,6 +16,8 @@ pub type Gesture = moving(Thing, from: Point) | outlining(Shape, from: Point)
 // A form that's open. Without a subject, it asks where the cursor should go.
 pub data Question { form: Form, subject: Subject? }
 
+pub type Saving = nowhere | in_file | failing(Text)
+
 pub type App {
   draft: Frozen<Draft>,
   past: List<Frozen<Draft>> = [],
@@ -27,11 +29,13 @@ pub type App {
   pub readonly selected: Size? = none,  // in `items`
   pub readonly gesture: Gesture? = none,
   pub question: Question? = none,
+  pub saving: Saving,
+  pub is_confirming_quit: Bool = false,
   pub notice: Text = "",  // shown until the next key
 }
 
-pub fn App.new(take sketch: Plan) -> App {
-  App { cursor: sketch.deck.middle(), draft: Frozen.of(Draft.new(sketch)) }
+pub fn App.new(take sketch: Plan, take saving: Saving) -> App {
+  App { cursor: sketch.deck.middle(), draft: Frozen.of(Draft.new(sketch)), saving }
 }
 
 pub fn App.plan(self) -> read Plan { @draft.plan }
@@ -52,6 +56,8 @@ fn App.show(edit self, take draft: Frozen<Draft>) {
   @cursor = draft.plan.deck.nearest_point(@cursor.x, @cursor.y)
   @draft = draft
 }
+
+pub fn App.would_lose_work(self) -> Bool { @saving is :nowhere and not @past.is_empty() }
 
 pub fn App.undo(edit self) {
   earlier = @past.pop() else return @say("There's nothing to undo.")

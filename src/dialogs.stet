@@ -58,3 +58,16 @@ fn field_row(edit field: Field) -> Bool {
 
   is_done
 }
+
+pub fn quit(edit state: App) {
+  if not state.is_confirming_quit { return }
+  ui.dialog("quit", "Quit without saving?", () => {
+    ui.text("No file was named at the start, so your changes will be lost.")
+    if ui.is_pressed(:char('y'), help: "quit") { ui.quit() }
+    if ui.is_pressed(:escape, help: "stay") or ui.is_pressed(:char('n')) {
+      state.is_confirming_quit = false
+    }
+
+    ui.key_help()
+  })
+}

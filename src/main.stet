@@ -1,4 +1,4 @@
-// liftplan
+// liftplan [FILE]
 //
 // Plans a crane lift across an offshore deck, on the terminal.
 import cli
@@ -8,19 +8,44 @@ import terminal
 import extra/term_ui as ui
 import ./app { App }
 import ./example
+import ./storage { SketchFile }
 import ./view
 
-// Plans a crane lift across an offshore deck.
-data Options is cli.Cli {}
+// Plans a crane lift across an offshore deck. The sketch is saved in FILE as it changes. Without
+// FILE, it opens an example to practise on, and saves nothing. Press ? inside for the keys.
+data Options { file: cli.File? }
+
+Options is cli.Cli { file as "FILE" }
 
 // How long the program has to finish after a signal such as SIGTERM.
 const time_to_stop = 5s
+const save_interval = 250ms
+
+type State { app: App, file: SketchFile? }
+
+fn start(path: Path?) -> State {
+  file = storage.open(path else return State { app: App.new(example.sketch, :nowhere), file: none })
+  State { app: App.new(file.saved, :in_file), file }
+}
+
+fn save(edit state: State) {
+  if edit state.file is some(file) { file.save(state.app.plan()) }
+}
+
+// A save that fails is shown, and tried again.
+fn autosave(edit state: State) {
+  if state.file is none or not ui.every("save", save_interval) { return }
+  state.app.saving = :in_file
+  save(edit state) catch e { state.app.saving = :failing("{e}") }
+}
 
 // Takes over the terminal, runs the view until it ends, and then puts the terminal back.
-fn run_on_screen(edit app: App) -> ui.Ending {
+fn run_on_screen(edit state: State) -> ui.Ending {
   (ending, received) = terminal.full_screen(time_to_stop, screen => with ScreenIo = screen.io() {
-    ui.run(edit app, (edit draft, edit provider) => with ui.View = edit provider {
-      view.show(edit draft)
+    options = ui.Options { uses_mouse: false, uses_alt: false }
+    ui.run(edit state, options, (edit draft, edit provider) => with ui.View = edit provider {
+      view.show(edit draft.app)
+      autosave(edit draft)
     })
   })
 
@@ -30,15 +55,20 @@ fn run_on_screen(edit app: App) -> ui.Ending {
 }
 
 fn main() -> u8 {
-  _ = cli.read<Options>("liftplan") catch e { return cli.report(e) }
-  var app = App.new(example.sketch)
-  ending = run_on_screen(edit app) catch e {
-    return io.report(1, "liftplan: can't use the terminal: {e}")
+  options = cli.read<Options>("liftplan") catch e { return cli.report(e) }
+  var state = start(options.file?.path()) catch e {
+    return io.report(1, "liftplan: can't open the sketch: {e}")
   }
 
-  // Save the user's work however it ended, but act on what they chose only after a quit.
-  match ending {
-    :quit => 0
-    :interrupted => 130  // as a shell reports Ctrl-C
+  code: u8 = (if run_on_screen(edit state) is :quit { 0 } else { 130 }) catch e {
+    io.report(1, "liftplan: can't use the terminal: {e}")
   }
+
+  // The work is saved however the screen ended.
+  save(edit state) catch e {
+    Console.print(storage.to_json(state.app.plan()))
+    return io.report(1, "liftplan: can't save the sketch, so it's printed above: {e}")
+  }
+
+  code
 }

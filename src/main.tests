@@ -1,10 +1,14 @@
 // These tests run the real main on a fake terminal. Time is simulated, so waiting takes no time.
 import sockets { FakeSignals }
-import system { FakeEnv, FakeLog, FakeStdin, FakeStdout }
+import system { FakeDisk, FakeEnv, FakeLog, FakeStdin, FakeStdout }
+import tasks
 import unix { FakeTerminal }
 import extra/tui
+import ./fixtures { points }
+import ./plan { Plan }
 
-with Env = FakeEnv.new(),
+with Env = FakeEnv { vars: Map(), arguments: ["deck.json"] },
+  Fs, Disk, FileInfo, FileControl = FakeDisk.new(),
   Log = FakeLog.new(),
   Signals = FakeSignals.new(),
   Stdin = FakeStdin { input: [], stays_open: true },
@@ -43,4 +47,62 @@ test "the terminal is put back after SIGTERM" {
 test "it says so if there's no terminal" {
   Terminal.attached = false
   expect main() == 1 and Log.lines.any(line => line.contains("can't use the terminal"))
+}
+
+fn saved_sketch() -> Plan { storage.open("deck.json").saved }
+
+test "a sketch is saved however the program ends, and carried on next time" {
+  run_as_written()
+  Stdin.after(1s, " ")
+  Signals.after(1001ms, :term)
+  _ = main()
+  Stdin.after(1s, "L " + each("q", "\x03"))
+  _ = main()
+  expect saved_sketch().path == points([(300, 200), (350, 200)])
+}
+
+test "the example reads back as it was saved" {
+  var file = storage.open("deck.json")
+  file.save(example.sketch)
+  expect saved_sketch() == example.sketch
+}
+
+test "a file that isn't a sketch is refused, and left alone" {
+  good = storage.to_json(example.sketch)
+  bad = each(
+    "",
+    `{"name":"something else"}`,
+    good.replace(`"width":600`, `"width":500`),
+    good.replace(`"lifting_crane":0`, `"lifting_crane":2`),
+    good.replace(`"radius":120`, `"radius":50`),
+    good.replace(`"sling_weight":300`, `"sling_weight":-300`),
+    good.replace(`"side_gap":5`, `"side_gap":0`),
+    good.replace(`"west":20,`, `"west":200,`),
+  )
+
+  io.save("deck.json", bad)
+  expect main() == 1 and Log.lines.any(line => line.contains("can't open the sketch"))
+  expect io.read_text("deck.json") == bad
+}
+
+test "a sketch that can't be saved is flagged, and printed at the end" {
+  run_as_written()
+  Fs.free_bytes = 0
+  Stdin.after(1s, " ")
+  Stdin.after(2s, "q")
+  expect main() == 1 and screen().contains("NOT SAVED")
+  expect Stdout.out.contains(`"path":[{"x":300,"y":200}]`)
+}
+
+test "of two runs that save one file at once, one is told and the other's sketch is kept" {
+  sketches = [example.sketch, Plan { path: points([(1, 1)]) }]
+  files = [storage.open("deck.json"), storage.open("deck.json")]
+  was_saved = tasks.map([0, 1], i => {
+    var file = copy files[i]
+    file.save(sketches[i]) catch storage.Problem(_) { return false }
+    true
+  })
+
+  expect was_saved.count(flag => flag) == 1
+  expect saved_sketch() == sketches[if was_saved[0] { 0 } else { 1 }]
 }

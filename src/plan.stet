@@ -1,4 +1,5 @@
 // The crew's sketch.
+import json { Json }
 import ./chart { Chart }
 import ./geometry { Point, Rect }
 import ./load { Load }
@@ -32,6 +33,8 @@ pub data Plan {
   path: List<Point> = [],
   lifting_crane: Size = 0,  // the crane that picks the load up, if there are any
 } where lifting_crane < max(cranes.size, 1)
+
+pub Plan is Json { is_saved = true }
 
 pub fn Deck.rect(self) -> Rect { Rect { west: 0, south: 0, east: @width, north: @depth } }
 

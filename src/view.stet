@@ -37,6 +37,10 @@ pub fn show(edit state: App) {
     )
   }))
 
+  if state.saving is :failing(reason) {
+    ui.label("NOT SAVED: {reason}", style: Style { color: :red, bold: true })
+  }
+
   status_line(state)
   hint_line(state)
   cursor_keys(edit state)
@@ -48,7 +52,11 @@ pub fn show(edit state: App) {
     state.finish_gesture()
   }
 
-  if ui.is_pressed(:char('q')) { ui.quit() }
+  if ui.is_pressed(:char('q')) {
+    if state.would_lose_work() { state.is_confirming_quit = true } else { ui.quit() }
+  }
+
+  dialogs.quit(edit state)
   dialogs.question(edit state)
 }
 

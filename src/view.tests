@@ -13,7 +13,7 @@ const right = "\x1b[C"
 type Desk { state: App, session: ui.Session }
 
 fn Desk.new(take sketch: Plan) -> Desk {
-  Desk { state: App.new(sketch), session: ui.Session.new((80, 24)) }
+  Desk { state: App.new(sketch, :nowhere), session: ui.Session.new((80, 24)) }
 }
 
 // Types the keys, and returns what the screen then shows.
@@ -155,4 +155,13 @@ test "a form can choose how the load is held" {
   var desk = Desk.new(example.sketch)
   _ = desk.press("w" + up + up + up + right + right + "\r")
   expect desk.state.plan().load?.facing == :north_south
+}
+
+test "quitting asks first if there are changes and no file" {
+  var desk = Desk.new(example.sketch)
+  expect desk.press("Xq").contains("Quit without saving?")
+  _ = desk.press(escape)
+  expect not desk.session.has_quit()
+  _ = desk.press("qy")
+  expect desk.session.has_quit()
 }
