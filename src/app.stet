@@ -30,6 +30,7 @@ pub type App {
   pub readonly gesture: Gesture? = none,
   pub question: Question? = none,
   pub saving: Saving,
+  pub shows_help: Bool = false,
   pub is_confirming_quit: Bool = false,
   pub notice: Text = "",  // shown until the next key
 }

@@ -33,7 +33,7 @@ fn fill_in(edit open: Form) -> Bool {
     ui.text("{problem.field.label}: {problem.message}", style: Style { color: :red, bold: true })
   }
 
-  ui.label("Typing replaces a faint value. Tab next, Enter done, Esc cancel", style: faint)
+  ui.label("Type over a faint value. Tab next, Enter done, Esc cancel", style: faint)
   ui.is_pressed(:enter) or is_done
 }
 

@@ -23,8 +23,15 @@ const save_interval = 250ms
 
 type State { app: App, file: SketchFile? }
 
+fn practice() -> State {
+  var practising = App.new(example.sketch, :nowhere)
+  practising.notice =
+    "This is an example, and isn't saved. To keep a sketch, start with a file name."
+  State { app: practising, file: none }
+}
+
 fn start(path: Path?) -> State {
-  file = storage.open(path else return State { app: App.new(example.sketch, :nowhere), file: none })
+  file = storage.open(path else return practice())
   State { app: App.new(file.saved, :in_file), file }
 }
 

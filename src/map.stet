@@ -163,7 +163,7 @@ fn draw_scales(edit frame: Frame, viewport: Viewport, deck: Deck) {
   for mark in 0..=deck.width / spacing {
     number = "{mark * spacing / 10}"
     column = gutter + viewport.cell(mark * spacing, 0).0 - number.size / 2
-    if column + number.size <= frame.columns { frame.put(column, scale_row, number, faint) }
+    if 0 <= column <= frame.columns - number.size { frame.put(column, scale_row, number, faint) }
   }
 
   for mark in 0..=deck.depth / spacing {

@@ -1,9 +1,10 @@
 // What the screen shows, and what each key does.
 import extra/term_ui as ui
 import extra/tui { Color, Key, Run, Style }
-import ./app { App }
+import ./app { App, Gesture }
 import ./dialogs
 import ./editing
+import ./help
 import ./listing
 import ./map
 import ./report
@@ -42,7 +43,7 @@ pub fn show(edit state: App) {
   }
 
   status_line(state)
-  hint_line(state)
+  hint_lines(state)
   cursor_keys(edit state)
   if ui.is_pressed(:escape) { state.cancel() }
   if state.gesture is none {
@@ -56,6 +57,8 @@ pub fn show(edit state: App) {
     if state.would_lose_work() { state.is_confirming_quit = true } else { ui.quit() }
   }
 
+  if ui.is_pressed(:char('?')) { state.shows_help = true }
+  help.dialog(edit state.shows_help)
   dialogs.quit(edit state)
   dialogs.question(edit state)
 }
@@ -91,6 +94,7 @@ fn verdict_words(state: App) -> (Text, Color, Text) {
 
 fn status_line(state: App) {
   var parts: List<Text> = [state.cursor.label()]
+  if state.moves_finely { parts.push("0.1 m moves") }
   if state.plan().cranes.get(state.shown_crane()) is some(crane) {
     parts.push(report.reach(crane, state.cursor))
   }
@@ -99,20 +103,26 @@ fn status_line(state: App) {
   ui.label(parts.join(" │ "))
 }
 
-fn hint_line(state: App) {
+fn hint_lines(state: App) {
   if not state.notice.is_empty() {
-    return ui.label(state.notice, style: Style { color: :yellow, bold: true })
+    ui.label(state.notice, style: Style { color: :yellow, bold: true })
+  } else if state.gesture is some(gesture) {
+    ui.label(gesture_prompt(state, gesture), style: Style { color: :cyan })
+  } else {
+    help.key_row(help.sketching_hints)
   }
 
-  match state.gesture {
-    some(:moving(thing, _)) =>
-      ui.label("Moving {editing.name(state.plan(), thing)}. Enter puts it here, and Esc cancels.")
-    some(:outlining(shape, from)) => {
-      size =
-        "{metres((state.cursor.x - from.x).abs())} by {metres((state.cursor.y - from.y).abs())} m"
-      ui.label("{shape.title}, {size}. Enter at the opposite corner, or Esc to cancel.")
+  help.key_row(if state.gesture is none { help.editing_hints } else { help.gesture_hints })
+}
+
+fn gesture_prompt(state: App, gesture: Gesture) -> Text {
+  match gesture {
+    :moving(thing, _) =>
+      "Moving {editing.name(state.plan(), thing)}. Take the cursor to its new place."
+    :outlining(shape, from) => {
+      (across, along) = ((state.cursor.x - from.x).abs(), (state.cursor.y - from.y).abs())
+      "{shape.title}, {metres(across)} by {metres(along)} m. Take the cursor to the opposite corner."
     }
-    none => ui.label("")
   }
 }
 

@@ -165,3 +165,10 @@ test "quitting asks first if there are changes and no file" {
   _ = desk.press("qy")
   expect desk.session.has_quit()
 }
+
+test "the whole help fits the screen, and closes at Esc" {
+  var desk = Desk.new(example.sketch)
+  screen = desk.press("?")
+  expect screen.contains("clear the path") and screen.contains("Esc closes")
+  expect not desk.press(escape).contains("clear the path")
+}
