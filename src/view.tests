@@ -172,3 +172,59 @@ test "the whole help fits the screen, and closes at Esc" {
   expect screen.contains("clear the path") and screen.contains("Esc closes")
   expect not desk.press(escape).contains("clear the path")
 }
+
+test "any keys, on a screen of any size, leave a sketch that's on its deck" (
+  choices: List<u8>,
+  size: (u8, u8),
+) {
+  keys = [
+    "h",
+    "j",
+    "K",
+    "L",
+    ".",
+    "+",
+    "-",
+    "g",
+    " ",
+    "i",
+    backspace,
+    "X",
+    "N",
+    "m",
+    "x",
+    "u",
+    "r",
+    "c",
+    "e",
+    "a",
+    "z",
+    "w",
+    "d",
+    "\r",
+    "\r",
+    "\t",
+    "n",
+    "n",
+    "p",
+    "o",
+    "o",
+    "?",
+    "q",
+    escape,
+    escape,
+    "1",
+    "20",
+    "5:20 30:9",
+    up,
+  ]
+
+  var desk = Desk.new(example.sketch)
+  desk.session.resize((size.0 / 2, size.1 / 8))
+  for choice in choices.first_items(40) {
+    _ = desk.press(keys[choice % keys.size])
+    sketch = desk.state.plan()
+    expect sketch.deck.rect().has(sketch.farthest_corner())
+      and sketch.deck.rect().has(desk.state.cursor)
+  }
+}

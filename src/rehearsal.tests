@@ -1,0 +1,193 @@
+// Rehearses lifts on random decks. A model crane follows each step's motion, and is watched for
+// every harm. It's written from the specification, and shares none of the program's checks.
+import random
+import ./chart { Chart, Entry }
+import ./geometry { Point, Rect }
+import ./load { Facing, Load }
+import ./plan { Area, Crane, Kind, Plan, Zone }
+import ./review { Route, Stage }
+
+fn random_point(edit rng: random.Rng) -> Point { Point { x: rng.below(601), y: rng.below(401) } }
+
+fn random_crane(edit rng: random.Rng, x: Int) -> Crane {
+  var entries = List<Entry>(), radius = 20 + rng.below(30)
+  for i in 0..4 {
+    entries.push(Entry { radius, capacity: 14_000 - 2_500 * i + rng.below(5_000) })
+    radius += 60 + rng.below(100)
+  }
+
+  at = Point { x, y: rng.below(401) }
+  Crane {
+    name: "",
+    at,
+    pedestal_width: 20,
+    hook_height: 120 + rng.below(100),
+    chart: Chart { entries },
+  }
+}
+
+fn random_area(edit rng: random.Rng, kind: Kind, side: Int) -> Area {
+  corner = random_point(edit rng)
+  opposite = Point { x: corner.x + side + rng.below(50), y: corner.y + side + rng.below(50) }
+  Area { name: "", rect: Rect.between(corner, opposite), kind }
+}
+
+fn random_sketch(seed: Int) -> Plan {
+  var rng = random.new(u64(seed)), areas = List<Area>()
+  for _ in 0..3 {
+    areas.push(random_area(edit rng, :landing(rng.below(30)), 60))
+    areas.push(random_area(edit rng, :equipment(rng.below(180)), 0))
+  }
+
+  areas.push(random_area(edit rng, :zone(Zone { is_open_to_boom: rng.below(2) == 0 }), 0))
+  load = Load {
+    weight: 5_000 + rng.below(4_000),
+    sling_weight: rng.below(2_000),
+    length: 1 + rng.below(60),
+    width: 1 + rng.below(20),
+    height: 20,
+    sling_height: 20,
+    facing: Facing.all[rng.below(3)],
+    side_gap: 3 + rng.below(3),
+    under_gap: 5,
+  }
+
+  cranes: List<Crane> = [random_crane(edit rng, 120), random_crane(edit rng, 480)]
+  Plan { cranes, areas, load, path: List.filled_by(2 + rng.below(2), _ => random_point(edit rng)) }
+}
+
+fn chart_allows(crane: Crane, radius: F64) -> Int {
+  inner = crane.chart.entries.last_where(entry => F64(entry.radius) <= radius + 1e-6) else return 0
+  outer = crane.chart.entries.first_where(entry => F64(entry.radius) >= radius - 1e-6) else return 0
+  min(inner.capacity, outer.capacity)
+}
+
+// Whether any of the load is over the rectangle, or within `margin` of it.
+fn is_over(load: Load, x: F64, y: F64, rect: Rect, margin: F64 = 0.0) -> Bool {
+  across = max(max(F64(rect.west) - x, x - F64(rect.east)), 0.0)
+  along = max(max(F64(rect.south) - y, y - F64(rect.north)), 0.0)
+  (half_length, half_width) = (F64(load.length) / 2.0, F64(load.width) / 2.0)
+  match load.facing {
+    :any => across.hypot(along) < half_length.hypot(half_width) + margin
+    :east_west => across < half_length + margin and along < half_width + margin
+    :north_south => across < half_width + margin and along < half_length + margin
+  }
+}
+
+// Whether anything is wrong with the load's underside at this place and height, or within `margin`.
+fn is_harmful(
+  sketch: Plan,
+  load: Load,
+  index: Size,
+  x: F64,
+  y: F64,
+  height: F64,
+  margin: F64,
+) -> Bool {
+  crane = sketch.cranes[index]
+  (east, north) = (x - F64(crane.at.x), y - F64(crane.at.y))
+  radius = east.hypot(north)
+  weakest = min(chart_allows(crane, radius - margin), chart_allows(crane, radius + margin))
+  if load.weight + load.sling_weight > weakest { return true }
+  if height + F64(load.height + load.sling_height) > F64(crane.hook_height) { return true }
+
+  var boom_stops = List<Rect>()
+  for i, other in sketch.cranes {
+    (at, half) = (other.at, other.pedestal_width / 2)
+    base = Rect {
+      west: at.x - half,
+      south: max(at.y - half, 0),
+      east: at.x + half,
+      north: at.y + half,
+    }
+
+    if is_over(load, x, y, base, margin) { return true }
+    if i != index { boom_stops.push(base) }
+  }
+
+  for area in sketch.areas {
+    (top, stops_boom) = match area.kind {
+      :equipment(level) | :landing(level) => (F64(level), level >= crane.hook_height)
+      :zone(zone) => (F64.infinity(), not zone.is_open_to_boom)
+    }
+
+    if height < top and is_over(load, x, y, area.rect, margin) { return true }
+    if stops_boom { boom_stops.push(area.rect) }
+  }
+
+  for part in 0..=60 {
+    (boom_x, boom_y) = (x - east * F64(part) / 60.0, y - north * F64(part) / 60.0)
+    for rect in boom_stops {
+      if F64(rect.west) - margin < boom_x < F64(rect.east) + margin
+          and F64(rect.south) - margin < boom_y < F64(rect.north) + margin {
+        return true
+      }
+    }
+  }
+
+  false
+}
+
+fn rehearse(sketch: Plan, load: Load, stage: Stage) {
+  pivot = sketch.cranes[stage.crane].at
+  first = stage.steps[0]
+  var bearing = F64(first.pose.bearing), radius = F64(first.pose.radius), height = F64(first.height)
+  var visited = List<(F64, F64)>()
+  for step in stage.steps {
+    if step.motion is :hoist(rise) { height += F64(rise) }
+    if step.motion is :set_down { height = F64(step.height) }
+    (swing, reach) = if step.motion is :travel(turn, out) {
+      (F64(turn), F64(out))
+    } else {
+      (0.0, 0.0)
+    }
+
+    for _ in 0..10 {
+      bearing += swing / 10.0
+      radius += reach / 10.0
+      angle = (bearing / 10.0).to_radians()
+      (x, y) = (F64(pivot.x) + radius * angle.sin(), F64(pivot.y) + radius * angle.cos())
+      expect not is_harmful(sketch, load, stage.crane, x, y, height, 0.0)
+      visited.push((x, y))
+    }
+  }
+
+  for point in stage.path {
+    expect visited.any(((x, y)) => (x - F64(point.x)).hypot(y - F64(point.y)) < 1.0)
+  }
+}
+
+test "no route that's shown does harm, and each fault that's shown is real" {
+  set_time_limit(120s)
+  var allowed = 0, handovers = 0, faults = 0
+  for seed in 0..1_500 {
+    sketch = random_sketch(seed)
+    load = sketch.load else panic("it has one")
+    var routes = List<Route>()
+    match review.of(sketch) {
+      :incomplete(_) => panic("it's complete")
+      :allowed(route) => {
+        allowed += 1
+        routes.push(route)
+      }
+      :forbidden(troubles, options) => {
+        routes = options
+        for trouble in troubles {
+          faults += 1
+          (x, y) = (F64(trouble.stretch.from.x), F64(trouble.stretch.from.y))
+          highest = sketch.cranes[0].hook_height - load.height - load.sling_height - load.under_gap
+          height = if trouble.fault is :no_room(_) { 0.0 } else { F64(highest) }
+          expect is_harmful(sketch, load, 0, x, y, height, F64(load.side_gap) + 4.0)
+        }
+      }
+    }
+
+    for route in routes {
+      if route.handover is not none { handovers += 1 }
+      for stage in route.stages { rehearse(sketch, load, stage) }
+    }
+  }
+
+  // The decks have to be varied enough to try everything.
+  expect allowed > 50 and handovers > 50 and faults > 1_000
+}
