@@ -1,8 +1,9 @@
 // Looks for landing areas where one crane can set the load down for another to take over.
 import ./chart
 import ./geometry { Leg, Point, Rect }
-import ./lift { Job }
+import ./lift { Fault, Job }
 import ./load { Load }
+import ./plan { Area }
 
 // A landing area is tried at up to this many spots each way from its middle.
 const spots_each_way = 20
@@ -92,36 +93,39 @@ fn can_carry(job: Job, way: [Point], start: Point?, end: Point?) -> Bool {
   way.size >= 2 and way.first() == start and way.last() == end and job.findings(way).is_empty()
 }
 
-// The first crane can follow the path as far as its point `last_in`, and the second can follow it
-// from `first_out` on.
-type Relay { first: Job, second: Job, path: [Point], last_in: Size, first_out: Size }
+// Tries legs for one crane. Nearby legs tend to fail for the same reason, so it tests the faults
+// that it has met before it goes through the whole deck.
+type Scout { job: Job, suspects: List<Fault> = [] }
+
+fn Scout.is_free(edit self, from: Point, to: Point) -> Bool {
+  leg = Leg { from, to }
+  if @suspects.any(fault => @job.has_fault(leg, fault)) { return false }
+  fault = @job.leg_faults(leg).first() else return true
+  @suspects.push(fault)
+  false
+}
+
+// A spot where the first crane can set the load down, and the last drawn point that it can come
+// from.
+type Drop { spot: Point, last_exit: Size }
+
+// A second crane, which can follow the path from its point `first_entry` on.
+type Taker { crane: Size, first_entry: Size }
 
 fn proposals(first: Job, path: [Point]) -> List<Offer> {
-  last = path.size - 1
-  if not can_stand(first, path[0]) { return [] }
-  var last_in = 0, found = List<Offer>()
-  while last_in + 1 < last and is_free(first, path[last_in], path[last_in + 1]) { last_in += 1 }
+  takers = takers_for(first, path)
+  if takers.is_empty() or not first.end_faults(path[0]).is_empty() { return [] }
+  var giver = Scout { job: first }, reached = 0, found = List<Offer>()
+  while reached + 2 < path.size and giver.is_free(path[reached], path[reached + 1]) { reached += 1 }
 
-  for index in 0..first.cranes.size {
-    second = first.with_crane(index)
-    if index == first.crane_index or not can_stand(second, path[last]) { continue }
-    var first_out = last
-    while first_out > 1 and is_free(second, path[first_out - 1], path[first_out]) { first_out -= 1 }
-
-    relay = Relay { first, second, path, last_in, first_out }
-    for landing in 0..first.areas.size {
-      if relay.best_in(landing) is some(offer) { found.push(offer) }
+  for landing, area in first.areas {
+    drops = drops_in(edit giver, area, path[..reached + 1])
+    for taker in takers {
+      if best_offer(first, taker, path, landing, drops) is some(offer) { found.push(offer) }
     }
   }
 
   found.sorted_by(offer => offer.cost())
-}
-
-fn is_free(job: Job, from: Point, to: Point) -> Bool { job.leg_faults(Leg { from, to }).is_empty() }
-
-// Whether the crane can pick the load up at a point, or set it down there.
-fn can_stand(job: Job, point: Point) -> Bool {
-  is_free(job, point, point) and job.end_faults(point).is_empty()
 }
 
 // Keeping the drawn points matters most, and then the distance.
@@ -129,45 +133,69 @@ fn Offer.cost(self) -> (Int, F64) {
   (@skipped, geometry.length(@way_in) + geometry.length(@way_out))
 }
 
-// Of the spots that keep the most drawn points, returns the nearest to the area's middle.
-fn Relay.best_in(self, landing: Size) -> Offer? {
-  area = @first.areas[landing]
-  :landing(height) = area.kind else return none
-  fewest_skipped = max(@first_out - @last_in - 1, 0)
+fn takers_for(first: Job, path: [Point]) -> List<Taker> {
+  last = path.size - 1
+  var takers = List<Taker>()
+  for crane in 0..first.cranes.size {
+    var scout = Scout { job: first.with_crane(crane) }, first_entry = last
+    if crane == first.crane_index or not scout.is_free(path[last], path[last]) { continue }
+    if not scout.job.end_faults(path[last]).is_empty() { continue }
+    while first_entry > 1 and scout.is_free(path[first_entry - 1], path[first_entry]) {
+      first_entry -= 1
+    }
+
+    takers.push(Taker { crane, first_entry })
+  }
+
+  takers
+}
+
+// `exits` is the part of the path that the first crane can follow.
+fn drops_in(edit giver: Scout, area: Area, exits: [Point]) -> List<Drop> {
+  :landing(height) = area.kind else return []
+  job = giver.job
+  var drops = List<Drop>()
+  for spot in spots(area.rect, job.load) {
+    if not can_hold(job, spot) or lift.resting_height(job.areas, spot) != height { continue }
+    last_exit = exits.find_last_where(exit => giver.is_free(exit, spot)) else continue
+    if job.end_faults(spot).is_empty() { drops.push(Drop { spot, last_exit }) }
+  }
+
+  drops
+}
+
+// Of the drops that keep the most drawn points, chooses the first. If several legs could bend to
+// it, chooses the shortest way.
+fn best_offer(first: Job, taker: Taker, path: [Point], landing: Size, drops: [Drop]) -> Offer? {
+  var giver = Scout { job: first }, second = Scout { job: first.with_crane(taker.crane) }
   var best: Offer? = none
-  for spot in spots(area.rect, @first.load) {
-    if not can_hold(@first, spot) or not can_hold(@second, spot) { continue }
-    if not can_stand(@first, spot) or not can_stand(@second, spot) { continue }
-    if lift.resting_height(@first.areas, spot) != height { continue }
-    offer = @by_way_of(landing, spot) else continue
-    if offer.skipped == fewest_skipped { return offer }
-    if offer.skipped < (best?.skipped else @path.size) { best = offer }
+  for drop in drops {
+    spot = drop.spot
+    if not can_hold(second.job, spot) { continue }
+    to_beat = best?.skipped else path.size
+    if to_beat == 0 { break }
+    for entry in taker.first_entry..min(drop.last_exit + 1 + to_beat, path.size) {
+      if not second.is_free(spot, path[entry]) { continue }
+      exits = path[..min(entry, drop.last_exit + 1)]
+      exit = exits.find_last_where(point => giver.is_free(point, spot)) else continue
+      offer = Offer {
+        landing,
+        second_crane: taker.crane,
+        spot,
+        way_in: path[..exit + 1] + [spot],
+        way_out: [spot] + path[entry..],
+        skipped: entry - exit - 1,
+      }
+
+      is_beaten = best is some(rival) and rival.cost() <= offer.cost()
+      if offer.skipped < to_beat and not is_beaten { best = offer }
+
+      // A later entry would only leave out more.
+      if entry > drop.last_exit { break }
+    }
   }
 
   best
-}
-
-// Chooses the drawn points at which to leave the path for the spot, and to rejoin it.
-fn Relay.by_way_of(self, landing: Size, spot: Point) -> Offer? {
-  var exits = List<Size>(), choices = List<Offer>()
-  for exit in 0..=@last_in {
-    if is_free(@first, @path[exit], spot) { exits.push(exit) }
-  }
-
-  for entry in @first_out..@path.size {
-    exit = exits.last_where(candidate => candidate < entry) else continue
-    if not is_free(@second, spot, @path[entry]) { continue }
-    choices.push(Offer {
-      landing,
-      second_crane: @second.crane_index,
-      spot,
-      way_in: @path[..exit + 1] + [spot],
-      way_out: [spot] + @path[entry..],
-      skipped: entry - exit - 1,
-    })
-  }
-
-  choices.min_by(offer => offer.cost())
 }
 
 // Returns places where the whole load is inside the rectangle, from the middle outward.

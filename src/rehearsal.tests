@@ -3,6 +3,8 @@
 import random
 import ./chart { Chart, Entry }
 import ./geometry { Point, Rect }
+import ./handover
+import ./lift
 import ./load { Facing, Load }
 import ./plan { Area, Crane, Kind, Plan, Zone }
 import ./review { Route, Stage }
@@ -190,4 +192,30 @@ test "no route that's shown does harm, and each fault that's shown is real" {
 
   // The decks have to be varied enough to try everything.
   expect allowed > 50 and handovers > 50 and faults > 1_000
+}
+
+test "the handover search is as good as trying every way through an area's middle" {
+  var tried = 0
+  for seed in 0..3_000 {
+    sketch = random_sketch(seed)
+    path = sketch.path
+    first = review.job_of(sketch) else panic("it's complete")
+    offers = handover.offers(first, path)
+    for landing, area in sketch.areas {
+      spot = area.rect.middle()
+      :landing(height) = area.kind else continue
+      fits = min(area.rect.east - area.rect.west, area.rect.north - area.rect.south) >= 66
+      if not fits or lift.resting_height(sketch.areas, spot) != height { continue }
+      for entry in 1..path.size {
+        for exit in 0..entry {
+          if not first.findings(path[..exit + 1] + [spot]).is_empty() { continue }
+          if not first.with_crane(1).findings([spot] + path[entry..]).is_empty() { continue }
+          tried += 1
+          expect offers.any(offer => offer.landing == landing and offer.skipped <= entry - exit - 1)
+        }
+      }
+    }
+  }
+
+  expect tried > 50
 }
