@@ -68,6 +68,12 @@ fn handovers(first: Job, path: [Point]) -> List<Route> {
   var routes = List<Route>()
   for offer in handover.offers(first, path) {
     second = first.with_crane(offer.second_crane)
+
+    // There's no point in moving the load within its own area for a crane that can do it all.
+    if first.areas[offer.landing].rect.has(path[0]) and second.findings(path).is_empty() {
+      continue
+    }
+
     routes.push(Route {
       stages: [stage(first, offer.way_in), stage(second, offer.way_out)],
       handover: offer,

@@ -36,3 +36,7 @@ test "there's no option for a load that the second crane could carry but the fir
   expect options_for(sketch) == []
   expect options_for(Plan { ..sketch, load: example.pump }) == [[0, 1]]
 }
+
+test "a load isn't handed over where it starts, to a crane that could have picked it up" {
+  expect options_for(Plan { ..example.sketch, path: points([(310, 140), (540, 180)]) }) == [[1]]
+}
