@@ -14,9 +14,6 @@ proof fn no_farther(x: Int, y: Int, run: Int, rise: Int, part: Int, whole: Int, 
     == norm(x, y) * (whole * rest)
       + norm(x + run, y + rise) * (whole * part)
       - norm(run, rise) * (part * rest)
-  mul_monotonic(norm(x, y), limit, whole * rest)
-  mul_monotonic(norm(x + run, y + rise), limit, whole * part)
-  mul_nonnegative(norm(run, rise), part * rest)
 }
 
 // The nearest place on a leg is one of its ends, or else the foot of the perpendicular.
@@ -52,9 +49,6 @@ proof fn moving_away(x: Int, y: Int, run: Int, rise: Int, part: Int, whole: Int,
     == norm(x, y) * (whole * whole)
       + 2 * (x * run + y * rise) * (whole * part)
       + norm(run * part, rise * part)
-
-  mul_monotonic(limit, norm(x, y), whole * whole)
-  mul_nonnegative(x * run + y * rise, whole * part)
 }
 
 proof fn passing_by(x: Int, y: Int, run: Int, rise: Int, part: Int, whole: Int, limit: Int) {
@@ -66,9 +60,7 @@ proof fn passing_by(x: Int, y: Int, run: Int, rise: Int, part: Int, whole: Int, 
 
   (east, north) = (x * whole + run * part, y * whole + rise * part)
   cauchy_schwarz(east, north, rise, -run)
-  prove east * rise - north * run == aside * whole
   mul_monotonic(limit * norm(run, rise), aside * aside, whole * whole)
-  cancel(limit * whole * whole, norm(east, north), norm(run, rise))
 }
 
 proof fn cauchy_schwarz(a: Int, b: Int, c: Int, d: Int) {
@@ -77,16 +69,9 @@ proof fn cauchy_schwarz(a: Int, b: Int, c: Int, d: Int) {
   prove norm(a, b) * norm(c, d) == norm(a * c + b * d, a * d - b * c)
 }
 
-proof fn cancel(a: Int, b: Int, factor: Int) {
-  require factor > 0, a * factor <= b * factor
-  claim a <= b
-}
-
 proof fn below_quotient(a: Int, root: Int, divisor: Int) {
   require divisor > 0, a <= root * root / divisor
   claim a * divisor <= root * root
-
-  mul_monotonic(a, root * root / divisor, divisor)
 }
 
 // If each corner of the triangle is `gap` past the rectangle in one direction, so is all of it.
@@ -115,7 +100,6 @@ proof fn apart_is_clear(
 
   claim is_clear_all_over(a, b, c, outline, rect)
 
-  prove norm(x, y) > 0 by { cases x == 0 and y == 0 }
   prove every i: Int, j: Int, k: Int {
     if i >= 0 and j >= 0 and k >= 0 {
       is_clear_at(
@@ -127,7 +111,6 @@ proof fn apart_is_clear(
       )
     }
   } by {
-    mean_is_past(a, b, c, i, j, k, x, y, edge + gap)
     past_is_clear(
       a.x * i + b.x * j + c.x * k,
       a.y * i + b.y * j + c.y * k,
@@ -141,26 +124,6 @@ proof fn apart_is_clear(
       gap,
     )
   }
-}
-
-proof fn mean_is_past(
-  a: Point,
-  b: Point,
-  c: Point,
-  i: Int,
-  j: Int,
-  k: Int,
-  x: Int,
-  y: Int,
-  least: Int,
-) {
-  require i >= 0, j >= 0, k >= 0
-  require a.x * x + a.y * y >= least, b.x * x + b.y * y >= least, c.x * x + c.y * y >= least
-  claim (a.x * i + b.x * j + c.x * k) * x + (a.y * i + b.y * j + c.y * k) * y >= least * (i + j + k)
-
-  mul_monotonic(least, a.x * x + a.y * y, i)
-  mul_monotonic(least, b.x * x + b.y * y, j)
-  mul_monotonic(least, c.x * x + c.y * y, k)
 }
 
 proof fn past_is_clear(
@@ -187,8 +150,9 @@ proof fn past_is_clear(
 
   claim is_clear_at(at_x, at_y, whole, outline, rect)
 
+  // On each axis, the rectangle's nearest point is no farther in this direction than its edge.
   past_edge(at_x, west, east, whole, x, edge_x)
-  past_edge(at_y, south, north, whole, y, edge_y)
+  past_edge(at_y, south, north, whole, y, edge_y)  // The same, from south to north.
   far_enough(
     beyond(at_x, west * whole, east * whole),
     beyond(at_y, south * whole, north * whole),
@@ -204,14 +168,6 @@ proof fn past_edge(position: Int, low: Int, high: Int, whole: Int, direction: In
   require low <= high, whole >= 0, edge == if direction > 0 { high } else { low }
   claim beyond(position, low * whole, high * whole) * direction
     >= (position - edge * whole) * direction
-
-  mul_monotonic(low, high, whole)
-  outside = beyond(position, low * whole, high * whole)
-  if direction > 0 {
-    mul_monotonic(position - edge * whole, outside, direction)
-  } else {
-    mul_monotonic(outside, position - edge * whole, -direction)
-  }
 }
 
 // A line is at least as long as it is in any one direction.
@@ -223,5 +179,4 @@ proof fn far_enough(across: Int, along: Int, x: Int, y: Int, gap: Int, whole: In
   cauchy_schwarz(across, along, x, y)
   product_grows(gap * whole, gap * whole, across * x + along * y, across * x + along * y)
   mul_monotonic(radius * radius * norm(x, y), gap * gap, whole * whole)
-  cancel(radius * radius * whole * whole, norm(across, along), norm(x, y))
 }

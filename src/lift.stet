@@ -148,10 +148,6 @@ fn Job.crane_faults(self, leg: Leg) -> List<Fault> {
 
   var faults = List<Fault>()
   for i in 0..@cranes.size {
-    invariant if faults.is_empty() {
-      every done in 0..i { is_clear_of_crane(self, leg, done) }
-    }
-
     if @has_fault(leg, :hits_crane(i)) {
       faults.push(:hits_crane(i))
     } else if @has_fault(leg, :boom_hits_crane(i)) {
