@@ -19,3 +19,32 @@
 5. The steps take the load along the path that was checked, and a forbidden lift gets no steps.
 6. What the screen says is about the sketch as it is now, never an earlier one.
 7. A sketch isn't lost without warning.
+
+## Other rules
+- Lengths are typed to 0.1 m and weights to 1 kg. Anything finer is refused, and never rounded.
+- A deck's sides are 1 m to 1,000 m. Radii, heights and a load's sides go up to 200 m, and weights
+  to 100,000 t. The deck can't shrink past what's on it.
+- A chart has at least two entries. Exactly on an entry, that entry's own capacity applies, and a
+  load that equals the capacity is allowed.
+- A crane swings all the way round, and has one hook height for every radius.
+- The path is straight lines, and the load's centre stays over the deck. Its outline may overhang.
+- The load keeps a gap at its side (0.5 m by default) and underneath (1 m). Exactly that gap is
+  enough. The boom keeps the side gap too.
+- A step swings and reaches together, at steady rates. That takes the load up to 0.3 m off the drawn
+  line, which comes out of the side gap, so the gap can't be set lower.
+- The program chooses the heights. Each leg is flown as low as what's under it allows.
+- At each end, the load stands on the highest thing under its centre. Anything higher within its
+  outline and side gap forbids the lift.
+- No load passes over a crane's pedestal, and no boom over another crane's.
+- A raised landing area is an obstacle, like equipment of its height.
+- When a lift is forbidden, the options are another crane alone, and then handovers from the chosen
+  crane. Only if there are none are handovers from other cranes tried. A lift has one handover at
+  most. Looking at an option doesn't change the drawn path.
+- A handover's landing area may be off the path, and has to hold the load's whole outline. The
+  detour keeps as many drawn points as it can, and says how many it leaves out.
+- A landing area is tried on a grid of up to 41 by 41 spots, from its middle outward, so a workable
+  sliver between them can be missed.
+- A load isn't handed over in the area where it starts, to a crane that could do the whole lift.
+- A file that isn't a valid sketch is refused. If something else changes the file while it's open,
+  it isn't overwritten. While saving fails the screen says so, and the sketch is printed at the end.
+- Without a file, `q` asks before it drops changes. Ctrl-C doesn't.
