@@ -47,4 +47,6 @@
 - A load isn't handed over in the area where it starts, to a crane that could do the whole lift.
 - A file that isn't a valid sketch is refused. If something else changes the file while it's open,
   it isn't overwritten. While saving fails the screen says so, and the sketch is printed at the end.
+- With a file, `N` asks before it erases the sketch, and only `y` agrees. Clearing the path or
+  removing a thing doesn't ask, but says how to undo it. Undo lasts until the program ends.
 - Without a file, `q` asks before it drops changes. Ctrl-C doesn't.

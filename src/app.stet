@@ -18,6 +18,9 @@ pub data Question { form: Form, subject: Subject? }
 
 pub type Saving = nowhere | in_file | failing(Text)
 
+// Something that would lose a sketch, and waits for a yes.
+pub type Confirmation = quit | new_deck
+
 pub type App {
   draft: Frozen<Draft>,
   past: List<Frozen<Draft>> = [],
@@ -31,7 +34,7 @@ pub type App {
   pub question: Question? = none,
   pub saving: Saving,
   pub shows_help: Bool = false,
-  pub is_confirming_quit: Bool = false,
+  pub confirming: Confirmation? = none,
   pub notice: Text = "",  // shown until the next key
 }
 
@@ -148,11 +151,27 @@ pub fn App.remove_last_point(edit self) {
   @change(editing.without(@plan(), :point(@plan().path.size - 1)))
 }
 
-pub fn App.clear_path(edit self) { @change(Plan { ..@plan(), path: [] }) }
+pub fn App.clear_path(edit self) {
+  if @plan().path.is_empty() { return @say("There's no path.") }
+  @change(Plan { ..@plan(), path: [] })
+  @say("Cleared the path. Press u to undo.")
+}
+
+// A new deck is saved over the old one, and undo doesn't outlast the program, so this asks first.
+pub fn App.ask_for_new_deck(edit self) {
+  if @plan() == Plan {} { return @say("This deck is already empty.") }
+  if @saving is :nowhere { @clear_deck() } else { @confirming = :new_deck }
+}
 
 pub fn App.clear_deck(edit self) {
   @change(Plan {})
-  @say("This is a new deck. Press u to have the old one back.")
+  @say(
+    if @saving is :nowhere {
+      "This is a new deck. Press u to have the old one back."
+    } else {
+      "A new deck replaces the one in the file. Until you quit, u brings that back."
+    }
+  )
 }
 
 pub fn App.thing_at_cursor(self) -> Thing? { editing.thing_at(@plan(), @cursor) }

@@ -59,13 +59,37 @@ fn field_row(edit field: Field) -> Bool {
   is_done
 }
 
-pub fn quit(edit state: App) {
-  if not state.is_confirming_quit { return }
+pub fn confirmation(edit state: App) {
+  match state.confirming {
+    some(:quit) => quit(edit state)
+    some(:new_deck) => new_deck(edit state)
+    none => {}
+  }
+}
+
+fn quit(edit state: App) {
   ui.dialog("quit", "Quit without saving?", () => {
     ui.text("No file was named at the start, so your changes will be lost.")
     if ui.is_pressed(:char('y'), help: "quit") { ui.quit() }
-    if ui.is_pressed(:escape, help: "stay") or ui.is_pressed(:char('n')) {
-      state.is_confirming_quit = false
+    if ui.is_pressed(:escape, help: "stay") or ui.is_pressed(:char('n')) { state.confirming = none }
+    ui.key_help()
+  })
+}
+
+fn new_deck(edit state: App) {
+  ui.dialog("new deck", "Erase this sketch from its file?", width: width, () => {
+    ui.text(
+      "An empty deck will be saved in its place. To keep both, quit and start with another file name."
+    )
+    if ui.is_pressed(:char('y'), help: "erase") {
+      state.confirming = none
+      state.clear_deck()
+    }
+
+    if ui.is_pressed(:escape, help: "keep")
+        or ui.is_pressed(:char('n'))
+        or ui.is_pressed(:char('q')) {
+      state.confirming = none
     }
 
     ui.key_help()

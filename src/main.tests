@@ -106,3 +106,12 @@ test "of two runs that save one file at once, one is told and the other's sketch
   expect was_saved.count(flag => flag) == 1
   expect saved_sketch() == sketches[if was_saved[0] { 0 } else { 1 }]
 }
+
+test "N and then q leave a saved sketch as it was" {
+  run_as_written()
+  io.save("deck.json", storage.to_json(example.sketch))
+  Stdin.after(1s, "N")
+  Stdin.after(2s, "q")
+  Stdin.after(3s, "q")
+  expect main() == 0 and saved_sketch() == example.sketch
+}

@@ -54,12 +54,12 @@ pub fn show(edit state: App) {
   }
 
   if ui.is_pressed(:char('q')) {
-    if state.would_lose_work() { state.is_confirming_quit = true } else { ui.quit() }
+    if state.would_lose_work() { state.confirming = :quit } else { ui.quit() }
   }
 
   if ui.is_pressed(:char('?')) { state.shows_help = true }
   help.dialog(edit state.shows_help)
-  dialogs.quit(edit state)
+  dialogs.confirmation(edit state)
   dialogs.question(edit state)
 }
 
@@ -131,7 +131,7 @@ fn editing_keys(edit state: App) {
   if ui.is_pressed(:char('i')) { state.add_turn() }
   if ui.is_pressed(:backspace) { state.remove_last_point() }
   if ui.is_pressed(:char('X')) { state.clear_path() }
-  if ui.is_pressed(:char('N')) { state.clear_deck() }
+  if ui.is_pressed(:char('N')) { state.ask_for_new_deck() }
   if ui.is_pressed(:char('m')) { state.start_moving() }
   if ui.is_pressed(:char('x')) or ui.is_pressed(:delete) { state.remove_thing() }
   if ui.is_pressed(:char('c')) { state.ask_for_crane() }

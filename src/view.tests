@@ -1,4 +1,5 @@
 // A Session runs the view with no terminal.
+import ./app { Saving }
 import ./example
 import ./fixtures
 import ./plan { Plan }
@@ -12,8 +13,8 @@ const right = "\x1b[C"
 // The program on a terminal of 80 by 24.
 type Desk { state: App, session: ui.Session }
 
-fn Desk.new(take sketch: Plan) -> Desk {
-  Desk { state: App.new(sketch, :nowhere), session: ui.Session.new((80, 24)) }
+fn Desk.new(take sketch: Plan, take saving: Saving = :nowhere) -> Desk {
+  Desk { state: App.new(sketch, saving), session: ui.Session.new((80, 24)) }
 }
 
 // Types the keys, and returns what the screen then shows.
@@ -164,6 +165,40 @@ test "quitting asks first if there are changes and no file" {
   expect not desk.session.has_quit()
   _ = desk.press("qy")
   expect desk.session.has_quit()
+}
+
+test "N asks before it erases a sketch that has a file, and only y agrees" {
+  var desk = Desk.new(example.sketch, each(Saving.in_file, Saving.failing("the disk is full")))
+  expect desk.press("N").contains("Erase this sketch from its file?")
+  _ = desk.press("NY \r")
+  expect not desk.press(each(escape, "n", "q")).contains("Erase")
+  expect desk.state.plan() == example.sketch and not desk.session.has_quit()
+
+  expect desk.press("Ny")
+    .contains("replaces the one in the file. Until you quit, u brings that back.")
+  expect desk.state.plan() == Plan {}
+  expect desk.press("N").contains("This deck is already empty.")
+  _ = desk.press("u")
+  expect desk.state.plan() == example.sketch
+}
+
+test "without a file N doesn't ask, since q does" {
+  var desk = Desk.new(example.sketch)
+  expect desk.press("N").contains("This is a new deck.") and desk.state.plan() == Plan {}
+  expect desk.press("q").contains("Quit without saving?")
+}
+
+test "no one key takes more than a path point from a saved sketch without saying so" {
+  for key in 1..128 {
+    var desk = Desk.new(example.sketch, :in_file)
+    screen = desk.press("{Char(u8(key))}")
+    (before, after) = (example.sketch, desk.state.plan())
+    expect after.cranes == before.cranes and after.load == before.load
+    expect after.areas.size >= before.areas.size - 1
+    if after.areas != before.areas or after.path.size < before.path.size - 1 {
+      expect screen.contains("Press u to undo.")
+    }
+  }
 }
 
 test "the whole help fits the screen, and closes at Esc" {
