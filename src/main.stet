@@ -11,6 +11,9 @@ import ./example
 import ./storage { SketchFile }
 import ./view
 
+// No other code can touch the file, so nothing gets past the check for somebody else's changes.
+claim never uses files except [storage.open, storage.SketchFile.save]
+
 // Plans a crane lift across an offshore deck. The sketch is saved in FILE as it changes. Without
 // FILE, it opens an example to practise on, and saves nothing. Press ? inside for the keys.
 data Options { file: cli.File? }
@@ -32,7 +35,7 @@ fn practice() -> State {
 
 fn start(path: Path?) -> State {
   file = storage.open(path else return practice())
-  State { app: App.new(file.saved, :in_file), file }
+  State { app: App.new(file.sketch, :in_file), file }
 }
 
 fn save(edit state: State) {
@@ -41,7 +44,12 @@ fn save(edit state: State) {
 
 // A save that fails is shown, and tried again.
 fn autosave(edit state: State) {
-  if state.file is none or not ui.every("save", save_interval) { return }
+  edit file = state.file else return
+
+  // A panic undoes its own event's changes to `state`, but not a write. So what's to be written is
+  // noted in the event that made the change, or it could be taken for somebody else's.
+  file.prepare(state.app.plan())
+  if not ui.every("save", save_interval) { return }
   state.app.saving = :in_file
   save(edit state) catch e { state.app.saving = :failing("{e}") }
 }
@@ -61,7 +69,7 @@ fn run_on_screen(edit state: State) -> ui.Ending {
   ending
 }
 
-fn main() -> u8 {
+pub fn main() -> u8 {
   options = cli.read<Options>("liftplan") catch e { return cli.report(e) }
   var state = start(options.file?.path()) catch e {
     return io.report(1, "liftplan: can't open the sketch: {e}")

@@ -49,7 +49,7 @@ test "it says so if there's no terminal" {
   expect main() == 1 and Log.lines.any(line => line.contains("can't use the terminal"))
 }
 
-fn saved_sketch() -> Plan { storage.open("deck.json").saved }
+fn saved_sketch() -> Plan { storage.open("deck.json").sketch }
 
 test "a sketch is saved however the program ends, and carried on next time" {
   run_as_written()
@@ -114,4 +114,15 @@ test "N and then q leave a saved sketch as it was" {
   Stdin.after(2s, "q")
   Stdin.after(3s, "q")
   expect main() == 0 and saved_sketch() == example.sketch
+}
+
+test "saving carries on once there's room, even if the change has been undone" {
+  var file = storage.open("deck.json")
+  file.save(example.sketch)
+  Fs.free_bytes = 0
+  expect file.save(Plan {}) fails io.Error { reason: :full, .. }
+  Fs.free_bytes = 1_000_000
+  wanted = each(example.sketch, Plan {}, Plan { path: points([(1, 1)]) })
+  file.save(wanted)
+  expect saved_sketch() == wanted
 }

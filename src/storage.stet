@@ -14,31 +14,42 @@ pub Problem is Shown {
   }
 }
 
-// `ours` is what the file may hold if nobody else has touched it. That's more than one thing after
-// a save that failed, since it may still have taken effect.
-pub type SketchFile { path: Path, pub readonly saved: Plan, ours: List<List<u8>?> }
+// `ours` is what the file may hold if nobody else has touched it. That's more than one thing until
+// a save has succeeded, since one that failed may still have taken effect.
+pub type SketchFile { path: Path, pub readonly sketch: Plan, ours: List<List<u8>?> }
 
 // A missing file holds an empty deck, and isn't created until that's changed.
 pub fn open(path: Path) -> SketchFile {
+  claim never uses files except [io.read]
+
   contents = io.read(path) catch io.Error { reason: :missing, .. } {
-    return SketchFile { path, saved: Plan {}, ours: [none] }
+    return SketchFile { path, sketch: Plan {}, ours: [none] }
   }
 
-  saved = json.decode_saved<Plan>(contents)
-  if not saved.deck.rect().has(saved.farthest_corner()) { fail Problem.off_the_deck }
-  SketchFile { path, saved, ours: [contents] }
+  sketch = json.decode_saved<Plan>(contents)
+  if not sketch.deck.rect().has(sketch.farthest_corner()) { fail Problem.off_the_deck }
+  SketchFile { path, sketch, ours: [contents] }
+}
+
+// Notes a sketch that's going to be saved.
+pub fn SketchFile.prepare(edit self, sketch: Plan) {
+  if sketch == @sketch { return }
+  @sketch = sketch
+  @ours.push(copy to_json(sketch).bytes)
 }
 
 pub fn SketchFile.save(edit self, sketch: Plan) {
-  if sketch == @saved and @ours.size == 1 { return }
+  claim never uses files except [io.update]
+
+  @prepare(sketch)
+  if @ours.size == 1 { return }
   contents = copy to_json(sketch).bytes
-  if @ours.last() != some(some(contents)) { @ours.push(contents) }
   io.update(@path, wait: 1s, found => {
     if not @ours.has(found.map(bytes => copy bytes)) { fail Problem.changed_elsewhere }
     contents
   })
 
-  (@saved, @ours) = (sketch, [contents])
+  @ours = [contents]
 }
 
 pub fn to_json(sketch: Plan) -> Text { "{json.encode(sketch)}\n" }
