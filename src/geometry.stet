@@ -118,6 +118,23 @@ pub spec fn is_clear_at(x: Int, y: Int, whole: Int, outline: Outline, rect: Rect
   across * across + along * along >= outline.radius * outline.radius * whole * whole
 }
 
+// The same for a square of this `width` around `centre`, wherever the deck ends. Everything is
+// doubled, so that half of an odd width is exact.
+pub spec fn is_clear_of_square_at(
+  x: Int,
+  y: Int,
+  whole: Int,
+  outline: Outline,
+  centre: Point,
+  width: Int,
+) -> Bool {
+  (to_side, to_end) =
+    ((width + 2 * outline.half_width) * whole, (width + 2 * outline.half_depth) * whole)
+  across = beyond(2 * x, 2 * centre.x * whole - to_side, 2 * centre.x * whole + to_side)
+  along = beyond(2 * y, 2 * centre.y * whole - to_end, 2 * centre.y * whole + to_end)
+  across * across + along * along >= 4 * outline.radius * outline.radius * whole * whole
+}
+
 spec fn beyond(position: Int, low: Int, high: Int) -> Int {
   if position < low { position - low } else if position > high { position - high } else { 0 }
 }
@@ -136,6 +153,37 @@ pub spec fn is_clear_all_over(a: Point, b: Point, c: Point, outline: Outline, re
       )
     }
   }
+}
+
+pub spec fn is_clear_of_square(
+  a: Point,
+  b: Point,
+  c: Point,
+  outline: Outline,
+  centre: Point,
+  width: Int,
+) -> Bool {
+  every i: Int, j: Int, k: Int {
+    if i >= 0 and j >= 0 and k >= 0 {
+      is_clear_of_square_at(
+        a.x * i + b.x * j + c.x * k,
+        a.y * i + b.y * j + c.y * k,
+        i + j + k,
+        outline,
+        centre,
+        width,
+      )
+    }
+  }
+}
+
+// Whether the rectangle holds all of the square that's on the largest deck.
+pub spec fn covers_square(rect: Rect, centre: Point, width: Int) -> Bool {
+  width >= 0
+    and (rect.west == 0 or 2 * (centre.x - rect.west) >= width)
+    and (rect.south == 0 or 2 * (centre.y - rect.south) >= width)
+    and (rect.east == units.max_distance or 2 * (rect.east - centre.x) >= width)
+    and (rect.north == units.max_distance or 2 * (rect.north - centre.y) >= width)
 }
 
 // Whether the outline keeps off the rectangle wherever it's centred in the triangle, which may be

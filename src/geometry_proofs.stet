@@ -180,3 +180,90 @@ proof fn far_enough(across: Int, along: Int, x: Int, y: Int, gap: Int, whole: In
   product_grows(gap * whole, gap * whole, across * x + along * y, across * x + along * y)
   mul_monotonic(radius * radius * norm(x, y), gap * gap, whole * whole)
 }
+
+// What keeps off the part of a square that's on the deck keeps off all of it.
+pub proof fn clear_of_whole_square(
+  a: Point,
+  b: Point,
+  c: Point,
+  outline: Outline,
+  rect: Rect,
+  centre: Point,
+  width: Int,
+) {
+  require covers_square(rect, centre, width)
+  claim if is_clear_all_over(a, b, c, outline, rect) {
+    is_clear_of_square(a, b, c, outline, centre, width)
+  }
+
+  prove every i: Int, j: Int, k: Int {
+    if i >= 0 and j >= 0 and k >= 0 and is_clear_all_over(a, b, c, outline, rect) {
+      is_clear_of_square_at(
+        a.x * i + b.x * j + c.x * k,
+        a.y * i + b.y * j + c.y * k,
+        i + j + k,
+        outline,
+        centre,
+        width,
+      )
+    }
+  } by {
+    mean_is_on_deck(a.x, b.x, c.x, i, j, k)
+    mean_is_on_deck(a.y, b.y, c.y, i, j, k)
+    no_nearer_to_square(
+      a.x * i + b.x * j + c.x * k,
+      i + j + k,
+      rect.west,
+      rect.east,
+      outline.half_width,
+      centre.x,
+      width,
+    )
+    no_nearer_to_square(
+      a.y * i + b.y * j + c.y * k,
+      i + j + k,
+      rect.south,
+      rect.north,
+      outline.half_depth,
+      centre.y,
+      width,
+    )
+    prove is_clear_at(
+      a.x * i + b.x * j + c.x * k,
+      a.y * i + b.y * j + c.y * k,
+      i + j + k,
+      outline,
+      rect,
+    )
+  }
+}
+
+proof fn mean_is_on_deck(a: Distance, b: Distance, c: Distance, i: Int, j: Int, k: Int) {
+  require i >= 0, j >= 0, k >= 0
+  claim 0 <= a * i + b * j + c * k <= units.max_distance * (i + j + k)
+}
+
+// On one axis, a place on the deck is at least as far from the square as from what covers it.
+proof fn no_nearer_to_square(
+  position: Int,
+  whole: Int,
+  low: Int,
+  high: Int,
+  half: Int,
+  centre: Int,
+  width: Int,
+) {
+  spec to_cover = beyond(position, (low - half) * whole, (high + half) * whole)
+  spec to_side = (width + 2 * half) * whole
+  spec to_square = beyond(2 * position, 2 * centre * whole - to_side, 2 * centre * whole + to_side)
+
+  require whole >= 0, half >= 0, width >= 0, low <= high
+  require 0 <= position <= units.max_distance * whole
+  require low == 0 or 2 * (centre - low) >= width
+  require high == units.max_distance or 2 * (high - centre) >= width
+
+  claim to_square * to_square >= 4 * to_cover * to_cover
+
+  prove if to_cover < 0 { to_square <= 2 * to_cover }
+  prove if to_cover > 0 { to_square >= 2 * to_cover }
+}

@@ -47,6 +47,38 @@ fn Job.boom_passes_over(self, leg: Leg, rect: Rect) -> Bool {
   not geometry.clears(@crane().at, leg.from, leg.to, Outline { radius: @load.side_gap }, rect)
 }
 
+fn Job.passes_over_crane(self, leg: Leg, crane: Crane) -> Bool {
+  claim result or load_keeps_off_crane(self, leg, crane)
+
+  pedestal = crane.pedestal()
+  proof geometry.clear_of_whole_square(
+    leg.from,
+    leg.to,
+    leg.to,
+    @load.outline(),
+    pedestal,
+    crane.at,
+    crane.pedestal_width,
+  )
+  @passes_over(leg, pedestal)
+}
+
+fn Job.boom_passes_over_crane(self, leg: Leg, crane: Crane) -> Bool {
+  claim result or boom_keeps_off_crane(self, leg, crane)
+
+  pedestal = crane.pedestal()
+  proof geometry.clear_of_whole_square(
+    @crane().at,
+    leg.from,
+    leg.to,
+    Outline { radius: @load.side_gap },
+    pedestal,
+    crane.at,
+    crane.pedestal_width,
+  )
+  @boom_passes_over(leg, pedestal)
+}
+
 // Returns the chart's least capacity over the part of the leg that the crane can reach.
 pub fn Job.capacity(self, leg: Leg) -> Int? {
   (span, limits) = (@span(leg), @crane().chart)
@@ -88,9 +120,9 @@ pub fn Job.has_fault(self, leg: Leg, fault: Fault) -> Bool {
     :too_heavy => @capacity(leg) is some(most) and @load.gross_weight() > most
     :too_tall => @load.under_gap > @ceiling()
     :hits_area(i) => not @can_clear(@areas[i]) and @passes_over(leg, @areas[i].rect)
-    :hits_crane(i) => @passes_over(leg, @cranes[i].pedestal())
+    :hits_crane(i) => @passes_over_crane(leg, @cranes[i])
     :boom_hits_area(i) => @stops_boom(@areas[i]) and @boom_passes_over(leg, @areas[i].rect)
-    :boom_hits_crane(i) => i != @crane_index and @boom_passes_over(leg, @cranes[i].pedestal())
+    :boom_hits_crane(i) => i != @crane_index and @boom_passes_over_crane(leg, @cranes[i])
     :no_room(i) => @areas[i].top() is some(top)
       and @passes_over(leg, @areas[i].rect)
       and top > resting_height(@areas, leg.from)

@@ -75,6 +75,14 @@ test "another crane is in the way of the load and of the boom" {
   expect found.map(finding => finding.fault) == [:hits_crane(1), :boom_hits_crane(2)]
 }
 
+test "half of a pedestal's width is rounded up" {
+  for (pedestal_width, expected) in [(20, 0), (21, 1)] {
+    cranes = [crane_at(300, 100), Crane { ..crane_at(300, 260), pedestal_width }]
+    found = Job { areas: [], cranes, crane_index: 0, load: crate }.findings(points(across))
+    expect found.count(finding => finding.fault == :hits_crane(1)) == expected
+  }
+}
+
 test "the load needs room beside it at both ends" {
   beside_start = area((140, 200), (160, 240), :equipment(20))
   beside_end = area((440, 200), (460, 240), :equipment(20))

@@ -38,10 +38,27 @@ pub spec fn boom_is_clear_of(job: Job, leg: Leg, area: Area) -> Bool {
   }
 }
 
+// The load keeps off a crane's pedestal, as wide as it was typed.
+pub spec fn load_keeps_off_crane(job: Job, leg: Leg, crane: Crane) -> Bool {
+  geometry.is_clear_of_square(
+    leg.from,
+    leg.to,
+    leg.to,
+    job.load.outline(),
+    crane.at,
+    crane.pedestal_width,
+  )
+}
+
+pub spec fn boom_keeps_off_crane(job: Job, leg: Leg, crane: Crane) -> Bool {
+  (pivot, boom) = (job.cranes[job.crane_index].at, Outline { radius: job.load.side_gap })
+  geometry.is_clear_of_square(pivot, leg.from, leg.to, boom, crane.at, crane.pedestal_width)
+}
+
 pub spec fn is_clear_of_crane(job: Job, leg: Leg, index: Int) -> Bool {
   crane = job.cranes.get(index) else return true
-  load_keeps_off(job, leg, crane.pedestal())
-    and (index == job.crane_index or boom_keeps_off(job, leg, crane.pedestal()))
+  load_keeps_off_crane(job, leg, crane)
+    and (index == job.crane_index or boom_keeps_off_crane(job, leg, crane))
 }
 
 pub spec fn is_safe_leg(job: Job, leg: Leg) -> Bool {

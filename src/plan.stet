@@ -49,9 +49,12 @@ pub fn Deck.nearest_point(self, x: Int, y: Int) -> Point {
   Point { x: x.clamp(0, @width), y: y.clamp(0, @depth) }
 }
 
-// Any part that's west or south of the deck is left out. A load that would hit that part would hit
-// the rest too, since the load's centre stays over the deck.
+// Returns the pedestal's square, with half its width rounded up. Any part that's off the largest
+// deck is left out. A load that would hit that part would hit the rest too, since the load's centre
+// stays over the deck.
 pub fn Crane.pedestal(self) -> Rect {
+  claim geometry.covers_square(result, @at, @pedestal_width)
+
   half = @pedestal_width.ceil_div(2)
   Rect {
     west: max(@at.x - half, 0),
@@ -63,6 +66,11 @@ pub fn Crane.pedestal(self) -> Rect {
 
 // Returns none for a zone, which no height clears.
 pub fn Area.top(self) -> Height? {
+  claim match @kind {
+    :equipment(height) | :landing(height) => result == height
+    :zone(_) => result is none
+  }
+
   match @kind {
     :equipment(height) | :landing(height) => height
     :zone(_) => none
