@@ -25,14 +25,40 @@ pub spec fn is_sound(first: Job, path: [Point], offer: Offer) -> Bool {
   offer.second_crane < first.cranes.size
     and offer.second_crane != first.crane_index
     and first.areas.get(offer.landing) is some(area)
-    and area.kind is :landing(_)
-    and area.rect.has(offer.spot)
+    and area.kind is :landing(height)
+    and holds_load(area.rect, offer.spot, first.load)
+    and lift.resting_height(first.areas, offer.spot) == height
     and offer.way_in.first() == path.first()
     and offer.way_in.last() == offer.spot
     and offer.way_out.first() == offer.spot
     and offer.way_out.last() == path.last()
+    and is_detour_from(path, offer)
     and lift.is_safe_lift(first, offer.way_in)
     and lift.is_safe_lift(Job { ..first, crane_index: offer.second_crane }, offer.way_out)
+}
+
+// The load's whole outline is inside the rectangle, whichever way it may turn.
+pub spec fn holds_load(rect: Rect, spot: Point, load: Load) -> Bool {
+  across = 2 * min(spot.x - rect.west, rect.east - spot.x)
+  along = 2 * min(spot.y - rect.south, rect.north - spot.y)
+  least = min(across, along)
+  match load.facing {
+    :any => least >= 0 and least * least >= load.length * load.length + load.width * load.width
+    :east_west => across >= load.length and along >= load.width
+    :north_south => across >= load.width and along >= load.length
+  }
+}
+
+// Apart from the spot, the two ways are the start and the end of the drawn path, and `skipped` is
+// the number of points between those.
+pub spec fn is_detour_from(path: [Point], offer: Offer) -> Bool {
+  (before, after) = (offer.way_in.size - 1, offer.way_out.size - 1)
+  before >= 1
+    and after >= 1
+    and offer.skipped >= 0
+    and before + offer.skipped + after == path.size
+    and offer.way_in[..before] == path[..before]
+    and offer.way_out[1..] == path[path.size - after..]
 }
 
 // The harm to rule out: a load that's set down where one of the cranes can't lift it.
@@ -77,12 +103,39 @@ fn passes_check(first: Job, path: [Point], offer: Offer) -> Bool {
 
   second = first.with_crane(offer.second_crane)
   first.areas.get(offer.landing) is some(area)
-    and area.kind is :landing(_)
-    and area.rect.has(offer.spot)
+    and area.kind is :landing(height)
+    and fits(area.rect, offer.spot, first.load)
+    and lift.resting_height(first.areas, offer.spot) == height
+    and keeps_to(path, offer)
     and can_hold(first, offer.spot)
     and can_hold(second, offer.spot)
     and can_carry(first, offer.way_in, path.first(), offer.spot)
     and can_carry(second, offer.way_out, offer.spot, path.last())
+}
+
+fn fits(rect: Rect, spot: Point, load: Load) -> Bool {
+  claim if result { holds_load(rect, spot, load) }
+
+  (across, along) = half_sides(load)
+  rect.west + across <= spot.x <= rect.east - across
+    and rect.south + along <= spot.y <= rect.north - along
+}
+
+// Returns how far the load reaches east and north of its centre, without its gap.
+fn half_sides(load: Load) -> (Int, Int) {
+  outline = load.outline()
+  rounding = outline.radius - load.side_gap
+  (outline.half_width + rounding, outline.half_depth + rounding)
+}
+
+fn keeps_to(path: [Point], offer: Offer) -> Bool {
+  claim if result { is_detour_from(path, offer) }
+
+  (exit, entry) = (offer.way_in.size - 2, path.size - offer.way_out.size + 1)
+  0 <= exit < entry < path.size
+    and offer.skipped == entry - exit - 1
+    and offer.way_in[..exit + 1] == path[..exit + 1]
+    and offer.way_out[1..] == path[entry..]
 }
 
 fn can_hold(job: Job, spot: Point) -> Bool {
@@ -200,13 +253,9 @@ fn best_offer(first: Job, taker: Taker, path: [Point], landing: Size, drops: [Dr
 
 // Returns places where the whole load is inside the rectangle, from the middle outward.
 fn spots(rect: Rect, load: Load) -> List<Point> {
-  outline = load.outline()
-  rounding = outline.radius - load.side_gap
-  xs = spread(rect.west + outline.half_width + rounding, rect.east - outline.half_width - rounding)
-  ys = spread(
-    rect.south + outline.half_depth + rounding,
-    rect.north - outline.half_depth - rounding,
-  )
+  (across, along) = half_sides(load)
+  xs = spread(rect.west + across, rect.east - across)
+  ys = spread(rect.south + along, rect.north - along)
   middle = rect.middle()
   xs.flat_map(x => ys.map(y => Point { x, y })).sorted_by(spot => spot.distance(middle))
 }

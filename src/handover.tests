@@ -1,4 +1,5 @@
 import ./fixtures { area, closed_zone, crane_at, crate, points }
+import ./load { Facing }
 import ./plan { Area }
 import ./units { Distance }
 
@@ -42,6 +43,44 @@ test "only a landing area will do, and the whole load has to fit on it" {
   expect offers_for([Area { ..between, kind: :equipment(0) }]) == []
   expect offers_for([area((325, 175), (375, 225), :landing(0))]).size == 1
   expect offers_for([area((325, 175), (374, 225), :landing(0))]) == []
+}
+
+test "a load that's held fits an area of just its own size, the right way round" {
+  along = area((330, 185), (370, 215), :landing(0))
+  across = area((335, 180), (365, 220), :landing(0))
+  for (facing, expected) in [(Facing.east_west, 0), (:north_south, 1)] {
+    found = offers_for([along, across], load: Load { ..crate, facing })
+    expect found.map(offer => offer.landing) == [expected]
+  }
+}
+
+test "the check refuses an offer that's wrong in any one way" {
+  areas = [
+    between,
+    area((326, 160), (390, 240), :landing(0)),
+    area((310, 160), (390, 240), :equipment(0)),
+  ]
+
+  cranes = [crane_at(200, 100), crane_at(500, 100)]
+  first = Job { areas, cranes, crane_index: 0, load: crate }
+  path = points(west_to_east)
+  good = offers(first, path)[0]
+  expect passes_check(first, path, good)
+
+  for bad in [
+    Offer { ..good, landing: 1 },
+    Offer { ..good, landing: 2 },
+    Offer { ..good, second_crane: 0 },
+    Offer { ..good, skipped: 1 },
+    Offer { ..good, way_in: points([(160, 200), (350, 200)]) },
+    Offer { ..good, way_in: points([(150, 200), (250, 250), (350, 200)]) },
+    Offer { ..good, way_out: points([(350, 200), (540, 200)]) },
+  ] {
+    expect not passes_check(first, path, bad)
+  }
+
+  covered = [between, area((310, 160), (390, 240), :equipment(10))]
+  expect not passes_check(Job { ..first, areas: covered }, path, good)
 }
 
 test "the spot moves off the middle to where both cranes can carry the load" {
