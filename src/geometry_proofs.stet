@@ -267,3 +267,17 @@ proof fn no_nearer_to_square(
   prove if to_cover < 0 { to_square <= 2 * to_cover }
   prove if to_cover > 0 { to_square >= 2 * to_cover }
 }
+
+pub proof fn inside_is_not_clear(a: Point, b: Point, c: Point, outline: Outline, rect: Rect) {
+  claim if rect.has(c) { not is_clear_all_over(a, b, c, outline, rect) }
+
+  prove if rect.has(c) {
+    not is_clear_at(
+      a.x * 0 + b.x * 0 + c.x * 1,
+      a.y * 0 + b.y * 0 + c.y * 1,
+      0 + 0 + 1,
+      outline,
+      rect,
+    )
+  }
+}

@@ -2,6 +2,8 @@
 //
 // A swing at a fixed radius is an arc, and the path is made of straight lines. So a step swings and
 // reaches together, and a leg is cut into steps that are short enough to stay on its line.
+part step_rules
+
 import ./geometry { Leg, Point }
 import ./lift { Job }
 import ./load { max_drift }
@@ -22,44 +24,62 @@ pub type Motion =
   | travel(swing: Int, reach: Int)  // to the right and outward if they're positive
   | set_down
 
-// `at`, `pose` and the underside's `height` are where the step ends.
-pub data Step { motion: Motion, at: Point, pose: Pose, height: Int }
+// `at`, `pose` and the underside's `height` are where the step ends. It belongs to the leg that
+// starts at the path's point number `leg`.
+pub data Step { motion: Motion, leg: Size, at: Point, pose: Pose, height: Int }
 
 // A place that needn't be on whole decimetres.
 type Place { x: F64, y: F64 }
 
 pub fn for_lift(job: Job, path: [Point]) -> List<Step> {
   proved require lift.is_safe_lift(job, path)
+  claim are_steps_for(job, path, result)
 
   (start, end) = (path[0], path[path.size - 1])
   var step = Step {
     motion: :hook_on,
+    leg: 0,
     at: start,
     pose: pose_at(job.crane().at, place_on(Leg.at(start), 0.0)),
     height: lift.resting_height(job.areas, start),
   }
 
   var steps: List<Step> = [step]
+  spec first = step
   for i in 1..path.size {
+    invariant steps.size >= 1 and steps[0] == first and steps[steps.size - 1] == step
+    invariant every j in 1..steps.size { leads_on(steps[j - 1], steps[j]) }
+    invariant every j in 1..steps.size { is_in_flight(job, path, steps[j]) }
+    invariant step.leg < i
+    invariant if i > 1 {
+      lift.is_clear_at_height(job, Leg { from: path[i - 2], to: path[i - 1] }, step.height)
+    }
+
     // Each leg's outline covers the point where they meet, so either height is safe there.
     leg = Leg { from: path[i - 1], to: path[i] }
     height = job.travel_height(leg)
     if height != step.height {
-      step = Step { ..step, motion: :hoist(height - step.height), at: leg.from, height }
+      step = Step { ..step, motion: :hoist(height - step.height), leg: i - 1, at: leg.from, height }
       steps.push(step)
     }
 
     for place in stops(job.crane().at, leg, 0.0, 1.0) {
+      invariant steps.size >= 1 and steps[0] == first and steps[steps.size - 1] == step
+      invariant every j in 1..steps.size { leads_on(steps[j - 1], steps[j]) }
+      invariant every j in 1..steps.size { is_in_flight(job, path, steps[j]) }
+      invariant step.leg < i and step.height == height
+
       pose = pose_at(job.crane().at, place)
       if pose == step.pose { continue }
       motion: Motion = :travel(swing_between(step.pose, pose), pose.radius - step.pose.radius)
-      step = Step { motion, at: place.nearest_point(), pose, height }
+      step = Step { motion, leg: i - 1, at: place.nearest_point(), pose, height }
       steps.push(step)
     }
   }
 
+  proof flies_above_its_rest(job, Leg { from: path[path.size - 2], to: end }, step.height)
   height = lift.resting_height(job.areas, end)
-  steps + [Step { ..step, motion: :set_down, at: end, height }]
+  steps + [Step { ..step, motion: :set_down, leg: path.size - 2, at: end, height }]
 }
 
 // Returns where each step ends, between two shares of the leg. The halving ends because rounding a

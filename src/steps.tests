@@ -39,6 +39,14 @@ test "the load goes up before an obstacle and comes down after it" {
   expect steps.map(step => step.pose.radius) == [60, 60, 80, 80, 160, 160, 190, 190]
 }
 
+test "the least change of height between two legs gets its own hoist" {
+  areas = [area((290, 220), (310, 225), :equipment(1))]
+  path = points([(300, 160), (300, 180), (300, 260), (300, 290)])
+  hoists = steps_of(crane_at(300, 100), path, areas).filter(step => step.motion is :hoist(_))
+  expect hoists.map(step => (step.leg, step.motion))
+    == [(0, :hoist(10)), (1, :hoist(1)), (2, :hoist(-1))]
+}
+
 test "a path that goes nowhere lifts the load and puts it back" {
   steps = steps_of(crane_at(300, 100), points([(400, 100), (400, 100)]))
   expect steps.map(step => step.motion) == [:hook_on, :hoist(10), :set_down]
