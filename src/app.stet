@@ -94,6 +94,12 @@ pub fn App.zoom_by(edit self, levels: Int) {
 
 // Returns the route whose steps are shown.
 pub fn App.route(self) -> read Route? {
+  // It's safe for the sketch as it is now, and it's the lift as drawn unless an option was chosen.
+  claim if result is some(route) { review.is_route_for(@plan(), route) }
+  claim if @option is none and result is some(route) {
+    review.is_alone(@plan().lifting_crane, route)
+  }
+
   match @review() {
     :incomplete(_) => none
     :allowed(route) => route

@@ -5,5 +5,6 @@ import ./review { Review }
 pub type Draft { pub readonly plan: Plan, pub readonly review: Review }
   // The review is never stale.
   claim identical(@review, review.of(@plan))
+  claim review.has_right_routes(@plan, @review)
 
 pub fn Draft.new(take sketch: Plan) -> Draft { Draft { review: review.of(sketch), plan: sketch } }

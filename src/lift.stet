@@ -81,6 +81,12 @@ fn Job.boom_passes_over_crane(self, leg: Leg, crane: Crane) -> Bool {
 
 // Returns the chart's least capacity over the part of the leg that the crane can reach.
 pub fn Job.capacity(self, leg: Leg) -> Int? {
+  claim if is_within_chart(self, leg) {
+    result is some(most)
+      and most >= @load.gross_weight()
+      and chart.allows(@crane().chart, @span(leg), most)
+  }
+
   (span, limits) = (@span(leg), @crane().chart)
   (near, far) = (max(span.near, limits.min_radius()), min(span.far, limits.max_radius()))
   if near > far { none } else { limits.capacity(Span { near, far }) }

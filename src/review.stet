@@ -1,5 +1,8 @@
 // Works out all that there is to say about a sketch.
-import ./geometry { Point }
+part review_rules
+
+import ./chart
+import ./geometry { Leg, Point }
 import ./handover { Offer }
 import ./lift { Job }
 import ./plan { Plan }
@@ -31,24 +34,39 @@ pub fn job_of(sketch: Plan) -> Job? {
 }
 
 pub fn of(sketch: Plan) -> Review {
-  claim if result is :allowed(_) {
-    job_of(sketch) is some(job) and lift.is_safe_lift(job, sketch.path)
-  }
+  claim (result is :incomplete(_))
+    == (sketch.cranes.is_empty() or sketch.load is none or sketch.path.size < 2)
+  claim has_right_routes(sketch, result)
 
   if sketch.cranes.is_empty() { return :incomplete(:crane) }
   job = job_of(sketch) else return :incomplete(:load)
   if sketch.path.size < 2 { return :incomplete(:path) }
   findings = job.findings(sketch.path)
-  if findings.is_empty() { return :allowed(Route { stages: [stage(job, sketch.path)] }) }
-  :forbidden(trouble.locate(job, findings), other_routes(job, sketch.path))
+  if findings.is_empty() {
+    route = Route { stages: [stage(job, sketch.path)] }
+    proof route_delivers(sketch, route)
+    return :allowed(route)
+  }
+
+  options = other_routes(job, sketch.path)
+  prove every route in options { delivers(sketch, route) } by { route_delivers(sketch, route) }
+  :forbidden(trouble.locate(job, findings), options)
 }
 
 // A lift with no handover comes first. Handovers that begin with another crane are a last resort.
 fn other_routes(job: Job, path: [Point]) -> List<Route> {
   require path.size >= 2
+  claim every route in result {
+    is_route(job, path, route) and not is_alone(job.crane_index, route)
+  }
 
   var routes = List<Route>()
   for index in 0..job.cranes.size {
+    invariant every route in routes {
+      is_route(job, path, route) and not is_alone(job.crane_index, route)
+    }
+
+    if index == job.crane_index { continue }
     other = job.with_crane(index)
     if other.findings(path).is_empty() { routes.push(Route { stages: [stage(other, path)] }) }
   }
@@ -56,6 +74,10 @@ fn other_routes(job: Job, path: [Point]) -> List<Route> {
   routes.append(handovers(job, path))
   if not routes.is_empty() { return routes }
   for index in 0..job.cranes.size {
+    invariant every route in routes {
+      is_route(job, path, route) and not is_alone(job.crane_index, route)
+    }
+
     if index != job.crane_index { routes.append(handovers(job.with_crane(index), path)) }
   }
 
@@ -64,9 +86,12 @@ fn other_routes(job: Job, path: [Point]) -> List<Route> {
 
 fn handovers(first: Job, path: [Point]) -> List<Route> {
   require path.size >= 2
+  claim every route in result { is_route(first, path, route) and route.handover is not none }
 
   var routes = List<Route>()
   for offer in handover.offers(first, path) {
+    invariant every route in routes { is_route(first, path, route) and route.handover is not none }
+
     second = first.with_crane(offer.second_crane)
 
     // There's no point in moving the load within its own area for a crane that can do it all.
@@ -74,19 +99,45 @@ fn handovers(first: Job, path: [Point]) -> List<Route> {
       continue
     }
 
-    routes.push(Route {
-      stages: [stage(first, offer.way_in), stage(second, offer.way_out)],
-      handover: offer,
-    })
+    routes.push(route_by(first, path, offer))
   }
 
   routes
 }
 
+fn route_by(first: Job, path: [Point], offer: Offer) -> Route {
+  proved require handover.is_sound(first, path, offer) and handover.both_can_carry(first, offer)
+  claim is_route(first, path, result) and result.handover is not none
+
+  second = first.with_crane(offer.second_crane)
+  Route { stages: [stage(first, offer.way_in), stage(second, offer.way_out)], handover: offer }
+}
+
 fn stage(job: Job, path: [Point]) -> Stage {
   proved require lift.is_safe_lift(job, path)
+  claim result.path == path and is_stage_for(job, result)
 
-  capacity = geometry.legs(path).filter_map(leg => job.capacity(leg)).min()
-    else panic("a safe lift is within the chart")
-  Stage { crane: job.crane_index, path, steps: steps.for_lift(job, path), capacity }
+  Stage {
+    crane: job.crane_index,
+    path,
+    steps: steps.for_lift(job, path),
+    capacity: least_capacity(job, path),
+  }
+}
+
+fn least_capacity(job: Job, path: [Point]) -> Int {
+  proved require lift.is_safe_lift(job, path)
+  claim result >= job.load.weight + job.load.sling_weight
+    and is_allowed_all_along(job, path, result)
+
+  var least = Int.max_value()
+  for i in 1..path.size {
+    invariant least >= job.load.weight + job.load.sling_weight
+    invariant is_allowed_all_along(job, path[..i], least)
+
+    leg = Leg { from: path[i - 1], to: path[i] }
+    least = min(least, job.capacity(leg) else panic("a safe lift is within the chart"))
+  }
+
+  least
 }

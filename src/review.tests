@@ -1,6 +1,8 @@
+import ./chart { Chart, Entry }
 import ./example
-import ./fixtures { points }
+import ./fixtures { crane_at, points }
 import ./load { Load }
+import ./plan { Crane }
 
 // Returns the cranes of each option.
 fn options_for(sketch: Plan) -> List<List<Size>> {
@@ -39,4 +41,25 @@ test "there's no option for a load that the second crane could carry but the fir
 
 test "a load isn't handed over where it starts, to a crane that could have picked it up" {
   expect options_for(Plan { ..example.sketch, path: points([(310, 140), (540, 180)]) }) == [[1]]
+}
+
+test "another crane alone comes first, and handovers from other cranes only as a last resort" {
+  entries: List<Entry> = [
+    Entry { radius: 50, capacity: 9_000 },
+    Entry { radius: 400, capacity: 9_000 },
+  ]
+  sketch = Plan {
+    cranes: [
+      crane_at(200, 100),
+      crane_at(500, 100),
+      Crane { ..crane_at(350, 20), chart: Chart { entries } },
+    ],
+    areas: [fixtures.area((310, 160), (390, 240), :landing(0))],
+    load: fixtures.crate,
+    path: points([(150, 200), (550, 200)]),
+  }
+
+  expect options_for(sketch) == [[2], [0, 1], [0, 2]]
+  expect options_for(Plan { ..sketch, lifting_crane: 1 }) == [[2]]
+  expect options_for(Plan { ..sketch, cranes: sketch.cranes[..2], lifting_crane: 1 }) == [[0, 1]]
 }
