@@ -1,12 +1,15 @@
-// Rehearses lifts on random decks. A model crane follows each step's motion, and is watched for
+// Rehearses lifts on random decks. A model crane follows each step's words, and is watched for
 // every harm. It's written from the specification, and shares none of the program's checks.
 import random
+import ./app { App }
 import ./chart { Chart, Entry }
 import ./geometry { Point, Rect }
 import ./handover
 import ./lift
 import ./load { Facing, Load }
+import ./order_reader { heading_in, order_in }
 import ./plan { Area, Crane, Kind, Plan, Zone }
+import ./report { Item }
 import ./review { Route, Stage }
 
 fn random_point(edit rng: random.Rng) -> Point { Point { x: rng.below(601), y: rng.below(401) } }
@@ -20,7 +23,7 @@ fn random_crane(edit rng: random.Rng, x: Int) -> Crane {
 
   at = Point { x, y: rng.below(401) }
   Crane {
-    name: "",
+    name: "Crane{x}",
     at,
     pedestal_width: 20,
     hook_height: 120 + rng.below(100),
@@ -31,7 +34,7 @@ fn random_crane(edit rng: random.Rng, x: Int) -> Crane {
 fn random_area(edit rng: random.Rng, kind: Kind, side: Int) -> Area {
   corner = random_point(edit rng)
   opposite = Point { x: corner.x + side + rng.below(50), y: corner.y + side + rng.below(50) }
-  Area { name: "", rect: Rect.between(corner, opposite), kind }
+  Area { name: "Area{corner.x}/{corner.y}", rect: Rect.between(corner, opposite), kind }
 }
 
 fn random_sketch(seed: Int) -> Plan {
@@ -130,33 +133,104 @@ fn is_harmful(
   false
 }
 
-fn rehearse(sketch: Plan, load: Load, stage: Stage) {
-  pivot = sketch.cranes[stage.crane].at
-  first = stage.steps[0]
-  var bearing = F64(first.pose.bearing), radius = F64(first.pose.radius), height = F64(first.height)
-  var visited = List<(F64, F64)>()
-  for step in stage.steps {
-    if step.motion is :hoist(rise) { height += F64(rise) }
-    if step.motion is :set_down { height = F64(step.height) }
-    (swing, reach) = if step.motion is :travel(turn, out) {
-      (F64(turn), F64(out))
-    } else {
-      (0.0, 0.0)
-    }
-
-    for _ in 0..10 {
-      bearing += swing / 10.0
-      radius += reach / 10.0
-      angle = (bearing / 10.0).to_radians()
-      (x, y) = (F64(pivot.x) + radius * angle.sin(), F64(pivot.y) + radius * angle.cos())
-      expect not is_harmful(sketch, load, stage.crane, x, y, height, 0.0)
-      visited.push((x, y))
+// Whether a surface of this name and height is the highest thing under a point.
+fn is_surface(sketch: Plan, point: Point, name: Str, height: Int) -> Bool {
+  var under: List<(Text, Int)> = [("deck", 0)]
+  for area in sketch.areas {
+    :equipment(top) | :landing(top) = area.kind else continue
+    rect = area.rect
+    if rect.west <= point.x <= rect.east and rect.south <= point.y <= rect.north {
+      under.push((area.name, top))
     }
   }
 
-  for point in stage.path {
-    expect visited.any(((x, y)) => (x - F64(point.x)).hypot(y - F64(point.y)) < 1.0)
+  under.has((name, height)) and under.all(((_, top)) => top <= height)
+}
+
+// The model crane's dials.
+type Rig { pivot: Point, bearing: Int, radius: Int, height: Int }
+
+// Returns where the hook is, `share` of the way through a swing and a reach.
+fn Rig.hook(self, swing: Int = 0, reach: Int = 0, share: F64 = 0.0) -> (F64, F64) {
+  angle = ((F64(@bearing) + share * F64(swing)) / 10.0).to_radians()
+  radius = F64(@radius) + share * F64(reach)
+  (F64(@pivot.x) + radius * angle.sin(), F64(@pivot.y) + radius * angle.cos())
+}
+
+fn Rig.is_at(self, point: Point) -> Bool {
+  (x, y) = @hook()
+  (x - F64(point.x)).hypot(y - F64(point.y)) < 1.0
+}
+
+// Works a crane from the words of one stage. The stage itself only says where they should lead.
+fn rehearse(sketch: Plan, load: Load, stage: Stage, items: [Item]) {
+  heading = heading_in(items[0])
+  index = sketch.cranes.find_where(crane => crane.name == heading.crane) else panic("no such crane")
+  crane = sketch.cranes[index]
+  expect heading.tonnes == F64(load.weight + load.sling_weight) / 1000.0
+
+  :hook_on(bearing, radius, height, surface) = order_in(items[0]) else panic("it isn't hooked on")
+  var rig = Rig { pivot: crane.at, bearing, radius, height }, reached = 0
+  expect rig.is_at(stage.path[0]) and is_surface(sketch, stage.path[0], surface, height)
+
+  for i, item in items {
+    var swing = 0, reach = 0
+    match order_in(item) {
+      :hook_on(_, _, _, _) => expect i == 0
+      :hoist(move) => {
+        rig.height += move.change
+        expect rig.height == move.to
+      }
+      :travel(turn, out) => {
+        (swing, reach) = (turn?.change else 0, out?.change else 0)
+        expect (rig.bearing + swing).floor_mod(3_600) == (turn?.to else rig.bearing)
+        expect rig.radius + reach == (out?.to else rig.radius)
+      }
+      :set_down(level, name) => {
+        expect i == items.size - 1 and level < rig.height
+        expect is_surface(sketch, stage.path[stage.path.size - 1], name, level)
+        rig.height = level
+      }
+    }
+
+    for part in 1..=10 {
+      (x, y) = rig.hook(swing, reach, F64(part) / 10.0)
+      expect not is_harmful(sketch, load, index, x, y, F64(rig.height), 0.0)
+      allowed = chart_allows(crane, (x - F64(crane.at.x)).hypot(y - F64(crane.at.y)))
+      expect heading.tonnes <= heading.tonnes_allowed <= F64(allowed) / 1000.0
+    }
+
+    (rig.bearing, rig.radius) = ((rig.bearing + swing).floor_mod(3_600), rig.radius + reach)
+    while reached < stage.path.size and rig.is_at(stage.path[reached]) { reached += 1 }
+
+    // The map shows this crane, with the load here.
+    expect item.crane == index and item.at.distance(nearest_point(rig.hook())) < 1.5
   }
+
+  expect reached == stage.path.size and rig.is_at(stage.path[reached - 1])
+  expect order_in(items[items.size - 1]) is :set_down(_, _)
+}
+
+fn nearest_point(place: (F64, F64)) -> Point {
+  Point {
+    x: place.0.round().to_int_clamped(0, 10_000),
+    y: place.1.round().to_int_clamped(0, 10_000),
+  }
+}
+
+// Rehearses the route that's on the screen.
+fn rehearse_route(state: App, load: Load) {
+  route = state.route() else panic("no route is shown")
+  items = state.items()
+  expect items.map(item => item.tag) == List.filled_by(items.size, i => "{i + 1}")
+
+  var first = 0
+  for stage in route.stages {
+    rehearse(state.plan(), load, stage, items[first..first + stage.steps.size])
+    first += stage.steps.size
+  }
+
+  expect first == items.size
 }
 
 test "no route that's shown does harm, and each fault that's shown is real" {
@@ -165,15 +239,15 @@ test "no route that's shown does harm, and each fault that's shown is real" {
   for seed in 0..1_500 {
     sketch = random_sketch(seed)
     load = sketch.load else panic("it has one")
-    var routes = List<Route>()
-    match review.of(sketch) {
+    var state = App.new(sketch, :nowhere)
+    match copy state.review() {
       :incomplete(_) => panic("it's complete")
-      :allowed(route) => {
+      :allowed(_) => {
         allowed += 1
-        routes.push(route)
+        rehearse_route(state, load)
       }
       :forbidden(troubles, options) => {
-        routes = options
+        expect state.route() is none and not troubles.is_empty()
         for trouble in troubles {
           faults += 1
           (x, y) = (F64(trouble.stretch.from.x), F64(trouble.stretch.from.y))
@@ -181,12 +255,14 @@ test "no route that's shown does harm, and each fault that's shown is real" {
           height = if trouble.fault is :no_room(_) { 0.0 } else { F64(highest) }
           expect is_harmful(sketch, load, 0, x, y, height, F64(load.side_gap) + 4.0)
         }
-      }
-    }
 
-    for route in routes {
-      if route.handover is not none { handovers += 1 }
-      for stage in route.stages { rehearse(sketch, load, stage) }
+        for route in options {
+          if route.handover is not none { handovers += 1 }
+          state.next_option()
+          expect state.route() == route
+          rehearse_route(state, load)
+        }
+      }
     }
   }
 
