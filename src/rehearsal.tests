@@ -1,65 +1,15 @@
 // Rehearses lifts on random decks. A model crane follows each step's words, and is watched for
 // every harm. It's written from the specification, and shares none of the program's checks.
-import random
 import ./app { App }
-import ./chart { Chart, Entry }
 import ./geometry { Point, Rect }
 import ./handover
 import ./lift
-import ./load { Facing, Load }
+import ./load { Load }
 import ./order_reader { heading_in, order_in }
-import ./plan { Area, Crane, Kind, Plan, Zone }
+import ./plan { Crane, Plan }
+import ./random_decks { random_sketch }
 import ./report { Item }
-import ./review { Route, Stage }
-
-fn random_point(edit rng: random.Rng) -> Point { Point { x: rng.below(601), y: rng.below(401) } }
-
-fn random_crane(edit rng: random.Rng, x: Int) -> Crane {
-  var entries = List<Entry>(), radius = 20 + rng.below(30)
-  for i in 0..4 {
-    entries.push(Entry { radius, capacity: 14_000 - 2_500 * i + rng.below(5_000) })
-    radius += 60 + rng.below(100)
-  }
-
-  at = Point { x, y: rng.below(401) }
-  Crane {
-    name: "Crane{x}",
-    at,
-    pedestal_width: 20,
-    hook_height: 120 + rng.below(100),
-    chart: Chart { entries },
-  }
-}
-
-fn random_area(edit rng: random.Rng, kind: Kind, side: Int) -> Area {
-  corner = random_point(edit rng)
-  opposite = Point { x: corner.x + side + rng.below(50), y: corner.y + side + rng.below(50) }
-  Area { name: "Area{corner.x}/{corner.y}", rect: Rect.between(corner, opposite), kind }
-}
-
-fn random_sketch(seed: Int) -> Plan {
-  var rng = random.new(u64(seed)), areas = List<Area>()
-  for _ in 0..3 {
-    areas.push(random_area(edit rng, :landing(rng.below(30)), 60))
-    areas.push(random_area(edit rng, :equipment(rng.below(180)), 0))
-  }
-
-  areas.push(random_area(edit rng, :zone(Zone { is_open_to_boom: rng.below(2) == 0 }), 0))
-  load = Load {
-    weight: 5_000 + rng.below(4_000),
-    sling_weight: rng.below(2_000),
-    length: 1 + rng.below(60),
-    width: 1 + rng.below(20),
-    height: 20,
-    sling_height: 20,
-    facing: Facing.all[rng.below(3)],
-    side_gap: 3 + rng.below(3),
-    under_gap: 5,
-  }
-
-  cranes: List<Crane> = [random_crane(edit rng, 120), random_crane(edit rng, 480)]
-  Plan { cranes, areas, load, path: List.filled_by(2 + rng.below(2), _ => random_point(edit rng)) }
-}
+import ./review { Stage }
 
 fn chart_allows(crane: Crane, radius: F64) -> Int {
   inner = crane.chart.entries.last_where(entry => F64(entry.radius) <= radius + 1e-6) else return 0
@@ -67,70 +17,102 @@ fn chart_allows(crane: Crane, radius: F64) -> Int {
   min(inner.capacity, outer.capacity)
 }
 
-// Whether any of the load is over the rectangle, or within `margin` of it.
-fn is_over(load: Load, x: F64, y: F64, rect: Rect, margin: F64 = 0.0) -> Bool {
-  across = max(max(F64(rect.west) - x, x - F64(rect.east)), 0.0)
-  along = max(max(F64(rect.south) - y, y - F64(rect.north)), 0.0)
-  (half_length, half_width) = (F64(load.length) / 2.0, F64(load.width) / 2.0)
-  match load.facing {
-    :any => across.hypot(along) < half_length.hypot(half_width) + margin
-    :east_west => across < half_length + margin and along < half_width + margin
-    :north_south => across < half_width + margin and along < half_length + margin
+// Something's place on the deck, by its middle and half of each side.
+type Footprint { x: F64, y: F64, half_width: F64, half_depth: F64 }
+
+fn footprint(rect: Rect) -> Footprint {
+  Footprint {
+    x: F64(rect.west + rect.east) / 2.0,
+    y: F64(rect.south + rect.north) / 2.0,
+    half_width: F64(rect.east - rect.west) / 2.0,
+    half_depth: F64(rect.north - rect.south) / 2.0,
   }
 }
 
-// Whether anything is wrong with the load's underside at this place and height, or within `margin`.
+// Returns the distance to a rectangle around (x, y), which is negative if they overlap.
+fn Footprint.gap_to(self, x: F64, y: F64, half_width: F64 = 0.0, half_depth: F64 = 0.0) -> F64 {
+  across = (x - @x).abs() - @half_width - half_width
+  along = (y - @y).abs() - @half_depth - half_depth
+  if across > 0.0 and along > 0.0 { across.hypot(along) } else { max(across, along) }
+}
+
+fn Footprint.gap_to_load(self, load: Load, x: F64, y: F64) -> F64 {
+  (half_length, half_width) = (F64(load.length) / 2.0, F64(load.width) / 2.0)
+  match load.facing {
+    :any => @gap_to(x, y) - half_length.hypot(half_width)
+    :east_west => @gap_to(x, y, half_length, half_width)
+    :north_south => @gap_to(x, y, half_width, half_length)
+  }
+}
+
+// How much has to be left free: of the radius, beside the load and the boom, and under the load.
+type Margins { radius: F64 = 0.0, side: F64 = 0.0, under: Int = 0 }
+
+// Whether anything is wrong with the load's underside at this place and height.
 fn is_harmful(
   sketch: Plan,
   load: Load,
   index: Size,
   x: F64,
   y: F64,
-  height: F64,
-  margin: F64,
+  height: Int,
+  margins: Margins,
 ) -> Bool {
   crane = sketch.cranes[index]
   (east, north) = (x - F64(crane.at.x), y - F64(crane.at.y))
   radius = east.hypot(north)
-  weakest = min(chart_allows(crane, radius - margin), chart_allows(crane, radius + margin))
+  weakest =
+    min(chart_allows(crane, radius - margins.radius), chart_allows(crane, radius + margins.radius))
   if load.weight + load.sling_weight > weakest { return true }
-  if height + F64(load.height + load.sling_height) > F64(crane.hook_height) { return true }
+  if height < margins.under or height + load.height + load.sling_height > crane.hook_height {
+    return true
+  }
 
-  var boom_stops = List<Rect>()
+  side = margins.side - 1e-6
+  var boom_stops = List<Footprint>()
   for i, other in sketch.cranes {
-    (at, half) = (other.at, other.pedestal_width / 2)
-    base = Rect {
-      west: at.x - half,
-      south: max(at.y - half, 0),
-      east: at.x + half,
-      north: at.y + half,
-    }
-
-    if is_over(load, x, y, base, margin) { return true }
+    half = F64(other.pedestal_width) / 2.0
+    base = Footprint { x: F64(other.at.x), y: F64(other.at.y), half_width: half, half_depth: half }
+    if base.gap_to_load(load, x, y) < side { return true }
     if i != index { boom_stops.push(base) }
   }
 
   for area in sketch.areas {
-    (top, stops_boom) = match area.kind {
-      :equipment(level) | :landing(level) => (F64(level), level >= crane.hook_height)
-      :zone(zone) => (F64.infinity(), not zone.is_open_to_boom)
+    (stops_load, stops_boom) = match area.kind {
+      :equipment(top) | :landing(top) => (height < top + margins.under, top >= crane.hook_height)
+      :zone(zone) => (true, not zone.is_open_to_boom)
     }
 
-    if height < top and is_over(load, x, y, area.rect, margin) { return true }
-    if stops_boom { boom_stops.push(area.rect) }
+    if stops_load and footprint(area.rect).gap_to_load(load, x, y) < side { return true }
+    if stops_boom { boom_stops.push(footprint(area.rect)) }
   }
 
   for part in 0..=60 {
     (boom_x, boom_y) = (x - east * F64(part) / 60.0, y - north * F64(part) / 60.0)
-    for rect in boom_stops {
-      if F64(rect.west) - margin < boom_x < F64(rect.east) + margin
-          and F64(rect.south) - margin < boom_y < F64(rect.north) + margin {
-        return true
-      }
-    }
+    if boom_stops.any(stop => stop.gap_to(boom_x, boom_y) < side) { return true }
   }
 
   false
+}
+
+fn distance_to_line(x: F64, y: F64, from: Point, to: Point) -> F64 {
+  (east, north) = (x - F64(from.x), y - F64(from.y))
+  (run, rise) = (F64(to.x - from.x), F64(to.y - from.y))
+  share = ((east * run + north * rise) / max(run * run + rise * rise, 1.0)).clamp(0.0, 1.0)
+  (east - share * run).hypot(north - share * rise)
+}
+
+fn holds_whole_load(rect: Rect, spot: Point, load: Load) -> Bool {
+  (length, width) = (F64(load.length), F64(load.width))
+  (across, along) = match load.facing {
+    :any => (length.hypot(width), length.hypot(width))
+    :east_west => (length, width)
+    :north_south => (width, length)
+  }
+
+  area = footprint(rect)
+  (F64(spot.x) - area.x).abs() + across / 2.0 <= area.half_width
+    and (F64(spot.y) - area.y).abs() + along / 2.0 <= area.half_depth
 }
 
 // Whether a surface of this name and height is the highest thing under a point.
@@ -193,9 +175,25 @@ fn rehearse(sketch: Plan, load: Load, stage: Stage, items: [Item]) {
       }
     }
 
-    for part in 1..=10 {
+    // The load is meant to be at one end of a leg while it rests, and anywhere on it in flight.
+    leg = stage.steps[i].leg
+    (from, to, under) = if i == 0 {
+      (stage.path[leg], stage.path[leg], 0)
+    } else if i == items.size - 1 {
+      (stage.path[leg + 1], stage.path[leg + 1], 0)
+    } else {
+      (stage.path[leg], stage.path[leg + 1], load.under_gap)
+    }
+
+    for part in 0..=10 {
       (x, y) = rig.hook(swing, reach, F64(part) / 10.0)
-      expect not is_harmful(sketch, load, index, x, y, F64(rig.height), 0.0)
+
+      // Straying from the line is all that may come out of the gap at the side.
+      drift = distance_to_line(x, y, from, to)
+      expect drift <= 3.0
+      margins = Margins { side: F64(load.side_gap) - drift, under }
+      expect not is_harmful(sketch, load, index, x, y, rig.height, margins)
+
       allowed = chart_allows(crane, (x - F64(crane.at.x)).hypot(y - F64(crane.at.y)))
       expect heading.tonnes <= heading.tonnes_allowed <= F64(allowed) / 1000.0
     }
@@ -231,12 +229,15 @@ fn rehearse_route(state: App, load: Load) {
   }
 
   expect first == items.size
+  if route.handover is some(offer) {
+    expect holds_whole_load(state.plan().areas[offer.landing].rect, offer.spot, load)
+  }
 }
 
 test "no route that's shown does harm, and each fault that's shown is real" {
   set_time_limit(120s)
   var allowed = 0, handovers = 0, faults = 0
-  for seed in 0..1_500 {
+  for seed in 0..3_000 {
     sketch = random_sketch(seed)
     load = sketch.load else panic("it has one")
     var state = App.new(sketch, :nowhere)
@@ -251,9 +252,11 @@ test "no route that's shown does harm, and each fault that's shown is real" {
         for trouble in troubles {
           faults += 1
           (x, y) = (F64(trouble.stretch.from.x), F64(trouble.stretch.from.y))
-          highest = sketch.cranes[0].hook_height - load.height - load.sling_height - load.under_gap
-          height = if trouble.fault is :no_room(_) { 0.0 } else { F64(highest) }
-          expect is_harmful(sketch, load, 0, x, y, height, F64(load.side_gap) + 4.0)
+          index = sketch.lifting_crane
+          highest = sketch.cranes[index].hook_height - load.height - load.sling_height
+          height = if trouble.fault is :no_room(_) { load.under_gap } else { highest }
+          margins = Margins { radius: 1.0, side: F64(load.side_gap) + 4.0, under: load.under_gap }
+          expect is_harmful(sketch, load, index, x, y, height, margins)
         }
 
         for route in options {
@@ -285,7 +288,12 @@ test "the handover search is as good as trying every way through an area's middl
       for entry in 1..path.size {
         for exit in 0..entry {
           if not first.findings(path[..exit + 1] + [spot]).is_empty() { continue }
-          if not first.with_crane(1).findings([spot] + path[entry..]).is_empty() { continue }
+          if not first.with_crane(1 - first.crane_index)
+              .findings([spot] + path[entry..])
+              .is_empty() {
+            continue
+          }
+
           tried += 1
           expect offers.any(offer => offer.landing == landing and offer.skipped <= entry - exit - 1)
         }

@@ -1,0 +1,56 @@
+// Makes up decks of two cranes and seven areas, with a load and a path.
+import random
+import ./chart { Chart, Entry }
+import ./geometry { Point, Rect }
+import ./load { Facing, Load }
+import ./plan { Area, Crane, Kind, Plan, Zone }
+
+fn random_point(edit rng: random.Rng) -> Point { Point { x: rng.below(601), y: rng.below(401) } }
+
+fn random_crane(edit rng: random.Rng, x: Int) -> Crane {
+  var entries = List<Entry>(), radius = 20 + rng.below(30)
+  for i in 0..4 {
+    entries.push(Entry { radius, capacity: 14_000 - 2_500 * i + rng.below(5_000) })
+    radius += 60 + rng.below(100)
+  }
+
+  at = Point { x, y: rng.below(401) }
+  Crane {
+    name: "Crane{x}",
+    at,
+    pedestal_width: 10 + rng.below(25),
+    hook_height: 120 + rng.below(100),
+    chart: Chart { entries },
+  }
+}
+
+fn random_area(edit rng: random.Rng, kind: Kind, side: Int) -> Area {
+  corner = random_point(edit rng)
+  opposite = Point { x: corner.x + side + rng.below(50), y: corner.y + side + rng.below(50) }
+  Area { name: "Area{corner.x}/{corner.y}", rect: Rect.between(corner, opposite), kind }
+}
+
+pub fn random_sketch(seed: Int) -> Plan {
+  var rng = random.new(u64(seed)), areas = List<Area>()
+  for _ in 0..3 {
+    areas.push(random_area(edit rng, :landing(rng.below(30)), 60))
+    areas.push(random_area(edit rng, :equipment(rng.below(180)), 0))
+  }
+
+  areas.push(random_area(edit rng, :zone(Zone { is_open_to_boom: rng.below(2) == 0 }), 0))
+  load = Load {
+    weight: 5_000 + rng.below(4_000),
+    sling_weight: rng.below(2_000),
+    length: 1 + rng.below(60),
+    width: 1 + rng.below(20),
+    height: 20,
+    sling_height: 20,
+    facing: Facing.all[rng.below(3)],
+    side_gap: 3 + rng.below(8),
+    under_gap: 1 + rng.below(12),
+  }
+
+  cranes: List<Crane> = [random_crane(edit rng, 120), random_crane(edit rng, 480)]
+  path = List.filled_by(2 + rng.below(3), _ => random_point(edit rng))
+  Plan { cranes, areas, load, path, lifting_crane: rng.below(2) }
+}
