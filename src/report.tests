@@ -1,4 +1,7 @@
-import ./fixtures { area, crane_at, crate, points }
+import ./example
+import ./fixtures { area, closed_zone, crane_at, crate, points }
+import ./load { Load }
+import ./plan { Area, Crane }
 import ./steps { Motion, Pose }
 
 fn words_for(motion: Motion) -> List<Text> {
@@ -19,4 +22,67 @@ test words_for {
   :travel(123, -45) => ["Swing right 12.3° to 90.5°", "and reach in 4.5 m to 10.0 m"]
   :travel(-123, 45) => ["Swing left 12.3° to 90.5°", "and reach out 4.5 m to 10.0 m"]
   :set_down         => ["Hoist down to 2.5 m", "Unhook on Area 390"]
+}
+
+// A crane at 30 E 10 N carries the load east along 22 N, from 18 E to 42 E.
+const lift_past = Plan {
+  cranes: [crane_at(300, 100)],
+  load: crate,
+  path: points([(180, 220), (420, 220)]),
+}
+
+// Returns each fault's letter and its first line.
+fn faults_in(sketch: Plan) -> List<Text> {
+  job = review.job_of(sketch) else panic("it's complete")
+  :forbidden(troubles, _) = review.of(sketch) else return []
+  trouble_items(job, troubles).map(item => "{item.tag} {item.lines[0]}")
+}
+
+fn faults_with(obstacle: Area) -> List<Text> { faults_in(Plan { ..lift_past, areas: [obstacle] }) }
+
+test "a fault of reach or weight gives the figure and the limit" {
+  expect faults_in(Plan { ..lift_past, path: points([(300, 145), (300, 200)]) })
+    == ["R Too near: 4.5 m, but the chart starts at 5.0 m."]
+  expect faults_in(Plan { ..lift_past, path: points([(300, 200), (300, 420)]) }) == [
+    "W Too heavy: 8 t with slings, but the chart allows 4 t.",
+    "R Out of reach: 32.0 m, but the chart ends at 30.0 m.",
+  ]
+}
+
+test "a fault of height says how high the hook would have to go" {
+  expect faults_in(Plan { ..lift_past, load: Load { ..crate, height: 161 } })
+    == ["H Too high: clearing the deck needs the hook at 20.1 m, but it stops at 20.0 m."]
+  expect faults_with(area((290, 200), (310, 240), :equipment(141)))
+    == ["X Too high: clearing Area 290 needs the hook at 20.1 m, but it stops at 20.0 m."]
+}
+
+test "a fault names what's in the way, and whether of the load or of the boom" {
+  expect faults_with(area((290, 240), (310, 260), closed_zone))
+    == ["X No-go zone: the load passes over Area 290."]
+  expect faults_with(area((295, 150), (305, 160), closed_zone))
+    == ["B No-go zone: the boom passes over Area 295."]
+  expect faults_with(area((295, 150), (305, 160), :equipment(200))) == ["B The boom hits Area 295."]
+  expect faults_with(area((140, 200), (160, 240), :equipment(20)))
+    == ["X No room for the load to stand: Area 140 is in the way."]
+  expect faults_in(Plan { ..lift_past, cranes: lift_past.cranes + [crane_at(310, 250)] })
+    == ["X The load hits the pedestal of Crane 310."]
+  expect faults_in(Plan { ..lift_past, cranes: lift_past.cranes + [crane_at(310, 160)] })
+    == ["B The boom hits Crane 310."]
+}
+
+test "a handover says how many drawn points it leaves out" {
+  sketch = Plan { ..example.sketch, path: points([(50, 160), (300, 390), (540, 180)]) }
+  :forbidden(_, options) = review.of(sketch) else panic("it isn't forbidden")
+  expect options.map(route => summary(sketch, route))
+    == ["West crane hands over to East crane at Mid laydown, leaving out 1 path point."]
+}
+
+test "the status line gives the lower capacity between two entries, and none off the chart" {
+  crane = crane_at(0, 0)
+  expect [(49, 0), (200, 0), (200, 1), (300, 1)].map(((x, y)) => reach(crane, Point { x, y })) == [
+    "Crane 0: too near at 4.9 m",
+    "Crane 0: 8 t at 20.0 m",
+    "Crane 0: 4 t at 20.1 m",
+    "Crane 0: too far at 30.1 m",
+  ]
 }

@@ -1,4 +1,5 @@
 // A Session runs the view with no terminal.
+import random
 import ./app { Saving }
 import ./example
 import ./fixtures
@@ -208,58 +209,103 @@ test "the whole help fits the screen, and closes at Esc" {
   expect not desk.press(escape).contains("clear the path")
 }
 
+const some_keys: List<Text> = [
+  "h",
+  "j",
+  "K",
+  "L",
+  ".",
+  "+",
+  "-",
+  "g",
+  " ",
+  "i",
+  backspace,
+  "X",
+  "N",
+  "m",
+  "x",
+  "u",
+  "r",
+  "c",
+  "e",
+  "a",
+  "z",
+  "w",
+  "d",
+  "\r",
+  "\r",
+  "\t",
+  "n",
+  "n",
+  "p",
+  "o",
+  "o",
+  "?",
+  "q",
+  escape,
+  escape,
+  "1",
+  "20",
+  "5:20 30:9",
+  up,
+  "y",
+]
+
 test "any keys, on a screen of any size, leave a sketch that's on its deck" (
   choices: List<u8>,
   size: (u8, u8),
 ) {
-  keys = [
-    "h",
-    "j",
-    "K",
-    "L",
-    ".",
-    "+",
-    "-",
-    "g",
-    " ",
-    "i",
-    backspace,
-    "X",
-    "N",
-    "m",
-    "x",
-    "u",
-    "r",
-    "c",
-    "e",
-    "a",
-    "z",
-    "w",
-    "d",
-    "\r",
-    "\r",
-    "\t",
-    "n",
-    "n",
-    "p",
-    "o",
-    "o",
-    "?",
-    "q",
-    escape,
-    escape,
-    "1",
-    "20",
-    "5:20 30:9",
-    up,
-  ]
-
   var desk = Desk.new(example.sketch)
   desk.session.resize((size.0 / 2, size.1 / 8))
   for choice in choices.first_items(40) {
-    _ = desk.press(keys[choice % keys.size])
+    _ = desk.press(some_keys[choice % some_keys.size])
     sketch = desk.state.plan()
     expect sketch.deck.rect().has(sketch.farthest_corner())
       and sketch.deck.rect().has(desk.state.cursor)
   }
+}
+
+// Returns the verdict and the list, without the map.
+fn Desk.review_text(edit self) -> Text {
+  rows = @press("").lines().map(row => "{row}")
+  list = rows[2..21].map(
+    row => row.char_list()[..]
+      .last_items(max(row.char_count() - 45, 0))
+      .map(letter => "{letter}")
+      .join("")
+  )
+  (rows[..2] + list).join("\n")
+}
+
+test "each step's words are on the screen when it's visited, in the list's order" {
+  var desk = Desk.new(example.sketch)
+  _ = desk.press("o")
+  for item in desk.state.items() {
+    _ = desk.press("n")
+    rows = desk.review_text().lines().map(row => "{row.trim()}")
+    first = rows.find("{item.tag} {item.lines[0]}") else panic("step {item.tag} isn't shown")
+    expect rows[first + 1..first + item.lines.size] == item.lines[1..]
+  }
+}
+
+test "after every change, the verdict and the list are those of a fresh start on that sketch" {
+  var rng = random.new(1), changes = 0
+  for _ in 0..40 {
+    var desk = Desk.new(example.sketch, :in_file)
+    for _ in 0..30 {
+      before = copy desk.state.plan()
+
+      // An option or a step is usually being looked at when the change comes.
+      _ = desk.press(["", "o", "n", "onn"][rng.below(4)] + some_keys[rng.below(some_keys.size)])
+      sketch = copy desk.state.plan()
+      if sketch == before { continue }
+      changes += 1
+      var fresh = Desk.new(sketch, :in_file)
+      expect desk.review_text() == fresh.review_text()
+      expect desk.state.option is none and desk.state.selected is none
+    }
+  }
+
+  expect changes > 50
 }
