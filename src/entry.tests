@@ -1,3 +1,4 @@
+import ./chart { Chart, Entry }
 import ./example
 import ./fixtures
 
@@ -38,4 +39,113 @@ test "the deck can't shrink past what's on it" {
   expect applied(example.sketch, :deck, filled).deck.width == 580
   filled.fields[0].typed = "57.9"
   expect applied(example.sketch, :deck, filled) fails Invalid { field: :east_west, .. }
+}
+
+// Fills a form in as the crew would, by the labels and the choices that it shows.
+fn answered(subject: Subject, answers: [(Str, Str)], sketch: Plan = Plan {}) -> Plan {
+  var filled = form_for(sketch, subject)
+  for (label, answer) in answers {
+    edit field =
+      filled.fields.first_where(shown => shown.name.label == label) else panic("no {label}")
+    if field.choices.is_empty() {
+      field.typed = answer
+    } else {
+      field.choice = field.choices.find(answer) else panic("no {answer}")
+    }
+  }
+
+  applied(sketch, subject, filled)
+}
+
+const origin = Point { x: 0, y: 0 }
+const no_rect = Rect.between(origin, origin)
+
+test "each of the load's values is the one that was typed by its label" {
+  (way, facing) = each(
+    ("any way", Facing.any),
+    ("east-west", Facing.east_west),
+    ("north-south", Facing.north_south),
+  )
+  sketch = answered(:load, [
+    ("Weight, t", "1.001"),
+    ("Slings' weight, t", "0.2"),
+    ("Length, m", "3.1"),
+    ("Width, m", "4.1"),
+    ("Height, m", "5.1"),
+    ("Slings' height, m", "6.1"),
+    ("Length points", way),
+    ("Gap at the side, m", "0.7"),
+    ("Gap underneath, m", "0.8"),
+  ])
+
+  expect sketch.load == Load {
+    weight: 1_001,
+    sling_weight: 200,
+    length: 31,
+    width: 41,
+    height: 51,
+    sling_height: 61,
+    facing,
+    side_gap: 7,
+    under_gap: 8,
+  }
+}
+
+test "so is each of a crane's" {
+  sketch = answered(:crane(0, origin), [
+    ("Name", "Aft"),
+    ("Chart, m:t m:t …", "5:20 20:8"),
+    ("Highest hook, m", "21.1"),
+    ("Pedestal width, m", "4.1"),
+    ("East, m", "5.1"),
+    ("North, m", "6.1"),
+  ])
+
+  entries: List<Entry> = [
+    Entry { radius: 50, capacity: 20_000 },
+    Entry { radius: 200, capacity: 8_000 },
+  ]
+  at = Point { x: 51, y: 61 }
+  expect sketch.cranes
+    == [Crane { name: "Aft", at, pedestal_width: 41, hook_height: 211, chart: Chart { entries } }]
+}
+
+test "so is each of an area's" {
+  details: List<(Shape, (Str, Str), Kind)> = [
+    (:equipment, ("Height, m", "2.1"), :equipment(21)),
+    (:landing, ("Height, m", "2.1"), :landing(21)),
+    (:zone, ("Boom may pass over", "no"), fixtures.closed_zone),
+    (:zone, ("Boom may pass over", "yes"), fixtures.open_zone),
+  ]
+
+  for (shape, detail, kind) in details {
+    sketch = answered(:area(0, shape, no_rect), [
+      ("Name", "Bay"),
+      detail,
+      ("East, m", "1"),
+      ("North, m", "2"),
+      ("Size east-west, m", "3"),
+      ("Size north-south, m", "5"),
+    ])
+
+    expect sketch.areas
+      == [Area { name: "Bay", rect: Rect { west: 10, south: 20, east: 40, north: 70 }, kind }]
+  }
+}
+
+test "what's left alone is the safer choice" {
+  expect resubmitted(Plan {}, :area(0, :zone, no_rect)).areas[0].kind == fixtures.closed_zone
+  sizes = [
+    "Weight, t", "Slings' weight, t", "Length, m", "Width, m", "Height, m", "Slings' height, m",
+  ]
+  load = answered(:load, sizes.map(label => (label, "1"[..]))).load else panic("it was entered")
+  expect load.facing == :any and load.side_gap == 5 and load.under_gap == 10
+}
+
+test "a side gap that the steps' drift could use up is refused" {
+  expect answered(:load, [("Gap at the side, m", "0.3")], example.sketch).load?.side_gap == 3
+  expect answered(:load, [("Gap at the side, m", "0.2")], example.sketch) fails Invalid {
+    field: :side_gap,
+    ..,
+  }
 }
