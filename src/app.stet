@@ -37,8 +37,11 @@ pub type App {
   pub confirming: Confirmation? = none,
   pub notice: Text = "",  // shown until the next key
 }
+  claim @draft.plan.deck.rect().has(@cursor)
 
 pub fn App.new(take sketch: Plan, take saving: Saving) -> App {
+  proved require plan.is_on_deck(sketch)
+
   App { cursor: sketch.deck.middle(), draft: Frozen.of(Draft.new(sketch)), saving }
 }
 
@@ -48,6 +51,8 @@ pub fn App.review(self) -> read Review { @draft.review }
 
 // Every change to the sketch goes through here.
 fn App.change(edit self, take sketch: Plan) {
+  proved require plan.is_on_deck(sketch)
+
   if sketch == @plan() { return }
   @past.push(@draft)
   @future.clear()
@@ -126,7 +131,10 @@ pub fn App.select_by(edit self, change: Int) {
   if items.is_empty() { return }
   from = @selected else (if change > 0 { -1 } else { 0 })
   index = (from + change).floor_mod(items.size)
-  (@selected, @cursor) = (index, items[index].at)
+
+  // An item's place is rounded from a float, so no proof says that it's on the deck.
+  at = items[index].at
+  (@selected, @cursor) = (index, @plan().deck.nearest_point(at.x, at.y))
 }
 
 // After the last option comes the drawn path again.

@@ -6,5 +6,11 @@ pub type Draft { pub readonly plan: Plan, pub readonly review: Review }
   // The review is never stale.
   claim identical(@review, review.of(@plan))
   claim review.has_right_routes(@plan, @review)
+  claim plan.is_on_deck(@plan)
 
-pub fn Draft.new(take sketch: Plan) -> Draft { Draft { review: review.of(sketch), plan: sketch } }
+pub fn Draft.new(take sketch: Plan) -> Draft {
+  proved require plan.is_on_deck(sketch)
+  claim result.plan == sketch
+
+  Draft { review: review.of(sketch), plan: sketch }
+}

@@ -35,6 +35,8 @@ pub fn form_for(sketch: Plan, subject: Subject) -> Form {
 }
 
 pub fn applied(take sketch: Plan, subject: Subject, filled: Form) -> Plan {
+  claim if succeeds and plan.is_on_deck(old sketch) { plan.is_on_deck(result) }
+
   match subject {
     :deck => sketch.deck = read_deck(filled, sketch)
     :load => sketch.load = read_load(filled)

@@ -68,6 +68,8 @@ pub fn Form.text(self, name: Name) -> Text {
 }
 
 pub fn Form.decimetres(self, name: Name, low: Int, high: Int) -> Int {
+  claim if succeeds { low <= result <= high }
+
   read_metres(@text(name), low, high) else fail Invalid {
     field: name,
     message: "Type from {metres(low)} to {metres(high)} metres, with one decimal at most.",

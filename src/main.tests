@@ -73,6 +73,9 @@ test "a file that isn't a sketch is refused, and left alone" {
     "",
     `{"name":"something else"}`,
     good.replace(`"width":600`, `"width":500`),
+    good.replace(`"depth":400`, `"depth":379`),
+    good.replace(`"x":540`, `"x":601`),
+    good.replace(`"x":460`, `"x":601`),
     good.replace(`"lifting_crane":0`, `"lifting_crane":2`),
     good.replace(`"radius":120`, `"radius":50`),
     good.replace(`"sling_weight":300`, `"sling_weight":-300`),

@@ -77,8 +77,22 @@ pub fn Area.top(self) -> Height? {
   }
 }
 
+// Nothing in the sketch is farther east or north than this.
+pub spec fn is_within(sketch: Plan, east: Int, north: Int) -> Bool {
+  (every point in sketch.path { point.x <= east and point.y <= north })
+    and (every crane in sketch.cranes { crane.at.x <= east and crane.at.y <= north })
+    and every area in sketch.areas { area.rect.east <= east and area.rect.north <= north }
+}
+
+// A file is refused unless this holds, so an edit that broke it would lose the sketch.
+pub spec fn is_on_deck(sketch: Plan) -> Bool {
+  is_within(sketch, sketch.deck.width, sketch.deck.depth)
+}
+
 // Returns how far east and north the deck has to reach to hold everything.
 pub fn Plan.farthest_corner(self) -> Point {
+  claim is_within(self, result.x, result.y)
+
   points = @path
     + @cranes.map(crane => crane.at)
     + @areas.map(area => Point { x: area.rect.east, y: area.rect.north })

@@ -21,6 +21,7 @@ pub type SketchFile { path: Path, pub readonly sketch: Plan, ours: List<List<u8>
 // A missing file holds an empty deck, and isn't created until that's changed.
 pub fn open(path: Path) -> SketchFile {
   claim never uses files except [io.read]
+  claim if succeeds { plan.is_on_deck(result.sketch) }
 
   contents = io.read(path) catch io.Error { reason: :missing, .. } {
     return SketchFile { path, sketch: Plan {}, ours: [none] }
