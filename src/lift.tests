@@ -69,6 +69,12 @@ test "the boom may not pass over a zone, or through what's as high as the hook" 
   expect faults(across, [area(from, to, :equipment(199))]) == []
 }
 
+test "the boom keeps the side gap, and exactly that is enough" {
+  straight_out: List<(Distance, Distance)> = [(300, 250), (300, 290)]
+  expect faults(straight_out, [area((305, 150), (320, 160), closed_zone)]) == []
+  expect faults(straight_out, [area((304, 150), (320, 160), closed_zone)]) == [:boom_hits_area(0)]
+}
+
 test "another crane is in the way of the load and of the boom" {
   cranes = [crane_at(300, 100), crane_at(300, 240), crane_at(300, 160)]
   found = Job { areas: [], cranes, crane_index: 0, load: crate }.findings(points(across))

@@ -97,6 +97,23 @@ test "a sketch that can't be saved is flagged, and printed at the end" {
   expect Stdout.out.contains(`"path":[{"x":300,"y":200}]`)
 }
 
+test "the warning goes once a save has worked" {
+  run_as_written()
+  Fs.failing_changes = [0]
+  Stdin.after(1s, " ")
+  Stdin.after(3s, "q")
+  expect main() == 0 and Stdout.out.contains("SAVED:") and not screen().contains("NOT SAVED")
+  expect saved_sketch().path == points([(300, 200)])
+}
+
+test "with no file named, q asks before it drops a change" {
+  run_as_written()
+  Env.arguments = []
+  Stdin.after(1s, "Xq")
+  Stdin.after(2s, "\x03")
+  expect main() == 130 and screen().contains("Quit without saving?")
+}
+
 test "of two runs that save one file at once, one is told and the other's sketch is kept" {
   sketches = [example.sketch, Plan { path: points([(1, 1)]) }]
   files = [storage.open("deck.json"), storage.open("deck.json")]

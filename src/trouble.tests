@@ -1,11 +1,16 @@
 import ./fixtures { area, crane_at, crate, points }
+import ./load { Load }
 import ./plan { Area }
 import ./units { Distance }
 
 // Returns each fault with how far east it begins and ends.
-fn located(path: [(Distance, Distance)], areas: [Area] = []) -> List<(Fault, Int, Int)> {
+fn located(
+  path: [(Distance, Distance)],
+  areas: [Area] = [],
+  load: Load = crate,
+) -> List<(Fault, Int, Int)> {
   cranes = [crane_at(400, 100)]
-  job = Job { areas, cranes, crane_index: 0, load: crate }
+  job = Job { areas, cranes, crane_index: 0, load }
   locate(job, job.findings(points(path))).map(trouble => {
     (trouble.fault, Int(trouble.stretch.from.x), Int(trouble.stretch.to.x))
   })
@@ -19,6 +24,14 @@ test "one leg can have the same fault at both ends, with others between" {
   tower = area((390, 200), (410, 240), :equipment(150))
   expect located([(600, 220), (200, 220)], [tower])
     == [(:too_heavy, 600, 561), (:hits_area(0), 439, 361), (:too_heavy, 239, 200)]
+}
+
+test "a graze that falls between the points that are tried is put down to its whole leg" {
+  // The outline's radius is 2.9 m. The leg passes 2.899 m from the post, between two points that
+  // are each 2.9 m from it.
+  post = area((435, 214), (435, 214), :equipment(150))
+  load = Load { ..crate, side_gap: 4 }
+  expect located([(390, 210), (440, 260)], [post], load) == [(:hits_area(0), 390, 440)]
 }
 
 test "no finding is dropped" (from: (u8, u8), to: (u8, u8), corner: (u8, u8)) {

@@ -3,6 +3,7 @@ import random
 import ./app { Saving }
 import ./example
 import ./fixtures
+import ./load { Load }
 import ./plan { Plan }
 
 const up = "\x1b[A"
@@ -77,6 +78,41 @@ test "Tab gives the lift to the next crane" {
   expect desk.press("\t").contains("FORBIDDEN  West crane can't make this lift.")
 }
 
+test "each option's verdict names its own cranes, and the first of them is the one that's shown" {
+  aside = fixtures.area((290, 30), (340, 80), :landing(0))
+  sketch = Plan { ..example.sketch, areas: example.sketch.areas + [aside], lifting_crane: 1 }
+  var desk = Desk.new(sketch)
+  expect desk.press("").contains("FORBIDDEN  East crane can't make this lift.")
+  first = desk.press("o")
+  expect first.contains("OPTION 1 of 2  West crane hands over to East crane at Mid laydown.")
+  expect first.contains("N │ West crane:")
+  expect desk.press("o").contains("OPTION 2 of 2  West crane hands over to East crane at Area 290.")
+  expect desk.state.plan() == sketch
+}
+
+test "the map draws a handover's own way, to an area that's off the drawn path" {
+  var desk =
+    Desk.new(Plan { ..example.sketch, areas: [fixtures.area((250, 20), (370, 110), :landing(0))] })
+  rows = desk.press("o").lines().map(line => line.char_list())
+  row = rows.find_where(cells => cells.has('◆')) else panic("there's no handover")
+  column = rows[row].find('◆') else panic("it's in this row")
+
+  // Lines are made of Braille dots.
+  expect rows[row - 1..row + 2].any(
+    cells => cells[column - 1..column + 2].any(cell => cell is '⠁'..='⣿')
+  )
+}
+
+test "the map's rings count the slings" {
+  maps = [(8_000, 0), (8_000, 1), (8_001, 0)].map(((weight, sling_weight)) => {
+    load = Load { ..example.pump, weight, sling_weight }
+    var desk = Desk.new(Plan { ..example.sketch, load, path: [] })
+    desk.press("")
+  })
+
+  expect maps[1] == maps[2] and maps[1] != maps[0]
+}
+
 test "the map marks each forbidden stretch with its letter, and a handover with a diamond" {
   var desk = Desk.new(example.sketch)
   screen = desk.press("K")  // This takes the cursor off the marks.
@@ -103,6 +139,19 @@ test "a change puts away the option that was shown, and can be undone and redone
   expect desk.press("u").contains("hands over") and desk.state.plan() == example.sketch
   expect desk.press("u").contains("There's nothing to undo.")
   expect not desk.press("r").contains("hands over")
+}
+
+test "a new change leaves nothing to redo" {
+  var desk = Desk.new(example.sketch)
+  expect desk.press("Xu r").contains("There's nothing to redo.")
+  expect desk.state.plan().path.size == 4
+}
+
+test "a crane or a path point goes exactly where it's moved" {
+  var desk = Desk.new(example.sketch)
+  _ = desk.press(go(15, 2) + "m" + go(16, 3) + "\r" + go(18, 18) + "m" + go(19, 20) + "\r")
+  sketch = desk.state.plan()
+  expect [sketch.cranes[0].at, sketch.path[1]] == fixtures.points([(160, 30), (190, 200)])
 }
 
 test "a move takes effect at Enter, and not after Esc" {
@@ -166,6 +215,13 @@ test "quitting asks first if there are changes and no file" {
   expect not desk.session.has_quit()
   _ = desk.press("qy")
   expect desk.session.has_quit()
+}
+
+test "quitting doesn't ask if nothing would be lost" {
+  var untouched = Desk.new(example.sketch), saved = Desk.new(example.sketch, :in_file)
+  _ = untouched.press("onq")
+  _ = saved.press("Xq")
+  expect untouched.session.has_quit() and saved.session.has_quit()
 }
 
 test "N asks before it erases a sketch that has a file, and only y agrees" {
