@@ -32,6 +32,8 @@
   enough. The boom keeps the side gap too.
 - A step swings and reaches together, at steady rates. That takes the load up to 0.3 m off the drawn
   line, which comes out of the side gap, so the gap can't be set lower.
+- Steps give bearings to 0.1° and radii to 0.1 m, so a load may land up to 0.2 m from its point. A
+  handover's landing area is only known to hold the load at the exact point.
 - The program chooses the heights. Each leg is flown as low as what's under it allows.
 - At each end, the load stands on the highest thing under its centre. Anything higher within its
   outline and side gap forbids the lift.

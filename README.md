@@ -28,23 +28,50 @@ The map marks a forbidden stretch with `R` for reach, `W` for weight, `X` where 
 rules.
 
 ## What's proved
-If a lift is allowed, then at every place on its path, and not just at the drawn points:
+**The lift.** If it's allowed, then at every place on its path, and not just at the drawn points:
 - The load and its slings are within the crane's chart. Between two entries they're within both.
-- The load's whole outline, with its side gap, keeps off every zone and the square that's worked out
-  for each pedestal. It clears all equipment at a height that the hook can reach.
+- The load's whole outline, with its side gap, keeps off every zone, and off each pedestal at its
+  full width. It clears all equipment by the gap underneath, at a height that the hook can reach.
 - The boom keeps off the other cranes, closed zones, and anything as high as the hook can go.
 
-The load also has room to stand at both ends. Steps are only ever worked out for a lift that keeps
-these rules, and the review that's kept with a sketch is the review of that sketch.
+The load also has room to stand at both ends. These proofs are about the straight lines of the path.
+
+**The steps** are only ever worked out for a lift that keeps those rules.
+- They start and end at the height of what the load stands on. Every hoist and swing between is at a
+  height that keeps the gap underneath all along its leg, and that the hook can reach.
+- Each step's hoist, swing and reach add up to the height, bearing and radius that it ends at.
+
+This stops at the steps' numbers. That the bearings and radii keep to the leg, and so within the
+chart and clear at the side, is only tested. So are the words.
+
+**The route** that's listed is for the sketch as it is now.
+- An allowed lift is the chosen crane on the drawn path. A forbidden one isn't among its options.
+- Each stage is such a lift for the crane that it names, with such steps. The capacity that it
+  gives covers the load and its slings, and is within that crane's chart all the way.
+- Every route starts at the drawn pick-up and ends at the drawn set-down. A second crane hooks on
+  where the first set down. For a handover, all this rests on the check below.
+
+**The sketch.** No edit leaves anything off the deck, for which its file would be refused. Only the
+functions that open and save the sketch use files.
+
+The proofs cover calls that return. None says that the program can't panic.
 
 ## What's checked as it runs
-The search for a handover isn't proved. Each one that it finds is checked before it's offered: both
-cranes can carry the weight at the spot, and both halves pass the proved check above.
+The search for a handover isn't proved. Each one that it finds is checked before it's offered, and
+a failure is a panic. It's proved that one which passes has all of these:
+- Two different cranes can each carry the weight at the spot, and both halves are safe lifts.
+- The load's whole outline is in the landing area, and it stands at that area's height.
+- The two halves keep to the drawn points, apart from the number that it says it leaves out.
 
 ## What's only tested
-- That a safe lift isn't refused, that a handover is found, and that the load fits its landing area.
-- That the steps follow the path. A model crane rehearses them on 1,500 random decks.
-- Where on a leg a fault is marked, and all that's drawn, worded, typed in or saved.
+- That following the steps' words is safe. On 3,000 random decks, a model crane reads every route's
+  words and makes the moves. It has to keep to the chart and both gaps, stay within 0.3 m of the
+  line, and visit the path's points in order.
+- That a safe lift isn't refused, that a handover is found, and the order of the options.
+- That a sketch isn't lost: `N` and `q` ask when they should, and saving goes through simulated
+  crashes, power cuts, disk faults and changes by another program.
+- That a value which is typed by a label is the one that the sketch gets.
+- Where on a leg a fault is marked, and all that's drawn or worded.
 
 An edit to a deck of 540 areas, 8 cranes and 100 path points takes up to about 3 seconds to review.
 
@@ -52,8 +79,9 @@ An edit to a deck of 540 areas, 8 cranes and 100 path points takes up to about 3
 | In src/ | What's there |
 |-|-|
 | units, geometry, chart, load, plan | The sketch, and exact arithmetic on it |
-| lift, lift_rules | What forbids a lift, and the rules that its claims are stated in |
+| lift | What forbids a lift |
 | steps, trouble, handover, review, draft | The steps, where the faults are, and other ways to lift |
+| lift_rules, step_rules, review_rules | The rules that the claims are stated in |
 | app, editing, form, entry | What the user can do |
 | view, map, sheet, viewport, listing, report, dialogs, help | The screen and the keys |
 | main, storage, example | Starting and saving. The file is JSON, in decimetres and kilograms |

@@ -69,6 +69,7 @@ fn run_on_screen(edit state: State) -> ui.Ending {
   ending
 }
 
+// It's public so that storage.tests can run it on a simulated machine.
 pub fn main() -> u8 {
   options = cli.read<Options>("liftplan") catch e { return cli.report(e) }
   var state = start(options.file?.path()) catch e {
