@@ -37,8 +37,9 @@ rules.
 The load also has room to stand at both ends. These proofs are about the straight lines of the path.
 
 **The steps** are only ever worked out for a lift that keeps those rules.
-- They start and end at the height of what the load stands on. Every hoist and swing between is at a
-  height that keeps the gap underneath all along its leg, and that the hook can reach.
+- They start and end at the height of what the load stands on. Each step between leaves the load
+  at a height that keeps the gap underneath all along its leg, and that the hook can reach. It's
+  never hoisted while it swings or reaches.
 - Each step's hoist, swing and reach add up to the height, bearing and radius that it ends at.
 
 This stops at the steps' numbers. That the bearings and radii keep to the leg, and so within the

@@ -208,8 +208,6 @@ pub proof fn clear_of_whole_square(
       )
     }
   } by {
-    mean_is_on_deck(a.x, b.x, c.x, i, j, k)
-    mean_is_on_deck(a.y, b.y, c.y, i, j, k)
     no_nearer_to_square(
       a.x * i + b.x * j + c.x * k,
       i + j + k,
@@ -228,19 +226,7 @@ pub proof fn clear_of_whole_square(
       centre.y,
       width,
     )
-    prove is_clear_at(
-      a.x * i + b.x * j + c.x * k,
-      a.y * i + b.y * j + c.y * k,
-      i + j + k,
-      outline,
-      rect,
-    )
   }
-}
-
-proof fn mean_is_on_deck(a: Distance, b: Distance, c: Distance, i: Int, j: Int, k: Int) {
-  require i >= 0, j >= 0, k >= 0
-  claim 0 <= a * i + b * j + c * k <= units.max_distance * (i + j + k)
 }
 
 // On one axis, a place on the deck is at least as far from the square as from what covers it.
@@ -270,14 +256,4 @@ proof fn no_nearer_to_square(
 
 pub proof fn inside_is_not_clear(a: Point, b: Point, c: Point, outline: Outline, rect: Rect) {
   claim if rect.has(c) { not is_clear_all_over(a, b, c, outline, rect) }
-
-  prove if rect.has(c) {
-    not is_clear_at(
-      a.x * 0 + b.x * 0 + c.x * 1,
-      a.y * 0 + b.y * 0 + c.y * 1,
-      0 + 0 + 1,
-      outline,
-      rect,
-    )
-  }
 }

@@ -47,10 +47,15 @@ pub fn for_lift(job: Job, path: [Point]) -> List<Step> {
   var steps: List<Step> = [step]
   spec first = step
   for i in 1..path.size {
+    // The steps so far run unbroken from the hook-on to `step`.
     invariant steps.size >= 1 and steps[0] == first and steps[steps.size - 1] == step
+
+    // Each follows from the one before, and is at a safe height.
     invariant every j in 1..steps.size { leads_on(steps[j - 1], steps[j]) }
     invariant every j in 1..steps.size { is_in_flight(job, path, steps[j]) }
     invariant step.leg < i
+
+    // The load is still at the last leg's height, even if that leg needed no step.
     invariant if i > 1 {
       lift.is_clear_at_height(job, Leg { from: path[i - 2], to: path[i - 1] }, step.height)
     }
