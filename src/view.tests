@@ -187,6 +187,18 @@ test "a lift is planned from an empty deck" {
     .contains("Aft hands over to Fore at Mid.")
 }
 
+// Adds a crane, and leaves its name as it's offered.
+const new_crane = "c\t5:20 20:8\t20\r"
+
+test "a crane or an area that's added after a removal doesn't get the name of another" {
+  path = fixtures.points([(150, 200), (550, 200)])
+  var desk = Desk.new(Plan { load: fixtures.crate, path })
+  _ = desk.press(go(5, 5) + new_crane + go(20, 10) + new_crane + go(5, 5) + "x")
+  _ = desk.press(go(2, 30) + "aLk\r\r" + go(40, 30) + "aLk\r\r" + go(2, 30) + "x")
+  _ = desk.press(go(50, 10) + new_crane + go(31, 16) + "a" + go(39, 24) + "\r\r")
+  expect desk.press("o").contains("Crane 2 hands over to Crane 3 at Landing area 3.")
+}
+
 test "Enter in an unfinished form goes to the field that's missing" {
   var desk = Desk.new(Plan {})
   expect desk.press("w7.7\r").contains("Slings' weight, t: This needs a value.")
