@@ -36,6 +36,9 @@ pub fn form_for(sketch: Plan, subject: Subject) -> Form {
 
 pub fn applied(take sketch: Plan, subject: Subject, filled: Form) -> Plan {
   claim if succeeds and plan.is_on_deck(old sketch) { plan.is_on_deck(result) }
+  claim if succeeds and plan.has_distinct_crane_names(old sketch) {
+    plan.has_distinct_crane_names(result)
+  }
 
   match subject {
     :deck => sketch.deck = read_deck(filled, sketch)

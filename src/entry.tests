@@ -1,4 +1,5 @@
 import ./chart { Chart, Entry }
+import ./editing
 import ./example
 import ./fixtures
 
@@ -59,6 +60,11 @@ fn answered(subject: Subject, answers: [(Str, Str)], sketch: Plan = Plan {}) -> 
 
 const origin = Point { x: 0, y: 0 }
 const no_rect = Rect.between(origin, origin)
+
+const crane_answers: List<(Str, Str)> = [
+  ("Chart, m:t m:t …", "5:20 20:8"),
+  ("Highest hook, m", "20"),
+]
 
 test "each of the load's values is the one that was typed by its label" {
   (way, facing) = each(
@@ -147,5 +153,25 @@ test "a side gap that the steps' drift could use up is refused" {
   expect answered(:load, [("Gap at the side, m", "0.2")], example.sketch) fails Invalid {
     field: :side_gap,
     ..,
+  }
+}
+
+type Edit = add_crane | add_area(Shape) | remove_crane(u8) | remove_area(u8)
+
+test "whatever has been added and removed, the name that's offered is free" (edits: List<Edit>) {
+  var sketch = Plan {}
+  for change in edits {
+    (cranes, areas) = (sketch.cranes.size, sketch.areas.size)
+    sketch = match change {
+      :add_crane => answered(:crane(cranes, origin), crane_answers, sketch)
+      :add_area(:zone) => answered(:area(areas, :zone, no_rect), [], sketch)
+      :add_area(shape) => answered(:area(areas, shape, no_rect), [("Height, m", "1")], sketch)
+      :remove_crane(i) if cranes > 0 => editing.without(sketch, :crane(i % cranes))
+      :remove_area(i) if areas > 0 => editing.without(sketch, :area(i % areas))
+      else => sketch
+    }
+
+    names = sketch.cranes.map(crane => crane.name) + sketch.areas.map(area => area.name)
+    expect Set.of(names).size == names.size
   }
 }

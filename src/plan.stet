@@ -89,6 +89,13 @@ pub spec fn is_on_deck(sketch: Plan) -> Bool {
   is_within(sketch, sketch.deck.width, sketch.deck.depth)
 }
 
+// The steps say whose they are by the crane's name alone.
+pub spec fn has_distinct_crane_names(sketch: Plan) -> Bool {
+  every i in 0..sketch.cranes.size {
+    every j in 0..i { sketch.cranes[i].name != sketch.cranes[j].name }
+  }
+}
+
 // Returns how far east and north the deck has to reach to hold everything.
 pub fn Plan.farthest_corner(self) -> Point {
   claim is_within(self, result.x, result.y)
