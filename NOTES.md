@@ -26,6 +26,8 @@
   to 100,000 t. The deck can't shrink past what's on it.
 - A chart has at least two entries. Exactly on an entry, that entry's own capacity applies, and a
   load that equals the capacity is allowed.
+- A crane can't be given the name of another, even in other capitals, since the steps go by name.
+  A file in which two share a name still opens. Areas may share a name, but only if it's typed.
 - A crane swings all the way round, and has one hook height for every radius.
 - The path is straight lines, and the load's centre stays over the deck. Its outline may overhang.
 - The load keeps a gap at its side (0.5 m by default) and underneath (1 m). Exactly that gap is

@@ -1,5 +1,6 @@
 // The form for each thing that the crew enters, and what it does to the sketch. Weights, charts and
 // the heights of hooks, loads and equipment have no defaults, so they can't be overlooked.
+import unicode
 import ./form { Field, Form, Invalid, chart_field, metres_field, tonnes_field }
 import ./geometry { Point, Rect }
 import ./load { Facing, Load, max_drift }
@@ -29,8 +30,8 @@ pub fn form_for(sketch: Plan, subject: Subject) -> Form {
   match subject {
     :deck => deck_form(sketch.deck)
     :load => load_form(sketch.load)
-    :crane(index, at) => crane_form(sketch.cranes.get(index), index, at)
-    :area(index, shape, rect) => area_form(sketch.areas.get(index), index, shape, rect)
+    :crane(index, at) => crane_form(sketch.cranes, index, at)
+    :area(index, shape, rect) => area_form(sketch.areas, index, shape, rect)
   }
 }
 
@@ -44,7 +45,7 @@ pub fn applied(take sketch: Plan, subject: Subject, filled: Form) -> Plan {
     :deck => sketch.deck = read_deck(filled, sketch)
     :load => sketch.load = read_load(filled)
     :crane(index, _) => {
-      crane = read_crane(filled, sketch.deck)
+      crane = read_crane(filled, sketch, index)
       if index < sketch.cranes.size {
         sketch.cranes[index] = crane
       } else {
@@ -122,9 +123,26 @@ fn read_load(filled: Form) -> Load {
   }
 }
 
-fn crane_form(current: Crane?, index: Size, at: Point) -> Form {
+fn is_same_name(a: Str, b: Str) -> Bool {
+  claim if a == b { result }
+
+  unicode.name_key(a) == unicode.name_key(b)
+}
+
+// Numbers a new thing. After a removal, the next number may be in use already.
+fn free_name(title: Str, taken: [Text]) -> Text {
+  var number = taken.size + 1
+  while taken.any(name => is_same_name(name, "{title} {number}")) { number += 1 }
+  "{title} {number}"
+}
+
+fn crane_form(cranes: [Crane], index: Size, at: Point) -> Form {
+  current = cranes.get(index)
   fields: List<Field> = [
-    Field { name: :name, kept: current?.name else "Crane {index + 1}" },
+    Field {
+      name: :name,
+      kept: current?.name else free_name("Crane", cranes.map(crane => crane.name)),
+    },
     chart_field(current?.chart),
     metres_field(:hook_height, current?.hook_height),
     metres_field(:pedestal, current?.pedestal_width else 30),
@@ -134,17 +152,25 @@ fn crane_form(current: Crane?, index: Size, at: Point) -> Form {
   Form { title: "Crane", hint, fields: fields + place_fields(at) }
 }
 
-fn read_crane(filled: Form, deck: Deck) -> Crane {
+fn read_crane(filled: Form, sketch: Plan, index: Size) -> Crane {
+  name = filled.text(:name)
+  for i, other in sketch.cranes {
+    if i != index and is_same_name(other.name, name) {
+      fail Invalid { field: :name, message: "Another crane has this name." }
+    }
+  }
+
   Crane {
-    name: filled.text(:name),
+    name,
     chart: filled.chart(),
     hook_height: filled.height(:hook_height),
     pedestal_width: filled.length(:pedestal),
-    at: read_place(filled, deck),
+    at: read_place(filled, sketch.deck),
   }
 }
 
-fn area_form(current: Area?, index: Size, shape: Shape, rect: Rect) -> Form {
+fn area_form(areas: [Area], index: Size, shape: Shape, rect: Rect) -> Form {
+  current = areas.get(index)
   is_open = current?.kind is some(:zone(zone)) and zone.is_open_to_boom
   detail = match shape {
     :equipment => metres_field(:height, current?.top())
@@ -156,7 +182,10 @@ fn area_form(current: Area?, index: Size, shape: Shape, rect: Rect) -> Form {
     title: shape.title,
     hint: "East and North give its south-west corner.",
     fields: [
-      Field { name: :name, kept: current?.name else "{shape.title} {index + 1}" },
+      Field {
+        name: :name,
+        kept: current?.name else free_name(shape.title, areas.map(area => area.name)),
+      },
       detail,
       metres_field(:east, rect.west),
       metres_field(:north, rect.south),

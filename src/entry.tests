@@ -175,3 +175,13 @@ test "whatever has been added and removed, the name that's offered is free" (edi
     expect Set.of(names).size == names.size
   }
 }
+
+test "a crane can't be given the name of another, but may keep its own" {
+  answers = crane_answers + [("Name", each("West crane", " west CRANE "))]
+  expect answered(:crane(each(1, 2), origin), answers, example.sketch) fails Invalid {
+    field: :name,
+    ..,
+  }
+
+  expect answered(:crane(0, origin), answers, example.sketch).cranes.size == 2
+}
