@@ -199,6 +199,20 @@ test "a crane or an area that's added after a removal doesn't get the name of an
   expect desk.press("o").contains("Crane 2 hands over to Crane 3 at Landing area 3.")
 }
 
+// Returns the marks of cranes that stand in one row of the map, from west to east.
+fn crane_marks_in(screen: Str) -> List<Text> {
+  row = screen.lines()[2..21].first_where(line => line.has('C')) else panic("there's no crane")
+  row.split('C').list()[1..].map(rest => "C{rest[..rest.bytes.skip(0, digits)]}")
+}
+
+const digits = ascii_set("0123456789")
+
+test "Crane 2 is still C2 on the map once Crane 1 is removed" {
+  var desk = Desk.new(Plan {})
+  _ = desk.press([10, 30, 50].map(east => go(east, 10) + new_crane).join(""))
+  expect crane_marks_in(desk.press(go(10, 10) + "x")) == ["C2", "C3"]
+}
+
 test "Enter in an unfinished form goes to the field that's missing" {
   var desk = Desk.new(Plan {})
   expect desk.press("w7.7\r").contains("Slings' weight, t: This needs a value.")
