@@ -213,6 +213,29 @@ test "Crane 2 is still C2 on the map once Crane 1 is removed" {
   expect crane_marks_in(desk.press(go(10, 10) + "x")) == ["C2", "C3"]
 }
 
+type CraneNumber = Int where 1 <= it <= 12
+
+test "a crane's mark has the number in its name, and one with no number shares its mark with none" (
+  drawn: List<CraneNumber?>,
+) {
+  numbers = drawn.first_items(5)
+  if numbers.is_empty() { return }
+  pattern = each("Crane #", "C#", "No. # (aft)")
+  cranes = List.filled_by(numbers.size, i => plan.Crane {
+    ..fixtures.crane_at(100 + 100 * i, 100),
+    name: if numbers[i] is some(number) { pattern.replace("#", "{number}") } else { "Port" },
+  })
+
+  var desk = Desk.new(Plan { cranes })
+  marks = crane_marks_in(desk.press(""))
+  for i, number in numbers {
+    match number {
+      some(own) => expect marks[i] == "C{own}"
+      none => expect marks.count(mark => mark == marks[i]) == 1
+    }
+  }
+}
+
 test "Enter in an unfinished form goes to the field that's missing" {
   var desk = Desk.new(Plan {})
   expect desk.press("w7.7\r").contains("Slings' weight, t: This needs a value.")
