@@ -28,6 +28,8 @@
   load that equals the capacity is allowed.
 - A crane can't be given the name of another, even in other capitals, since the steps go by name.
   A file in which two share a name still opens. Areas may share a name, but only if it's typed.
+- The map marks a crane with the first number in its name, so Crane 2 is C2. Those with no number
+  get the lowest that are left.
 - A crane swings all the way round, and has one hook height for every radius.
 - The path is straight lines, and the load's centre stays over the deck. Its outline may overhang.
 - The load keeps a gap at its side (0.5 m by default) and underneath (1 m). Exactly that gap is

@@ -3,7 +3,7 @@ import extra/tui { Frame, Style }
 import ./app { App }
 import ./editing { Thing }
 import ./geometry { Leg, Outline, Rect }
-import ./plan { Area, Deck, Kind, Plan }
+import ./plan { Area, Crane, Deck, Kind, Plan }
 import ./report
 import ./sheet { Sheet }
 import ./units { metres }
@@ -130,11 +130,32 @@ fn draw_moved(edit sheet: Sheet, sketch: Plan, thing: Thing, style: Style) {
 }
 
 fn draw_cranes(edit sheet: Sheet, app: App) {
+  numbers = crane_numbers(app.plan().cranes)
   for i, crane in app.plan().cranes {
     style = Style { color: :yellow, bold: true, reverse: i == app.shown_crane() }
     sheet.fill(crane.pedestal(), "▓", Style { color: :yellow })
-    sheet.mark(crane.at, "C{i + 1}", style)
+    sheet.mark(crane.at, "C{numbers[i]}", style)
   }
+}
+
+// The steps go by name, so a crane is marked with the number in its name. Those that have none get
+// the numbers that are left.
+fn crane_numbers(cranes: [Crane]) -> List<Int> {
+  named = cranes.map(crane => first_number_in(crane.name))
+  var numbers = List<Int>(), spare = 1
+  for own in named {
+    while named.has(spare) or numbers.has(spare) { spare += 1 }
+    numbers.push(own else spare)
+  }
+
+  numbers
+}
+
+const digits = ascii_set("0123456789")
+
+fn first_number_in(name: [u8]) -> Int? {
+  start = try name.find_in(digits)
+  name[start..name.skip(start, digits)].parse_digits(10)
 }
 
 // Returns a round distance that leaves room between the scale's numbers.
