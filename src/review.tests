@@ -43,6 +43,23 @@ test "a load isn't handed over where it starts, to a crane that could have picke
   expect options_for(Plan { ..example.sketch, path: points([(310, 140), (540, 180)]) }) == [[1]]
 }
 
+test "no crane is asked to lift the load and put it back where it was" {
+  // Both cranes serve the area, and the path's middle point is too near the zone.
+  into_area = points([(100, 200), (200, 290), (300, 200)])
+  sketch = Plan {
+    cranes: [crane_at(200, 100), crane_at(400, 100)],
+    areas: [
+      fixtures.area((260, 160), (340, 240), :landing(0)),
+      fixtures.area((150, 300), (250, 350), fixtures.closed_zone),
+    ],
+    load: fixtures.crate,
+    path: each(into_area, into_area.reversed()),
+    lifting_crane: each(0, 1),
+  }
+
+  expect options_for(sketch) == []
+}
+
 test "another crane alone comes first, and handovers from other cranes only as a last resort" {
   entries: List<Entry> = [
     Entry { radius: 50, capacity: 9_000 },
