@@ -50,7 +50,8 @@
   detour keeps as many drawn points as it can, and says how many it leaves out.
 - A landing area is tried on a grid of up to 41 by 41 spots, from its middle outward, so a workable
   sliver between them can be missed.
-- A load isn't handed over in the area where it starts, to a crane that could do the whole lift.
+- A load isn't handed over in the area where it starts, to a crane that could do the whole lift. Nor
+  is it in the area where it starts or ends, if either crane could go that way alone.
 - A file that isn't a valid sketch is refused. If something else changes the file while it's open,
   it isn't overwritten. While saving fails the screen says so, and the sketch is printed at the end.
 - With a file, `N` asks before it erases the sketch, and only `y` agrees. Clearing the path or

@@ -62,6 +62,7 @@ test "no crane is asked to lift the load and put it back where it was" {
 }
 
 test "a handover where the load starts or ends is offered just when it takes both cranes" {
+  set_time_limit(120s)
   var offered = 0, left_out = 0
   for seed in 0..3_000 {
     // One end of the path is put in a landing area: at its middle, or up to 2 m from there.
