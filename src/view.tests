@@ -154,6 +154,18 @@ test "a crane or a path point goes exactly where it's moved" {
   expect [sketch.cranes[0].at, sketch.path[1]] == fixtures.points([(160, 30), (190, 200)])
 }
 
+test "a zone that's drawn exactly over some equipment is what Enter edits" {
+  var desk = Desk.new(Plan {})
+  expect desk.press("eLLKK\rTrees\t3\r" + "zHHJJ\rBay\r").contains("Bay//")
+  expect desk.press("\r").contains("Boom may pass over")
+}
+
+test "where a path ends at its start, x removes the point that the map shows" {
+  path = fixtures.points([(100, 200), (200, 300), (100, 200)])
+  var desk = Desk.new(Plan { path })
+  expect desk.press(go(10, 20) + "x").contains("Removed path point 3.")
+}
+
 test "a move takes effect at Enter, and not after Esc" {
   var desk = Desk.new(example.sketch)
   expect desk.press("JmL").contains("Moving Mid laydown.")
