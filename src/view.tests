@@ -3,6 +3,7 @@ import random
 import ./app { Saving }
 import ./example
 import ./fixtures
+import ./geometry { Point }
 import ./load { Load }
 import ./plan { Plan }
 
@@ -164,6 +165,43 @@ test "where a path ends at its start, x removes the point that the map shows" {
   path = fixtures.points([(100, 200), (200, 300), (100, 200)])
   var desk = Desk.new(Plan { path })
   expect desk.press(go(10, 20) + "x").contains("Removed path point 3.")
+}
+
+// There are few of these, so that things often tie.
+type OneOfThree = Int where 0 <= it <= 2
+
+test "of the areas at the cursor, it picks the one that the map shows" (
+  drawn: List<(OneOfThree, OneOfThree, OneOfThree)>,
+) {
+  kinds: List<plan.Kind> = [:equipment(0), :landing(0), fixtures.closed_zone]
+  areas = drawn.map(((kind, across, along)) => {
+    (x, y) = (80 + 20 * across, 80 + 20 * along)
+    fixtures.area((300 - x, 200 - y), (300 + x, 200 + y), kinds[kind])
+  })
+
+  if areas.is_empty() { return }
+  var desk = Desk.new(Plan { areas })
+  some(:area(picked)) = desk.state.thing_at_cursor() else panic("it's on an area")
+  expect desk.press("").contains(["░+░", "·+·", "/+/"][drawn[picked].0])
+}
+
+test "of the path points at one place, it picks the one that the map shows" (
+  drawn: List<OneOfThree>,
+) {
+  path = fixtures.points(drawn.first_items(9).map(place => (100 + 100 * place, 100)))
+  var desk = Desk.new(Plan { path })
+
+  // The points share a row, which is to the right of one scale and above the other.
+  cells = desk.press("").lines()[2..15].flat_map(row => copy row.char_list()[4..])
+  shown = cells.filter_map(cell => cell.to_digit(10))
+  places = path.map(point => point.x).sorted()
+  var picked = places.filter_map(x => {
+    some(:point(i)) = editing.thing_at(desk.state.plan(), Point { x, y: 100 }) else return none
+    i + 1
+  })
+
+  picked.dedup()
+  expect picked == shown
 }
 
 test "a move takes effect at Enter, and not after Esc" {
