@@ -52,6 +52,8 @@
   sliver between them can be missed.
 - A load isn't handed over in the area where it starts, to a crane that could do the whole lift. Nor
   is it in the area where it starts or ends, if either crane could go that way alone.
+- The cursor picks a path point, or else a crane, or else the smallest area, from up to 0.5 m away.
+  Of two that tie, it picks the later, which is the one that the map shows.
 - A file that isn't a valid sketch is refused. If something else changes the file while it's open,
   it isn't overwritten. While saving fails the screen says so, and the sketch is printed at the end.
 - With a file, `N` asks before it erases the sketch, and only `y` agrees. Clearing the path or

@@ -8,19 +8,26 @@ const slack = 5
 // Something on the deck, by its position in the sketch.
 pub type Thing = point(Size) | crane(Size) | area(Size)
 
-// A path point comes before a crane, and a crane before the smallest area.
+// A path point comes before a crane, and a crane before the smallest area. Of two that tie, the
+// later is picked, since the map draws it on top.
 pub fn thing_at(sketch: Plan, at: Point) -> Thing? {
-  if sketch.path.find_min_by(point => point.distance(at)) is some(i)
-      and is_near(Rect.between(sketch.path[i], sketch.path[i]), at) {
-    return :point(i)
+  points = positions_near(sketch.path.map(point => Rect.between(point, point)), at)
+  if points.min_by(i => (sketch.path[i].distance(at), -i)) is some(i) { return :point(i) }
+
+  cranes = positions_near(sketch.cranes.map(crane => crane.pedestal()), at)
+  if cranes.last() is some(i) { return :crane(i) }
+
+  areas = positions_near(sketch.areas.map(area => area.rect), at)
+  :area(try areas.min_by(i => (sketch.areas[i].rect.size(), -i)))
+}
+
+fn positions_near(rects: [Rect], at: Point) -> List<Size> {
+  var found = List<Size>()
+  for i, rect in rects {
+    if is_near(rect, at) { found.push(i) }
   }
 
-  if sketch.cranes.find_last_where(crane => is_near(crane.pedestal(), at)) is some(i) {
-    return :crane(i)
-  }
-
-  i = try sketch.areas.find_min_by(area => (not is_near(area.rect, at), area.rect.size()))
-  if is_near(sketch.areas[i].rect, at) { :area(i) } else { none }
+  found
 }
 
 fn is_near(rect: Rect, at: Point) -> Bool {
