@@ -1,6 +1,9 @@
 # Notes
 
 ## Open questions
+- **How much of the load has to be supported at the pick-up and the set-down?** Only its centre, for
+  now. So a 4 by 3 m load may be unhooked on a 0.1 m vent that's 10 m high, or on the deck's corner,
+  with no warning. Asking for the whole outline would refuse a pump on a plinth of its own size.
 - **Does "nothing may pass over" include the boom?** It's taken to, since that's the safer reading.
   Each zone has a setting that opens it to the boom.
 - **How high is the boom?** The spec gives no boom geometry. The boom is taken to be level at the
@@ -8,6 +11,12 @@
   foot, so draw tall equipment beside a crane as a zone.
 - **Which way does the load face?** By default it may spin, so its outline is the circle that its
   corners sweep. The crew can say that tag lines hold it east-west or north-south.
+- **Should a handover keep a margin?** It keeps none, either to the landing area's edge or to the
+  chart's limit, though the steps' rounding can put the load up to 0.2 m from its point.
+- **How narrow a handover is worth finding?** Where two cranes' ranges overlap by 0.5 m, it's found
+  on a landing area that's 8 m long, but can be missed on one of 42 m. A finer search is slower.
+- **Should quitting check the file?** If something else removes or replaces it, that's only noticed
+  at the next edit. With no further edit, `q` ends quietly, and the sketch on the screen is gone.
 
 ## Rules that must always hold
 1. A crane is never asked to lift more than its chart allows, anywhere along the path. Between two
@@ -33,7 +42,8 @@
 - A crane swings all the way round, and has one hook height for every radius.
 - The path is straight lines, and the load's centre stays over the deck. Its outline may overhang.
 - The load keeps a gap at its side (0.5 m by default) and underneath (1 m). Exactly that gap is
-  enough. The boom keeps the side gap too.
+  enough, once the outline and the pedestals are rounded outward to 0.1 m. The boom keeps the side
+  gap too.
 - A step swings and reaches together, at steady rates. That takes the load up to 0.3 m off the drawn
   line, which comes out of the side gap, so the gap can't be set lower.
 - Steps give bearings to 0.1° and radii to 0.1 m, so a load may land up to 0.2 m from its point. A

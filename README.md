@@ -19,7 +19,7 @@ To plan a lift of your own:
 1. Move with the arrows, and press `c` at a crane. Type its chart, as in `5:20 20:8 30:4` for 20 t
    at 5 m, 8 t at 20 m and 4 t at 30 m, and the hook's greatest height.
 2. Press `e` for equipment, `a` for a landing area or `z` for a zone at one corner, and Enter at the
-   opposite corner.
+   opposite corner. A height is that of its top above the deck, even if it's on something else.
 3. Press `w`, and type the weights and sizes of the load and its slings.
 4. Press Space at the pick-up, at each turn and at the set-down. Tab changes the crane.
 
@@ -32,9 +32,11 @@ rules.
 - The load and its slings are within the crane's chart. Between two entries they're within both.
 - The load's whole outline, with its side gap, keeps off every zone, and off each pedestal at its
   full width. It clears all equipment by the gap underneath, at a height that the hook can reach.
-- The boom keeps off the other cranes, closed zones, and anything as high as the hook can go.
+- The boom keeps off the other cranes' pedestals, closed zones, and anything as high as the hook can
+  go. The other cranes' booms aren't in the sketch.
 
-The load also has room to stand at both ends. These proofs are about the straight lines of the path.
+At both ends, nothing within the load's outline is higher than what's under its centre. Nothing
+checks that this is big enough to stand on. These proofs are about the straight lines of the path.
 
 **The steps** are only ever worked out for a lift that keeps those rules.
 - They start and end at the height of what the load stands on. Each step between leaves the load
@@ -42,18 +44,19 @@ The load also has room to stand at both ends. These proofs are about the straigh
   never hoisted while it swings or reaches.
 - Each step's hoist, swing and reach add up to the height, bearing and radius that it ends at.
 
-This stops at the steps' numbers. That the bearings and radii keep to the leg, and so within the
-chart and clear at the side, is only tested. So are the words.
+Where the bearings and radii lead is only tested: that they start at the pick-up, follow every leg
+and end at the set-down, and so keep within the chart and clear at the side. So are the words.
 
 **The route** that's listed is for the sketch as it is now.
 - An allowed lift is the chosen crane on the drawn path. A forbidden one isn't among its options.
 - Each stage is such a lift for the crane that it names, with such steps. The capacity that it
   gives covers the load and its slings, and is within that crane's chart all the way.
-- Every route starts at the drawn pick-up and ends at the drawn set-down. A second crane hooks on
-  where the first set down. For a handover, all this rests on the check below.
+- Its path starts at the drawn pick-up and ends at the drawn set-down. A second crane's starts where
+  the first's ends, at the same height. For a handover, all this rests on the check below.
 
-**The sketch.** No edit leaves anything off the deck, for which its file would be refused. Only the
-functions that open and save the sketch use files.
+**The sketch.** No edit leaves anything off the deck, for which its file would be refused. If the
+cranes' names all differ, no form makes two the same. Only the functions that open and save the
+sketch use files.
 
 The proofs cover calls that return. None says that the program can't panic.
 
@@ -68,13 +71,15 @@ a failure is a panic. It's proved that one which passes has all of these:
 - That following the steps' words is safe. On 3,000 random decks, a model crane reads every route's
   words and makes the moves. It has to keep to the chart and both gaps, stay within 0.3 m of the
   line, and visit the path's points in order.
-- That a safe lift isn't refused, that a handover is found, and the order of the options.
+- That a safe lift isn't refused, that a handover is found, and the order of the options. A
+  handover that only works in a narrow strip of a large landing area can be missed.
 - That a sketch isn't lost: `N` and `q` ask when they should, and saving goes through simulated
   crashes, power cuts, disk faults and changes by another program.
 - That a value which is typed by a label is the one that the sketch gets.
-- Where on a leg a fault is marked, and all that's drawn or worded.
+- Where on a leg a fault is marked, what the cursor picks, and all that's drawn or worded.
 
-An edit to a deck of 540 areas, 8 cranes and 100 path points takes up to about 3 seconds to review.
+An edit to a deck of 500 obstacles, 40 landing areas, 8 cranes and 100 path points takes about 3
+seconds to review. The time grows with the landing areas, and 540 of them take half a minute.
 
 ## The code
 | In src/ | What's there |
