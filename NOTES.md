@@ -4,13 +4,6 @@
 - **How much of the load has to be supported at the pick-up and the set-down?** Only its centre, for
   now. So a 4 by 3 m load may be unhooked on a 0.1 m vent that's 10 m high, or on the deck's corner,
   with no warning. Asking for the whole outline would refuse a pump on a plinth of its own size.
-- **Does "nothing may pass over" include the boom?** It's taken to, since that's the safer reading.
-  Each zone has a setting that opens it to the boom.
-- **How high is the boom?** The spec gives no boom geometry. The boom is taken to be level at the
-  crane's hook height, so only equipment at least that tall stops it. A real boom is lower near its
-  foot, so draw tall equipment beside a crane as a zone.
-- **Which way does the load face?** By default it may spin, so its outline is the circle that its
-  corners sweep. The crew can say that tag lines hold it east-west or north-south.
 - **Should a handover keep a margin?** It keeps none, either to the landing area's edge or to the
   chart's limit, though the steps' rounding can put the load up to 0.2 m from its point.
 - **How narrow a handover is worth finding?** Where two cranes' ranges overlap by 0.5 m, it's found
@@ -28,6 +21,7 @@
 5. The steps take the load along the path that was checked, and a forbidden lift gets no steps.
 6. What the screen says is about the sketch as it is now, never an earlier one.
 7. A sketch isn't lost without warning.
+8. A sketch that an earlier version saved still opens.
 
 ## Other rules
 - Lengths are typed to 0.1 m and weights to 1 kg. Anything finer is refused, and never rounded.
@@ -39,7 +33,13 @@
   A file in which two share a name still opens. Areas may share a name, but only if it's typed.
 - The map marks a crane with the first number in its name, so Crane 2 is C2. Those with no number
   get the lowest that are left.
+- Every height is from the deck, even for a thing that stands on another.
 - A crane swings all the way round, and has one hook height for every radius.
+- The boom is taken to be level at the hook's greatest height, so only what's at least that tall
+  stops it. A real boom is lower near its foot, so draw tall equipment beside a crane as a zone.
+- A zone is closed to the boom as well as the load, unless its setting opens it to the boom.
+- A load may spin, so its outline is the circle that its corners sweep, unless tag lines hold it
+  east-west or north-south.
 - The path is straight lines, and the load's centre stays over the deck. Its outline may overhang.
 - The load keeps a gap at its side (0.5 m by default) and underneath (1 m). Exactly that gap is
   enough, once the outline and the pedestals are rounded outward to 0.1 m. The boom keeps the side
