@@ -2,7 +2,7 @@
 import ./chart { Chart, Entry }
 import ./geometry { Point, Rect }
 import ./load { Load }
-import ./plan { Area, Crane, Kind, Zone }
+import ./plan { Area, Crane, Deck, Kind, Plan, Zone }
 import ./units { Distance }
 
 pub const closed_zone: Kind = :zone(Zone { is_open_to_boom: false })
@@ -45,4 +45,27 @@ pub fn area(from: (Distance, Distance), to: (Distance, Distance), kind: Kind) ->
 
 pub fn points(places: [(Distance, Distance)]) -> List<Point> {
   places.map(((x, y)) => Point { x, y })
+}
+
+// It can carry 10 t from 3 m to 35 m, with its hook up to 25 m.
+pub fn long_crane(name: Str, x: Distance) -> Crane {
+  entries: List<Entry> = [
+    Entry { radius: 30, capacity: 10_000 },
+    Entry { radius: 350, capacity: 10_000 },
+  ]
+
+  Crane { ..crane_at(x, 200), name, hook_height: 250, chart: Chart { entries } }
+}
+
+pub const held_crate = Load { ..crate, weight: 8_000, sling_weight: 0, facing: :east_west }
+
+// On a deck of 80 by 40 m, a crane at 5 E 20 N takes the load straight from 15 E 30 N.
+pub fn lift_to(x: Distance, y: Distance, areas: [Area] = [], load: Load = held_crate) -> Plan {
+  Plan {
+    deck: Deck { width: 800, depth: 400 },
+    cranes: [long_crane("Crane 1", 50)],
+    areas,
+    load,
+    path: points([(150, 300), (x, y)]),
+  }
 }

@@ -1,5 +1,5 @@
 import ./example
-import ./fixtures { area, closed_zone, crane_at, crate, points }
+import ./fixtures { area, closed_zone, crane_at, crate, held_crate, lift_to, points }
 import ./load { Load }
 import ./plan { Area, Crane }
 import ./steps { Motion, Pose }
@@ -68,6 +68,39 @@ test "a fault names what's in the way, and whether of the load or of the boom" {
     == ["X The load hits the pedestal of Crane 310."]
   expect faults_in(Plan { ..lift_past, cranes: lift_past.cranes + [crane_at(310, 160)] })
     == ["B The boom hits Crane 310."]
+}
+
+const plinth = Area { ..area((180, 185), (220, 215), :equipment(10)), name: "Plinth" }
+const off_the_plinth = "S No support at the set-down: the load would overhang Plinth."
+
+test "a load isn't unhooked on a vent" {
+  vent = Area { ..area((200, 200), (201, 201), :equipment(100)), name: "Vent" }
+  expect faults_in(lift_to(200, 200, [vent]))
+    == ["S No support at the set-down: the load would overhang Vent."]
+}
+
+test "a load fits a plinth of its own size, the right way round" {
+  expect faults_in(lift_to(200, 200, [plinth])) == []
+  expect faults_in(lift_to(200, 200, [plinth], Load { ..held_crate, facing: :any })) == []
+  expect faults_in(lift_to(200, 200, [plinth], Load { ..held_crate, facing: :north_south }))
+    == [off_the_plinth]
+  expect faults_in(lift_to(201, 200, [plinth])) == [off_the_plinth]
+}
+
+test "a base may overhang by 0.05 m, and no more" {
+  longer = Area { ..area((180, 185), (221, 215), :equipment(10)), name: "Plinth" }
+  load = Load { ..held_crate, length: 41 }
+  expect [199, 200, 201, 202].map(x => faults_in(lift_to(x, 200, [longer], load)))
+    == [[off_the_plinth], [], [], [off_the_plinth]]
+}
+
+test "a load isn't hooked on or unhooked over the deck's edge, though it may fly there" {
+  expect faults_in(lift_to(200, 385)) == []
+  over = lift_to(200, 386)
+  expect faults_in(over) == ["S No support at the set-down: the load would overhang the deck."]
+  expect faults_in(Plan { ..over, path: over.path.reversed() })
+    == ["S No support at the pick-up: the load would overhang the deck."]
+  expect faults_in(Plan { ..over, path: points([(150, 300), (200, 400), (250, 300)]) }) == []
 }
 
 test "a handover says how many drawn points it leaves out" {

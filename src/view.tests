@@ -122,6 +122,23 @@ test "the map marks each forbidden stretch with its letter, and a handover with 
   expect option.contains("◆") and not option.contains("WW") and not option.contains("RR")
 }
 
+// Returns the letters and digits on the map, from the top row down.
+fn marks_on_map(screen: Str) -> Text {
+  cells = screen.lines()[2..13].flat_map(row => copy row.char_list().first_items(44)[4..])
+  cells.filter(cell => cell is 'A'..='Z' | '0'..='9').map(cell => "{cell}").join("")
+}
+
+test "an end with no support is marked S, even where another point is at the same place" {
+  sketch = fixtures.lift_to(200, 386)
+  back = sketch.path.reversed()
+  marks = [sketch.path, back, back + back].map(path => {
+    var desk = Desk.new(Plan { ..sketch, path })
+    marks_on_map(desk.press(""))
+  })
+
+  expect marks == ["S1C1", "S2C1", "S4C1"]
+}
+
 test "a path is drawn with Space, and shortened with Backspace" {
   var desk = Desk.new(example.sketch)
   expect desk.press("X").contains("Press Space at the pick-up")
@@ -362,6 +379,22 @@ test "the whole help fits the screen, and closes at Esc" {
   screen = desk.press("?")
   expect screen.contains("clear the path") and screen.contains("Esc closes")
   expect not desk.press(escape).contains("clear the path")
+}
+
+test "the help explains every fault's letter" {
+  var desk = Desk.new(example.sketch)
+  screen = desk.press("?")
+  for words in [
+    "R reach",
+    "W weight",
+    "H hook too low",
+    "X load blocked",
+    "B boom blocked",
+    "S no support",
+    "steady rates.",
+  ] {
+    expect screen.contains(words)
+  }
 }
 
 const some_keys: List<Text> = [
