@@ -5,6 +5,8 @@ import ./load { Load }
 import ./plan { Area, Crane, Deck, Kind, Plan, Zone }
 import ./units { Distance }
 
+pub const deck = Deck { width: 10_000, depth: 10_000 }
+
 pub const closed_zone: Kind = :zone(Zone { is_open_to_boom: false })
 pub const open_zone: Kind = :zone(Zone { is_open_to_boom: true })
 

@@ -1,4 +1,4 @@
-import ./fixtures { area, closed_zone, crane_at, crate, points }
+import ./fixtures { area, closed_zone, crane_at, crate, deck, points }
 import ./load { Facing }
 import ./plan { Area }
 import ./units { Distance }
@@ -14,7 +14,7 @@ fn offers_for(
   load: Load = crate,
 ) -> List<Offer> {
   cranes = [crane_at(200, 100), crane_at(500, 100)]
-  offers(Job { areas, cranes, crane_index: 0, load }, points(path))
+  offers(Job { deck, areas, cranes, crane_index: 0, load }, points(path))
 }
 
 test "the load is handed over in the middle of an area that both cranes serve" {
@@ -62,7 +62,7 @@ test "the check refuses an offer that's wrong in any one way" {
   ]
 
   cranes = [crane_at(200, 100), crane_at(500, 100)]
-  first = Job { areas, cranes, crane_index: 0, load: crate }
+  first = Job { deck, areas, cranes, crane_index: 0, load: crate }
   path = points(west_to_east)
   good = offers(first, path)[0]
   expect passes_check(first, path, good)

@@ -4,10 +4,10 @@ part lift_rules
 import ./chart
 import ./geometry { Leg, Outline, Point, Rect, Span }
 import ./load { Load }
-import ./plan { Area, Crane }
+import ./plan { Area, Crane, Deck }
 
 // One of the deck's cranes, with the load on its hook.
-pub data Job { areas: [Area], cranes: [Crane], crane_index: Size, load: Load }
+pub data Job { deck: Deck, areas: [Area], cranes: [Crane], crane_index: Size, load: Load }
   where crane_index < cranes.size
 
 // Areas and cranes are named by their positions in the sketch.
@@ -198,7 +198,7 @@ fn Job.crane_faults(self, leg: Leg) -> List<Fault> {
 
 // Returns what's in the way of picking the load up at a point, or of setting it down there.
 pub fn Job.end_faults(self, point: Point) -> List<Fault> {
-  claim if result.is_empty() { has_room(self, point) }
+  claim if result.is_empty() { can_stand(self, point) }
 
   var faults = List<Fault>()
   for i in 0..@areas.size {
@@ -217,7 +217,7 @@ pub fn Job.findings(self, path: [Point]) -> List<Finding> {
   var found = @end_faults(start).map(fault => Finding { leg: Leg.at(start), fault })
   for i in 1..path.size {
     invariant if found.is_empty() {
-      has_room(self, start) and every done in 1..i {
+      can_stand(self, start) and every done in 1..i {
         is_safe_leg(self, Leg { from: path[done - 1], to: path[done] })
       }
     }

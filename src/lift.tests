@@ -1,4 +1,4 @@
-import ./fixtures { area, closed_zone, crane_at, crate, open_zone, points }
+import ./fixtures { area, closed_zone, crane_at, crate, deck, open_zone, points }
 import ./units { Distance }
 
 // Passes 12 m north of the crane.
@@ -6,7 +6,8 @@ const across: List<(Distance, Distance)> = [(180, 220), (420, 220)]
 
 fn faults(path: [(Distance, Distance)], areas: [Area] = [], load: Load = crate) -> List<Fault> {
   cranes = [crane_at(300, 100)]
-  Job { areas, cranes, crane_index: 0, load }.findings(points(path)).map(finding => finding.fault)
+  Job { deck, areas, cranes, crane_index: 0, load }.findings(points(path))
+    .map(finding => finding.fault)
 }
 
 test "a load that equals the capacity may go right out to that entry" {
@@ -77,14 +78,14 @@ test "the boom keeps the side gap, and exactly that is enough" {
 
 test "another crane is in the way of the load and of the boom" {
   cranes = [crane_at(300, 100), crane_at(300, 240), crane_at(300, 160)]
-  found = Job { areas: [], cranes, crane_index: 0, load: crate }.findings(points(across))
+  found = Job { deck, areas: [], cranes, crane_index: 0, load: crate }.findings(points(across))
   expect found.map(finding => finding.fault) == [:hits_crane(1), :boom_hits_crane(2)]
 }
 
 test "half of a pedestal's width is rounded up" {
   for (pedestal_width, expected) in [(20, 0), (21, 1)] {
     cranes = [crane_at(300, 100), Crane { ..crane_at(300, 260), pedestal_width }]
-    found = Job { areas: [], cranes, crane_index: 0, load: crate }.findings(points(across))
+    found = Job { deck, areas: [], cranes, crane_index: 0, load: crate }.findings(points(across))
     expect found.count(finding => finding.fault == :hits_crane(1)) == expected
   }
 }
@@ -104,7 +105,7 @@ test "the load travels just high enough for the tallest thing under its outline"
   ]
 
   (cranes, ends) = ([crane_at(300, 100)], points(across))
-  job = Job { areas, cranes, crane_index: 0, load: crate }
+  job = Job { deck, areas, cranes, crane_index: 0, load: crate }
   expect job.travel_height(Leg { from: ends[0], to: ends[1] }) == 80
   expect job.travel_height(Leg.at(ends[0])) == 10
 }

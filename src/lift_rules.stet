@@ -79,9 +79,41 @@ pub spec fn has_room(job: Job, point: Point) -> Bool {
   }
 }
 
+// Every part of a base that's centred on the point is over the rectangle, but for its outer 0.05 m.
+// Places are in half decimetres.
+spec fn lies_on(rect: Rect, point: Point, across: Int, along: Int) -> Bool {
+  every x: Int, y: Int {
+    if -across < x - 2 * point.x < across and -along < y - 2 * point.y < along {
+      is_over(rect, x, y)
+    }
+  }
+}
+
+spec fn is_over(rect: Rect, x: Int, y: Int) -> Bool {
+  2 * rect.west <= x <= 2 * rect.east and 2 * rect.south <= y <= 2 * rect.north
+}
+
+// The load's base lies on the rectangle, in some way that it may be turned.
+spec fn bears(rect: Rect, point: Point, load: Load) -> Bool {
+  (load.facing != :north_south and lies_on(rect, point, load.length, load.width))
+    or (load.facing != :east_west and lies_on(rect, point, load.width, load.length))
+}
+
+// One thing that's as high as where the load stands bears all of its base.
+pub spec fn has_support(job: Job, point: Point) -> Bool {
+  height = resting_height(job.areas, point)
+  deck = Rect { west: 0, south: 0, east: job.deck.width, north: job.deck.depth }
+  (height == 0 and bears(deck, point, job.load))
+    or any area in job.areas { area.top() == height and bears(area.rect, point, job.load) }
+}
+
+pub spec fn can_stand(job: Job, point: Point) -> Bool {
+  has_room(job, point) and has_support(job, point)
+}
+
 pub spec fn is_safe_lift(job: Job, path: [Point]) -> Bool {
   path.size >= 2
-    and has_room(job, path[0])
-    and has_room(job, path[path.size - 1])
+    and can_stand(job, path[0])
+    and can_stand(job, path[path.size - 1])
     and every i in 1..path.size { is_safe_leg(job, Leg { from: path[i - 1], to: path[i] }) }
 }

@@ -129,6 +129,23 @@ fn is_surface(sketch: Plan, point: Point, name: Str, height: Int) -> Bool {
   under.has((name, height)) and under.all(((_, top)) => top <= height)
 }
 
+// Whether one thing of this height is under all four corners of the base, give or take 0.05 m.
+fn stands_firm(sketch: Plan, load: Load, point: Point, height: Int) -> Bool {
+  var tops = sketch.areas.filter(area => area.top() == height).map(area => footprint(area.rect))
+  if height == 0 { tops.push(footprint(sketch.deck.rect())) }
+  (length, width) = (F64(load.length), F64(load.width))
+  bases: List<(F64, F64)> = match load.facing {
+    :any => [(length, width), (width, length)]
+    :east_west => [(length, width)]
+    :north_south => [(width, length)]
+  }
+
+  tops.any(top => bases.any(((across, along)) => {
+    [-0.5, 0.5].all(side => (F64(point.x) + side * across - top.x).abs() <= top.half_width + 0.5)
+      and [-0.5, 0.5].all(end => (F64(point.y) + end * along - top.y).abs() <= top.half_depth + 0.5)
+  }))
+}
+
 // The model crane's dials.
 type Rig { pivot: Point, bearing: Int, radius: Int, height: Int }
 
@@ -154,6 +171,7 @@ fn rehearse(sketch: Plan, load: Load, stage: Stage, items: [Item]) {
   :hook_on(bearing, radius, height, surface) = order_in(items[0]) else panic("it isn't hooked on")
   var rig = Rig { pivot: crane.at, bearing, radius, height }, reached = 0
   expect rig.is_at(stage.path[0]) and is_surface(sketch, stage.path[0], surface, height)
+  expect stands_firm(sketch, load, stage.path[0], height)
 
   for i, item in items {
     var swing = 0, reach = 0
@@ -171,6 +189,7 @@ fn rehearse(sketch: Plan, load: Load, stage: Stage, items: [Item]) {
       :set_down(level, name) => {
         expect i == items.size - 1 and level < rig.height
         expect is_surface(sketch, stage.path[stage.path.size - 1], name, level)
+        expect stands_firm(sketch, load, stage.path[stage.path.size - 1], level)
         rig.height = level
       }
     }

@@ -1,12 +1,12 @@
 import ./example
-import ./fixtures { area, closed_zone, crane_at, crate, held_crate, lift_to, points }
+import ./fixtures { area, closed_zone, crane_at, crate, deck, held_crate, lift_to, points }
 import ./load { Load }
 import ./plan { Area, Crane }
 import ./steps { Motion, Pose }
 
 fn words_for(motion: Motion) -> List<Text> {
   (areas, cranes) = ([area((390, 90), (410, 110), :landing(25))], [crane_at(300, 100)])
-  job = Job { areas, cranes, crane_index: 0, load: crate }
+  job = Job { deck, areas, cranes, crane_index: 0, load: crate }
   pose = Pose { bearing: 905, radius: 100 }
   instructions(job, Step { motion, leg: 0, at: Point { x: 400, y: 100 }, pose, height: 25 })
 }

@@ -26,6 +26,7 @@ pub type Review =
 pub fn job_of(sketch: Plan) -> Job? {
   if sketch.cranes.is_empty() { return none }
   Job {
+    deck: sketch.deck,
     areas: sketch.areas,
     cranes: sketch.cranes,
     crane_index: sketch.lifting_crane,

@@ -53,7 +53,14 @@ spec fn is_route(job: Job, path: [Point], route: Route) -> Bool {
 pub spec fn is_route_for(sketch: Plan, route: Route) -> Bool {
   load = sketch.load else return false
   if sketch.lifting_crane >= sketch.cranes.size { return false }
-  job = Job { areas: sketch.areas, cranes: sketch.cranes, crane_index: sketch.lifting_crane, load }
+  job = Job {
+    deck: sketch.deck,
+    areas: sketch.areas,
+    cranes: sketch.cranes,
+    crane_index: sketch.lifting_crane,
+    load,
+  }
+
   is_route(job, sketch.path, route)
 }
 

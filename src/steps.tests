@@ -1,11 +1,11 @@
 import ./chart { Chart, Entry }
-import ./fixtures { area, crane_at, crate, points }
+import ./fixtures { area, crane_at, crate, deck, points }
 import ./load { Load }
 import ./plan { Area, Crane }
 
 fn steps_of(crane: Crane, path: [Point], areas: [Area] = []) -> List<Step> {
   cranes = [crane]
-  job = Job { areas, cranes, crane_index: 0, load: crate }
+  job = Job { deck, areas, cranes, crane_index: 0, load: crate }
   expect job.findings(path).is_empty()
   for_lift(job, path)
 }
@@ -62,7 +62,7 @@ test "the motions keep the load on its line, and end where it does" (from: (u8, 
   centre = 128 * scale
   cranes = [Crane { ..crane_at(centre, centre), chart: Chart { entries } }]
   path = points([(from.0 * scale, from.1 * scale), (to.0 * scale, to.1 * scale)])
-  job = Job { areas: [], cranes, crane_index: 0, load: crate }
+  job = Job { deck, areas: [], cranes, crane_index: 0, load: crate }
   if from == to or not job.findings(path).is_empty() { return }
 
   steps = for_lift(job, path)

@@ -1,4 +1,4 @@
-import ./fixtures { area, crane_at, crate, points }
+import ./fixtures { area, crane_at, crate, deck, points }
 import ./load { Load }
 import ./plan { Area }
 import ./units { Distance }
@@ -10,7 +10,7 @@ fn located(
   load: Load = crate,
 ) -> List<(Fault, Int, Int)> {
   cranes = [crane_at(400, 100)]
-  job = Job { areas, cranes, crane_index: 0, load }
+  job = Job { deck, areas, cranes, crane_index: 0, load }
   locate(job, job.findings(points(path))).map(trouble => {
     (trouble.fault, Int(trouble.stretch.from.x), Int(trouble.stretch.to.x))
   })
@@ -37,7 +37,7 @@ test "a graze that falls between the points that are tried is put down to its wh
 test "no finding is dropped" (from: (u8, u8), to: (u8, u8), corner: (u8, u8)) {
   cranes = [crane_at(128, 128)]
   areas = [area((corner.0, corner.1), (corner.0, 300), :equipment(150))]
-  job = Job { areas, cranes, crane_index: 0, load: crate }
+  job = Job { deck, areas, cranes, crane_index: 0, load: crate }
   findings = job.findings(points([(from.0, from.1), (to.0, to.1)]))
   troubles = locate(job, findings)
   expect findings.all(finding => troubles.any(trouble => trouble.fault == finding.fault))
