@@ -1,9 +1,6 @@
 # Notes
 
 ## Open questions
-- **How much of the load has to be supported at the pick-up and the set-down?** Only its centre, for
-  now. So a 4 by 3 m load may be unhooked on a 0.1 m vent that's 10 m high, or on the deck's corner,
-  with no warning. Asking for the whole outline would refuse a pump on a plinth of its own size.
 - **Should a handover keep a margin?** It keeps none, either to the landing area's edge or to the
   chart's limit, though the steps' rounding can put the load up to 0.2 m from its point.
 - **How narrow a handover is worth finding?** Where two cranes' ranges overlap by 0.5 m, it's found
@@ -22,6 +19,7 @@
 6. What the screen says is about the sketch as it is now, never an earlier one.
 7. A sketch isn't lost without warning.
 8. A sketch that an earlier version saved still opens.
+9. A load is never hooked on or unhooked where its base isn't supported.
 
 ## Other rules
 - Lengths are typed to 0.1 m and weights to 1 kg. Anything finer is refused, and never rounded.
@@ -40,7 +38,8 @@
 - A zone is closed to the boom as well as the load, unless its setting opens it to the boom.
 - A load may spin, so its outline is the circle that its corners sweep, unless tag lines hold it
   east-west or north-south.
-- The path is straight lines, and the load's centre stays over the deck. Its outline may overhang.
+- The path is straight lines, and the load's centre stays over the deck. In flight, its outline
+  may overhang.
 - The load keeps a gap at its side (0.5 m by default) and underneath (1 m). Exactly that gap is
   enough, once the outline and the pedestals are rounded outward to 0.1 m. The boom keeps the side
   gap too.
@@ -51,6 +50,11 @@
 - The program chooses the heights. Each leg is flown as low as what's under it allows.
 - At each end, the load stands on the highest thing under its centre. Anything higher within its
   outline and side gap forbids the lift.
+- There its base (length by width, with no gap) has to lie on one thing of that height: a piece of
+  equipment, a landing area or, at height 0, the deck. Two side by side don't add up. It may overhang
+  each edge by 0.05 m. It lies as tag lines hold it, or else either east-west or north-south.
+- An end with no such support forbids the lift, and leaves no options. The map shows `S` there in
+  place of the point's number.
 - No load passes over a crane's pedestal, and no boom over another crane's.
 - A raised landing area is an obstacle, like equipment of its height.
 - When a lift is forbidden, the options are another crane alone, and then handovers from the chosen

@@ -1,8 +1,8 @@
 # Platform Crane Lift Plan
 A full-screen terminal program for planning a lift across an offshore deck. Sketch the cranes,
 equipment, landing areas and no-go zones, enter the load, and draw its path. It lists the swing,
-reach and hoist steps, or marks where reach, capacity, height or a zone forbids the lift. If one
-crane can't finish, it looks for a landing area where another can take over.
+reach and hoist steps, or marks where reach, capacity, height, a zone or a lack of support forbids
+the lift. If one crane can't finish, it looks for a landing area where another can take over.
 
 It's a planning sketch. It knows nothing of wind, sea state, deck strength or the boom's slope.
 
@@ -24,8 +24,8 @@ To plan a lift of your own:
 4. Press Space at the pick-up, at each turn and at the set-down. Tab changes the crane.
 
 The map marks a forbidden stretch with `R` for reach, `W` for weight, `X` where the load is blocked,
-`B` where the boom is, and `H` if the hook can't lift the load off the deck. NOTES.md has the finer
-rules.
+`B` where the boom is, and `H` if the hook can't lift the load off the deck. `S` marks a pick-up or a
+set-down where the load's base isn't supported. NOTES.md has the finer rules.
 
 ## What's proved
 **The lift.** If it's allowed, then at every place on its path, and not just at the drawn points:
@@ -35,8 +35,9 @@ rules.
 - The boom keeps off the other cranes' pedestals, closed zones, and anything as high as the hook can
   go. The other cranes' booms aren't in the sketch.
 
-At both ends, nothing within the load's outline is higher than what's under its centre. Nothing
-checks that this is big enough to stand on. These proofs are about the straight lines of the path.
+At both ends, nothing within the load's outline is higher than what's under its centre. One thing
+of that height bears the whole base, but for 0.05 m at each edge. These proofs are about the drawn
+points and the straight lines between them.
 
 **The steps** are only ever worked out for a lift that keeps those rules.
 - They start and end at the height of what the load stands on. Each step between leaves the load

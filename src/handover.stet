@@ -167,7 +167,7 @@ type Taker { crane: Size, first_entry: Size }
 
 fn proposals(first: Job, path: [Point]) -> List<Offer> {
   takers = takers_for(first, path)
-  if takers.is_empty() or not first.end_faults(path[0]).is_empty() { return [] }
+  if takers.is_empty() or not first.end_faults(path[0], :pick_up).is_empty() { return [] }
   var giver = Scout { job: first }, reached = 0, found = List<Offer>()
   while reached + 2 < path.size and giver.is_free(path[reached], path[reached + 1]) { reached += 1 }
 
@@ -192,7 +192,7 @@ fn takers_for(first: Job, path: [Point]) -> List<Taker> {
   for crane in 0..first.cranes.size {
     var scout = Scout { job: first.with_crane(crane) }, first_entry = last
     if crane == first.crane_index or not scout.is_free(path[last], path[last]) { continue }
-    if not scout.job.end_faults(path[last]).is_empty() { continue }
+    if not scout.job.end_faults(path[last], :set_down).is_empty() { continue }
     while first_entry > 1 and scout.is_free(path[first_entry - 1], path[first_entry]) {
       first_entry -= 1
     }
@@ -211,7 +211,7 @@ fn drops_in(edit giver: Scout, area: Area, exits: [Point]) -> List<Drop> {
   for spot in spots(area.rect, job.load) {
     if not can_hold(job, spot) or lift.resting_height(job.areas, spot) != height { continue }
     last_exit = exits.find_last_where(exit => giver.is_free(exit, spot)) else continue
-    if job.end_faults(spot).is_empty() { drops.push(Drop { spot, last_exit }) }
+    if job.end_faults(spot, :set_down).is_empty() { drops.push(Drop { spot, last_exit }) }
   }
 
   drops

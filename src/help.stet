@@ -78,6 +78,7 @@ const fault_marks: List<Hint> = [
   ("H", "hook too low"),
   ("X", "load blocked"),
   ("B", "boom blocked"),
+  ("S", "no support"),
 ]
 
 fn key_run(keys: Str) -> Run {
@@ -113,7 +114,7 @@ pub fn dialog(edit is_open: Bool) {
 
     ui.separator()
     key_row(ground_marks)
-    key_row(fault_marks)
+    for marks in fault_marks.chunks(3) { key_row(marks) }
     ui.text(
       "Between its yellow rings, the crane can carry this load. North is up, and bearings run clockwise from it. Heights are of the load's underside. In a step, swing and reach together, at steady rates."
     )

@@ -10,6 +10,11 @@ import ./plan { Area, Crane, Deck }
 pub data Job { deck: Deck, areas: [Area], cranes: [Crane], crane_index: Size, load: Load }
   where crane_index < cranes.size
 
+pub table End | title: Str {
+  pick_up     | "pick-up"
+  set_down    | "set-down"
+}
+
 // Areas and cranes are named by their positions in the sketch.
 pub type Fault =
   | too_near
@@ -21,6 +26,7 @@ pub type Fault =
   | boom_hits_area(Size)
   | boom_hits_crane(Size)
   | no_room(Size)  // an area is in the way of picking up or setting down
+  | no_support(End)
 
 // Where on the path a fault is. A fault at an end has a leg of no length.
 pub data Finding { leg: Leg, fault: Fault }
@@ -119,6 +125,33 @@ pub fn surface_under(areas: [Area], point: Point) -> Area? {
     .max_by(area => area.top() else 0)
 }
 
+// Two things side by side don't add up, but any one of those that tie for the highest will do.
+fn Job.is_supported(self, point: Point) -> Bool {
+  claim result == has_support(self, point)
+
+  height = resting_height(@areas, point)
+  (height == 0 and @base_fits(@deck.rect(), point))
+    or @areas.any(area => area.top() == height and @base_fits(area.rect, point))
+}
+
+fn Job.base_fits(self, rect: Rect, point: Point) -> Bool {
+  claim result == bears(rect, point, @load)
+
+  proof corners_decide(rect, point, @load.length, @load.width)
+  proof corners_decide(rect, point, @load.width, @load.length)
+
+  // The longest sides that fit, if they overhang each edge by half a decimetre.
+  across = 2 * min(point.x - rect.west, rect.east - point.x) + 1
+  along = 2 * min(point.y - rect.south, rect.north - point.y) + 1
+  fits_east_west = @load.length <= across and @load.width <= along
+  fits_north_south = @load.width <= across and @load.length <= along
+  match @load.facing {
+    :any => fits_east_west or fits_north_south
+    :east_west => fits_east_west
+    :north_south => fits_north_south
+  }
+}
+
 pub fn Job.has_fault(self, leg: Leg, fault: Fault) -> Bool {
   match fault {
     :too_near => @span(leg).near < @crane().chart.min_radius()
@@ -132,6 +165,7 @@ pub fn Job.has_fault(self, leg: Leg, fault: Fault) -> Bool {
     :no_room(i) => @areas[i].top() is some(top)
       and @passes_over(leg, @areas[i].rect)
       and top > resting_height(@areas, leg.from)
+    :no_support(_) => not @is_supported(leg.from)
   }
 }
 
@@ -196,8 +230,8 @@ fn Job.crane_faults(self, leg: Leg) -> List<Fault> {
   faults
 }
 
-// Returns what's in the way of picking the load up at a point, or of setting it down there.
-pub fn Job.end_faults(self, point: Point) -> List<Fault> {
+// Returns what forbids picking the load up at a point, or setting it down there.
+pub fn Job.end_faults(self, point: Point, end: End) -> List<Fault> {
   claim if result.is_empty() { can_stand(self, point) }
 
   var faults = List<Fault>()
@@ -205,6 +239,7 @@ pub fn Job.end_faults(self, point: Point) -> List<Fault> {
     if @has_fault(Leg.at(point), :no_room(i)) { faults.push(:no_room(i)) }
   }
 
+  if @has_fault(Leg.at(point), :no_support(end)) { faults.push(:no_support(end)) }
   faults
 }
 
@@ -214,7 +249,7 @@ pub fn Job.findings(self, path: [Point]) -> List<Finding> {
   claim if result.is_empty() { is_safe_lift(self, path) }
 
   (start, end) = (path[0], path[path.size - 1])
-  var found = @end_faults(start).map(fault => Finding { leg: Leg.at(start), fault })
+  var found = @end_faults(start, :pick_up).map(fault => Finding { leg: Leg.at(start), fault })
   for i in 1..path.size {
     invariant if found.is_empty() {
       can_stand(self, start) and every done in 1..i {
@@ -226,7 +261,7 @@ pub fn Job.findings(self, path: [Point]) -> List<Finding> {
     found.append(@leg_faults(leg).map(fault => Finding { leg, fault }))
   }
 
-  found + @end_faults(end).map(fault => Finding { leg: Leg.at(end), fault })
+  found + @end_faults(end, :set_down).map(fault => Finding { leg: Leg.at(end), fault })
 }
 
 // Returns the lowest height at which the load's underside clears everything along a leg.

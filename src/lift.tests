@@ -94,7 +94,33 @@ test "the load needs room beside it at both ends" {
   beside_start = area((140, 200), (160, 240), :equipment(20))
   beside_end = area((440, 200), (460, 240), :equipment(20))
   expect faults(across, [beside_start, beside_end]) == [:no_room(0), :no_room(1)]
-  expect faults(across, [beside_start, area((170, 200), (200, 240), :landing(20))]) == []
+  expect faults(across, [beside_start, area((160, 200), (200, 240), :landing(20))]) == []
+}
+
+test "two things side by side don't add up, but one of two that tie is enough" {
+  (west, east) =
+    (area((150, 200), (180, 240), :equipment(20)), area((180, 200), (210, 240), :landing(20)))
+  both = area((150, 200), (210, 240), :equipment(20))
+  expect faults(across, [west, east]) == [:no_support(:pick_up)]
+  expect faults(across, [west, both]) == [] and faults(across, [both, west]) == []
+}
+
+test "what's lower doesn't bear the load, but the deck does under a small area at its level" {
+  small = area((415, 215), (425, 225), :equipment(21))
+  expect faults(across, [area((380, 180), (460, 260), :landing(20)), small])
+    == [:no_support(:set_down)]
+  expect faults(across, [Area { ..small, kind: :landing(0) }]) == []
+}
+
+test "a load that may spin has to fit one way or the other" {
+  for top in [
+    area((160, 205), (200, 235), :landing(5)),
+    area((165, 200), (195, 240), :landing(5)),
+  ] {
+    expect faults(across, [top]) == []
+  }
+
+  expect faults(across, [area((161, 201), (199, 239), :landing(5))]) == [:no_support(:pick_up)]
 }
 
 test "the load travels just high enough for the tallest thing under its outline" {

@@ -93,6 +93,13 @@ spec fn is_over(rect: Rect, x: Int, y: Int) -> Bool {
   2 * rect.west <= x <= 2 * rect.east and 2 * rect.south <= y <= 2 * rect.north
 }
 
+proof fn corners_decide(rect: Rect, point: Point, across: Int, along: Int) {
+  require across >= 1, along >= 1
+  claim lies_on(rect, point, across, along)
+    == (is_over(rect, 2 * point.x - across + 1, 2 * point.y - along + 1)
+      and is_over(rect, 2 * point.x + across - 1, 2 * point.y + along - 1))
+}
+
 // The load's base lies on the rectangle, in some way that it may be turned.
 spec fn bears(rect: Rect, point: Point, load: Load) -> Bool {
   (load.facing != :north_south and lies_on(rect, point, load.length, load.width))
@@ -101,6 +108,7 @@ spec fn bears(rect: Rect, point: Point, load: Load) -> Bool {
 
 // One thing that's as high as where the load stands bears all of its base.
 pub spec fn has_support(job: Job, point: Point) -> Bool {
+  opaque
   height = resting_height(job.areas, point)
   deck = Rect { west: 0, south: 0, east: job.deck.width, north: job.deck.depth }
   (height == 0 and bears(deck, point, job.load))

@@ -102,6 +102,16 @@ fn draw_path(edit sheet: Sheet, app: App) {
     })
   }
 
+  // This fault is at just one place, so a point's number would hide it.
+  if app.review() is :forbidden(troubles, _) {
+    for trouble in troubles.filter(each_trouble => each_trouble.fault is :no_support(_)) {
+      sheet.mark(trouble.stretch.from, report.letter(trouble.fault), Style {
+        color: :red,
+        reverse: true,
+      })
+    }
+  }
+
   if app.route()?.handover is some(offer) {
     sheet.mark(offer.spot, "◆", Style { color: :cyan, bold: true })
   }

@@ -270,12 +270,23 @@ test "no route that's shown does harm, and each fault that's shown is real" {
         expect state.route() is none and not troubles.is_empty()
         for trouble in troubles {
           faults += 1
+          if trouble.fault is :no_support(_) { continue }
           (x, y) = (F64(trouble.stretch.from.x), F64(trouble.stretch.from.y))
           index = sketch.lifting_crane
           highest = sketch.cranes[index].hook_height - load.height - load.sling_height
           height = if trouble.fault is :no_room(_) { load.under_gap } else { highest }
           margins = Margins { radius: 1.0, side: F64(load.side_gap) + 4.0, under: load.under_gap }
           expect is_harmful(sketch, load, index, x, y, height, margins)
+        }
+
+        for end in lift.End.all {
+          at = sketch.path[if end is :pick_up { 0 } else { sketch.path.size - 1 }]
+          marked = troubles.filter(trouble => trouble.fault == :no_support(end))
+          if stands_firm(sketch, load, at, lift.resting_height(sketch.areas, at)) {
+            expect marked.is_empty()
+          } else {
+            expect marked.map(trouble => trouble.stretch.from) == [at] and options.is_empty()
+          }
         }
 
         for route in options {

@@ -23,6 +23,7 @@ pub table letter(fault: Fault) -> Str {
   :too_tall                                      => "H"
   :hits_area(_) or :hits_crane(_) or :no_room(_) => "X"
   :boom_hits_area(_) or :boom_hits_crane(_)      => "B"
+  :no_support(_)                                 => "S"
 }
 
 pub fn trouble_items(job: Job, troubles: [Trouble]) -> List<Item> {
@@ -59,6 +60,8 @@ fn explanation(job: Job, found: Trouble) -> Text {
     :boom_hits_area(i) => "The boom hits {job.areas[i].name}."
     :boom_hits_crane(i) => "The boom hits {job.cranes[i].name}."
     :no_room(i) => "No room for the load to stand: {job.areas[i].name} is in the way."
+    :no_support(end) =>
+      "No support at the {end.title}: the load would overhang {surface(job, found.stretch.from)}."
   }
 }
 

@@ -26,6 +26,7 @@ test words_for {
 
 // A crane at 30 E 10 N carries the load east along 22 N, from 18 E to 42 E.
 const lift_past = Plan {
+  deck,
   cranes: [crane_at(300, 100)],
   load: crate,
   path: points([(180, 220), (420, 220)]),

@@ -28,7 +28,7 @@ test "a swing through north takes the short way round" {
 
 test "the load goes up before an obstacle and comes down after it" {
   areas = [
-    area((290, 150), (310, 170), :equipment(20)),
+    area((280, 145), (320, 175), :equipment(20)),
     area((290, 220), (310, 225), :equipment(60)),
     area((280, 270), (320, 310), :landing(15)),
   ]
@@ -59,9 +59,10 @@ test "the motions keep the load on its line, and end where it does" (from: (u8, 
     Entry { radius: 1, capacity: 9_000 },
     Entry { radius: 2_000, capacity: 9_000 },
   ]
-  centre = 128 * scale
+  edge = 20  // This keeps the load's base on the deck.
+  centre = edge + 128 * scale
   cranes = [Crane { ..crane_at(centre, centre), chart: Chart { entries } }]
-  path = points([(from.0 * scale, from.1 * scale), (to.0 * scale, to.1 * scale)])
+  path = [from, to].map(((x, y)) => Point { x: edge + x * scale, y: edge + y * scale })
   job = Job { deck, areas: [], cranes, crane_index: 0, load: crate }
   if from == to or not job.findings(path).is_empty() { return }
 
