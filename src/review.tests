@@ -1,9 +1,10 @@
 import ./chart { Chart, Entry }
 import ./example
-import ./fixtures { crane_at, points }
+import ./fixtures { crane_at, lift_to, long_crane, points }
 import ./load { Load }
 import ./plan { Crane }
 import ./random_decks { random_sketch }
+import ./units { Distance }
 
 // Returns the cranes of each option.
 fn options_for(sketch: Plan) -> List<List<Size>> {
@@ -116,4 +117,23 @@ test "another crane alone comes first, and handovers from other cranes only as a
   expect options_for(sketch) == [[2], [0, 1], [0, 2]]
   expect options_for(Plan { ..sketch, lifting_crane: 1 }) == [[2]]
   expect options_for(Plan { ..sketch, cranes: sketch.cranes[..2], lifting_crane: 1 }) == [[0, 1]]
+}
+
+// Returns where a load is handed over on its way to 65 E 30 N, with a second crane at `x`.
+fn spots_with(x: Distance, from: (Distance, Distance), to: (Distance, Distance)) -> List<Point> {
+  sketch = lift_to(650, 300, [fixtures.area(from, to, :landing(0))])
+  cranes = sketch.cranes + [long_crane("Crane 2", x)]
+  :forbidden(_, options) = of(Plan { ..sketch, cranes }) else panic("it isn't forbidden")
+  options.map(route => route.handover?.spot else panic("one crane can't do it"))
+}
+
+test "a handover keeps 0.2 m from the landing area's edges, and exactly that is enough" {
+  expect spots_with(700, (355, 185), (395, 215)) == []
+  expect spots_with(700, (353, 183), (397, 217)) == points([(375, 200)])
+  expect spots_with(700, each((354, 183), (353, 184)), (397, 217)) == []
+}
+
+test "a handover keeps 0.2 m from the end of each chart, and exactly that is enough" {
+  expect spots_with(747, (360, 170), (440, 230)) == []
+  expect spots_with(746, (376, 183), (420, 217)) == points([(398, 200)])
 }
