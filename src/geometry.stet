@@ -86,6 +86,22 @@ pub fn Leg.span_from(self, centre: Point) -> Span {
   span
 }
 
+// Returns the radii from `centre` of all the places that are within `distance` of the point.
+pub fn Point.span_around(self, distance: Distance, centre: Point) -> Span {
+  claim every east: Int, north: Int, whole: Int {
+    if whole > 0 and norm(east, north) <= (distance * whole) * (distance * whole) {
+      (result.near * whole) * (result.near * whole)
+        <= norm((@x - centre.x) * whole + east, (@y - centre.y) * whole + north)
+        <= (result.far * whole) * (result.far * whole)
+    }
+  } by {
+    stays_around(@x - centre.x, @y - centre.y, east, north, whole, distance, result)
+  }
+
+  square = squared_distance(self, centre)
+  Span { near: max(square.isqrt() - distance, 0), far: root_above(square) + distance }
+}
+
 pub data Rect { west: Distance, south: Distance, east: Distance, north: Distance }
   where west <= east and south <= north
 

@@ -69,6 +69,58 @@ proof fn cauchy_schwarz(a: Int, b: Int, c: Int, d: Int) {
   prove norm(a, b) * norm(c, d) == norm(a * c + b * d, a * d - b * c)
 }
 
+// A move of (east, north) / whole changes the radius of (x, y) by no more than its own length.
+proof fn stays_around(
+  x: Int,
+  y: Int,
+  east: Int,
+  north: Int,
+  whole: Int,
+  distance: Int,
+  span: Span,
+) {
+  require whole > 0, distance >= 0, norm(east, north) <= (distance * whole) * (distance * whole)
+  require span.near >= 0, span.far >= distance
+  require span.near == 0 or (span.near + distance) * (span.near + distance) <= norm(x, y)
+  require norm(x, y) <= (span.far - distance) * (span.far - distance)
+  claim (span.near * whole) * (span.near * whole)
+    <= norm(x * whole + east, y * whole + north)
+    <= (span.far * whole) * (span.far * whole)
+
+  mul_monotonic(norm(x, y), (span.far - distance) * (span.far - distance), whole * whole)
+  triangle(x * whole, y * whole, east, north, (span.far - distance) * whole, distance * whole)
+  if span.near > 0 {
+    mul_monotonic((span.near + distance) * (span.near + distance), norm(x, y), whole * whole)
+    triangle(
+      x * whole + east,
+      y * whole + north,
+      -east,
+      -north,
+      span.near * whole,
+      distance * whole,
+    )
+  }
+}
+
+// Two moves that are no longer than `first` and `second` go no farther than those added up.
+proof fn triangle(a: Int, b: Int, c: Int, d: Int, first: Int, second: Int) {
+  require first >= 0, second >= 0, norm(c, d) <= second * second
+  claim if norm(a, b) <= first * first {
+    norm(a + c, b + d) <= norm(a, b) + 2 * first * second + second * second
+  }
+
+  if norm(a, b) <= first * first {
+    cauchy_schwarz(a, b, c, d)
+    product_grows(norm(a, b), norm(c, d), first * first, second * second)
+    root_grows(a * c + b * d, first * second)
+  }
+}
+
+proof fn root_grows(a: Int, b: Int) {
+  require b >= 0, a * a <= b * b
+  claim a <= b
+}
+
 proof fn below_quotient(a: Int, root: Int, divisor: Int) {
   require divisor > 0, a <= root * root / divisor
   claim a * divisor <= root * root

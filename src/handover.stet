@@ -37,10 +37,10 @@ pub spec fn is_sound(first: Job, path: [Point], offer: Offer) -> Bool {
     and lift.is_safe_lift(Job { ..first, crane_index: offer.second_crane }, offer.way_out)
 }
 
-// The load's whole outline is inside the rectangle, whichever way it may turn.
+// The load's whole outline is 0.2 m inside every edge of the rectangle, whichever way it may turn.
 pub spec fn holds_load(rect: Rect, spot: Point, load: Load) -> Bool {
-  across = 2 * min(spot.x - rect.west, rect.east - spot.x)
-  along = 2 * min(spot.y - rect.south, rect.north - spot.y)
+  across = 2 * (min(spot.x - rect.west, rect.east - spot.x) - 2)
+  along = 2 * (min(spot.y - rect.south, rect.north - spot.y) - 2)
   least = min(across, along)
   match load.facing {
     :any => least >= 0 and least * least >= load.length * load.length + load.width * load.width
@@ -61,12 +61,13 @@ pub spec fn is_detour_from(path: [Point], offer: Offer) -> Bool {
     and offer.way_out[1..] == path[path.size - after..]
 }
 
-// The harm to rule out: a load that's set down where one of the cranes can't lift it.
+// The harm to rule out: a load that lands up to 0.2 m from the spot, where one of the cranes can't
+// lift it.
 pub spec fn both_can_carry(first: Job, offer: Offer) -> Bool {
   weight = first.load.weight + first.load.sling_weight
   every index, crane in first.cranes {
     if index == first.crane_index or index == offer.second_crane {
-      chart.allows(crane.chart, Leg.at(offer.spot).span_from(crane.at), weight)
+      chart.allows(crane.chart, offer.spot.span_around(2, crane.at), weight)
     }
   }
 }

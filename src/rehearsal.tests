@@ -102,7 +102,7 @@ fn distance_to_line(x: F64, y: F64, from: Point, to: Point) -> F64 {
   (east - share * run).hypot(north - share * rise)
 }
 
-fn holds_whole_load(rect: Rect, spot: Point, load: Load) -> Bool {
+fn holds_whole_load(rect: Rect, x: F64, y: F64, load: Load) -> Bool {
   (length, width) = (F64(load.length), F64(load.width))
   (across, along) = match load.facing {
     :any => (length.hypot(width), length.hypot(width))
@@ -111,8 +111,23 @@ fn holds_whole_load(rect: Rect, spot: Point, load: Load) -> Bool {
   }
 
   area = footprint(rect)
-  (F64(spot.x) - area.x).abs() + across / 2.0 <= area.half_width
-    and (F64(spot.y) - area.y).abs() + along / 2.0 <= area.half_depth
+  (x - area.x).abs() + across / 2.0 <= area.half_width + 1e-6
+    and (y - area.y).abs() + along / 2.0 <= area.half_depth + 1e-6
+}
+
+// Lands the load 0.2 m from the spot: toward each edge, and toward and away from each crane. It has
+// to be wholly in the rectangle each time, and where both of the deck's cranes can lift it.
+fn forgives_a_miss(sketch: Plan, load: Load, rect: Rect, spot: Point) -> Bool {
+  ways = sketch.cranes.map(crane => (F64(crane.at.x - spot.x), F64(crane.at.y - spot.y)))
+    + [(1.0, 0.0), (0.0, 1.0)]
+  ways.all(((east, north)) => [-2.0, 2.0].all(miss => {
+    share = miss / east.hypot(north)
+    (x, y) = (F64(spot.x) + share * east, F64(spot.y) + share * north)
+    holds_whole_load(rect, x, y, load) and sketch.cranes.all(crane => {
+      radius = (x - F64(crane.at.x)).hypot(y - F64(crane.at.y))
+      load.weight + load.sling_weight <= chart_allows(crane, radius)
+    })
+  }))
 }
 
 // Whether a surface of this name and height is the highest thing under a point.
@@ -249,7 +264,7 @@ fn rehearse_route(state: App, load: Load) {
 
   expect first == items.size
   if route.handover is some(offer) {
-    expect holds_whole_load(state.plan().areas[offer.landing].rect, offer.spot, load)
+    expect forgives_a_miss(state.plan(), load, state.plan().areas[offer.landing].rect, offer.spot)
   }
 }
 
