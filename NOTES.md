@@ -1,8 +1,6 @@
 # Notes
 
 ## Open questions
-- **Should a handover keep a margin?** It keeps none, either to the landing area's edge or to the
-  chart's limit, though the steps' rounding can put the load up to 0.2 m from its point.
 - **How narrow a handover is worth finding?** Where two cranes' ranges overlap by 0.5 m, it's found
   on a landing area that's 8 m long, but can be missed on one of 42 m. A finer search is slower.
 - **Should quitting check the file?** If something else removes or replaces it, that's only noticed
@@ -20,6 +18,8 @@
 7. A sketch isn't lost without warning.
 8. A sketch that an earlier version saved still opens.
 9. A load is never hooked on or unhooked where its base isn't supported.
+10. A load that lands up to 0.2 m from a handover's spot is still wholly in the landing area, and
+    both cranes can still lift it.
 
 ## Other rules
 - Lengths are typed to 0.1 m and weights to 1 kg. Anything finer is refused, and never rounded.
@@ -45,8 +45,10 @@
   gap too.
 - A step swings and reaches together, at steady rates. That takes the load up to 0.3 m off the drawn
   line, which comes out of the side gap, so the gap can't be set lower.
-- Steps give bearings to 0.1° and radii to 0.1 m, so a load may land up to 0.2 m from its point. A
-  handover's landing area is only known to hold the load at the exact point.
+- Steps give bearings to 0.1° and radii to 0.1 m, so a load may land up to 0.2 m from its point.
+- So at a handover the whole outline (with no gap) is at least 0.2 m inside every edge of the landing
+  area, and both cranes can carry the load at every radius within 0.2 m of the spot's. Exactly 0.2 m
+  is enough. The drawn pick-up and set-down need no such margin.
 - The program chooses the heights. Each leg is flown as low as what's under it allows.
 - At each end, the load stands on the highest thing under its centre. Anything higher within its
   outline and side gap forbids the lift.
@@ -60,8 +62,8 @@
 - When a lift is forbidden, the options are another crane alone, and then handovers from the chosen
   crane. Only if there are none are handovers from other cranes tried. A lift has one handover at
   most. Looking at an option doesn't change the drawn path.
-- A handover's landing area may be off the path, and has to hold the load's whole outline. The
-  detour keeps as many drawn points as it can, and says how many it leaves out.
+- A handover's landing area may be off the path. The detour keeps as many drawn points as it can,
+  and says how many it leaves out.
 - A landing area is tried on a grid of up to 41 by 41 spots, from its middle outward, so a workable
   sliver between them can be missed.
 - A load isn't handed over in the area where it starts, to a crane that could do the whole lift. Nor

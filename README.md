@@ -64,8 +64,9 @@ The proofs cover calls that return. None says that the program can't panic.
 ## What's checked as it runs
 The search for a handover isn't proved. Each one that it finds is checked before it's offered, and
 a failure is a panic. It's proved that one which passes has all of these:
-- Two different cranes can each carry the weight at the spot, and both halves are safe lifts.
-- The load's whole outline is in the landing area, and it stands at that area's height.
+- Two different cranes can each carry the weight anywhere within 0.2 m of the spot, and both halves
+  are safe lifts.
+- The load's whole outline is 0.2 m inside the landing area, and it stands at that area's height.
 - The two halves keep to the drawn points, apart from the number that it says it leaves out.
 
 ## What's only tested

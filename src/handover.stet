@@ -5,6 +5,9 @@ import ./lift { Fault, Job }
 import ./load { Load }
 import ./plan { Area }
 
+// How far from its spot the steps may land the load.
+const margin = 2
+
 // A landing area is tried at up to this many spots each way from its middle.
 const spots_each_way = 20
 
@@ -117,16 +120,17 @@ fn passes_check(first: Job, path: [Point], offer: Offer) -> Bool {
 fn fits(rect: Rect, spot: Point, load: Load) -> Bool {
   claim if result { holds_load(rect, spot, load) }
 
-  (across, along) = half_sides(load)
+  (across, along) = room_needed(load)
   rect.west + across <= spot.x <= rect.east - across
     and rect.south + along <= spot.y <= rect.north - along
 }
 
-// Returns how far the load reaches east and north of its centre, without its gap.
-fn half_sides(load: Load) -> (Int, Int) {
+// Returns how far east and north of a spot the landing area has to reach. That's the load's outline
+// with the margin in place of its gap.
+fn room_needed(load: Load) -> (Int, Int) {
   outline = load.outline()
-  rounding = outline.radius - load.side_gap
-  (outline.half_width + rounding, outline.half_depth + rounding)
+  around = outline.radius - load.side_gap + margin
+  (outline.half_width + around, outline.half_depth + around)
 }
 
 fn keeps_to(path: [Point], offer: Offer) -> Bool {
@@ -140,7 +144,8 @@ fn keeps_to(path: [Point], offer: Offer) -> Bool {
 }
 
 fn can_hold(job: Job, spot: Point) -> Bool {
-  job.crane().chart.can_carry(job.span(Leg.at(spot)), job.load.gross_weight())
+  crane = job.crane()
+  crane.chart.can_carry(spot.span_around(margin, crane.at), job.load.gross_weight())
 }
 
 fn can_carry(job: Job, way: [Point], start: Point?, end: Point?) -> Bool {
@@ -252,9 +257,9 @@ fn best_offer(first: Job, taker: Taker, path: [Point], landing: Size, drops: [Dr
   best
 }
 
-// Returns places where the whole load is inside the rectangle, from the middle outward.
+// Returns places where the load has its margin inside the rectangle, from the middle outward.
 fn spots(rect: Rect, load: Load) -> List<Point> {
-  (across, along) = half_sides(load)
+  (across, along) = room_needed(load)
   xs = spread(rect.west + across, rect.east - across)
   ys = spread(rect.south + along, rect.north - along)
   middle = rect.middle()

@@ -1,6 +1,6 @@
 import ./fixtures { area, closed_zone, crane_at, crate, deck, points }
 import ./load { Facing }
-import ./plan { Area }
+import ./plan { Area, Crane }
 import ./units { Distance }
 
 // The cranes are at 20 E and 50 E on 10 N, and each can carry the crate out to 20 m.
@@ -39,15 +39,27 @@ test "the slings count at a handover" {
   expect offers_for([between], load: Load { ..crate, sling_weight: 301 }) == []
 }
 
-test "only a landing area will do, and the whole load has to fit on it" {
-  expect offers_for([Area { ..between, kind: :equipment(0) }]) == []
-  expect offers_for([area((325, 175), (375, 225), :landing(0))]).size == 1
-  expect offers_for([area((325, 175), (374, 225), :landing(0))]) == []
+test "either crane needs the margin on its near side too" {
+  // The area has one spot, which is 15 m from each crane.
+  areas = [area((323, 73), (377, 127), :landing(0))]
+  weak = each(0, 1)
+  for (radius, expected) in [(148, 1), (149, 0)] {
+    var cranes: List<Crane> = [crane_at(200, 100), crane_at(500, 100)]
+    cranes[weak].chart.entries[0].radius = radius
+    job = Job { deck, areas, cranes, crane_index: 0, load: crate }
+    expect offers(job, points([(370, 110), (330, 110)])).size == expected
+  }
 }
 
-test "a load that's held fits an area of just its own size, the right way round" {
-  along = area((330, 185), (370, 215), :landing(0))
-  across = area((335, 180), (365, 220), :landing(0))
+test "only a landing area will do, and the whole load has to fit on it" {
+  expect offers_for([Area { ..between, kind: :equipment(0) }]) == []
+  expect offers_for([area((323, 173), (377, 227), :landing(0))]).size == 1
+  expect offers_for([area((323, 173), (376, 227), :landing(0))]) == []
+}
+
+test "a load that's held needs just its own size and the margin, the right way round" {
+  along = area((328, 183), (372, 217), :landing(0))
+  across = area((333, 178), (367, 222), :landing(0))
   for (facing, expected) in [(Facing.east_west, 0), (:north_south, 1)] {
     found = offers_for([along, across], load: Load { ..crate, facing })
     expect found.map(offer => offer.landing) == [expected]
@@ -57,7 +69,7 @@ test "a load that's held fits an area of just its own size, the right way round"
 test "the check refuses an offer that's wrong in any one way" {
   areas = [
     between,
-    area((326, 160), (390, 240), :landing(0)),
+    area((324, 160), (390, 240), :landing(0)),
     area((310, 160), (390, 240), :equipment(0)),
   ]
 
@@ -85,7 +97,7 @@ test "the check refuses an offer that's wrong in any one way" {
 
 test "the spot moves off the middle to where both cranes can carry the load" {
   [offer] = offers_for([area((310, 190), (390, 330), :landing(0))]) else panic("no offer")
-  expect offer.spot == Point { x: 350, y: 230 }
+  expect offer.spot == Point { x: 350, y: 229 }
 }
 
 test "the load isn't set down on equipment that's in the landing area" {

@@ -328,8 +328,8 @@ test "the handover search is as good as trying every way through an area's middl
     for landing, area in sketch.areas {
       spot = area.rect.middle()
       :landing(height) = area.kind else continue
-      fits = min(area.rect.east - area.rect.west, area.rect.north - area.rect.south) >= 66
-      if not fits or lift.resting_height(sketch.areas, spot) != height { continue }
+      if not forgives_a_miss(sketch, first.load, area.rect, spot) { continue }
+      if lift.resting_height(sketch.areas, spot) != height { continue }
       for entry in 1..path.size {
         for exit in 0..entry {
           if not first.findings(path[..exit + 1] + [spot]).is_empty() { continue }
