@@ -137,3 +137,21 @@ test "a handover keeps 0.2 m from the end of each chart, and exactly that is eno
   expect spots_with(747, (360, 170), (440, 230)) == []
   expect spots_with(746, (376, 183), (420, 217)) == points([(398, 200)])
 }
+
+test "a larger landing area doesn't lose a handover in a narrow strip" {
+  expect spots_with(740, (360, 170), (440, 230)).size == 1
+  expect spots_with(740, (220, 170), (720, 230)).size == 1
+}
+
+test "a larger area at the set-down doesn't lose a handover because its middle needs none" {
+  // Crane 1 can't come within 15 m, so it can't go straight down the area's west side.
+  var near = long_crane("Crane 1", 50)
+  near.chart.entries[0].radius = 150
+  sketch = Plan {
+    ..lift_to(0, 0, [fixtures.area((148, 40), (each(192, 500), 360), :landing(0))]),
+    cranes: [near, long_crane("Crane 2", 480)],
+    path: points([(100, 380), (170, 60)]),
+  }
+
+  expect options_for(sketch) == [[0, 1]]
+}
