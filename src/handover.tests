@@ -1,3 +1,4 @@
+import ./chart { Entry }
 import ./fixtures { area, closed_zone, crane_at, crate, deck, points }
 import ./load { Facing }
 import ./plan { Area, Crane }
@@ -124,4 +125,40 @@ test "the drawn points are kept, unless neither crane can get to them" {
 test "an area off the path is offered, after one that's on it" {
   aside = area((320, 100), (380, 160), :landing(0))
   expect offers_for([aside, between]).map(offer => offer.landing) == [1, 0]
+}
+
+// From just room for a square of spots up to 50 m.
+type Side = Int where 58 <= it <= 500
+
+test "a square of 0.5 m is found wherever it is, on an area of any size up to 50 m" (
+  sides: (Side, Side),
+  offset: (Side, Side),
+) {
+  // Equipment covers the area but for a hole. The crate and its gap fit 5 by 5 spots of that, which
+  // is the fewest that such a square can hold.
+  (east, north) = (400 + sides.0, 400 + sides.1)
+  (x, y) = (427 + offset.0 % (sides.0 - 57), 427 + offset.1 % (sides.1 - 57))
+  areas = [
+    area((400, 400), (east, north), :landing(0)),
+    area((300, 300), (x - 30, 1_000), :equipment(1)),
+    area((x + 34, 300), (1_000, 1_000), :equipment(1)),
+    area((300, 300), (1_000, y - 30), :equipment(1)),
+    area((300, y + 34), (1_000, 1_000), :equipment(1)),
+  ]
+
+  var cranes: List<Crane> = [crane_at(400, 100), crane_at(900, 100)]
+  for edit crane in cranes {
+    crane.chart.entries[2] = Entry { radius: 1_000, capacity: 8_000 }
+  }
+
+  job = Job { deck, areas, cranes, crane_index: 0, load: crate }
+  [offer] = offers(job, points([(50, 700), (1_250, 700)])) else panic("no offer")
+  expect x <= offer.spot.x < x + 5 and y <= offer.spot.y < y + 5
+}
+
+test "an area's middle is tried first, whatever its size" {
+  for side in 54..=1_200 by 7 {
+    rect = Rect { west: 1, south: 2, east: 1 + side, north: 2 + 55 }
+    expect spots(rect, crate).first() == rect.middle()
+  }
 }

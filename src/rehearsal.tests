@@ -1,12 +1,13 @@
 // Rehearses lifts on random decks. A model crane follows each step's words, and is watched for
 // every harm. It's written from the specification, and shares none of the program's checks.
+import random
 import ./app { App }
 import ./geometry { Point, Rect }
 import ./handover
 import ./lift
 import ./load { Load }
 import ./order_reader { heading_in, order_in }
-import ./plan { Crane, Plan }
+import ./plan { Area, Crane, Plan }
 import ./random_decks { random_sketch }
 import ./report { Item }
 import ./review { Stage }
@@ -347,4 +348,53 @@ test "the handover search is as good as trying every way through an area's middl
   }
 
   expect tried > 50
+}
+
+// Whether the load could be handed over at the spot, by any way that keeps the path's two ends.
+fn would_do(sketch: Plan, area: Area, spot: Point) -> Bool {
+  first = review.job_of(sketch) else panic("it's complete")
+  (second, path) = (first.with_crane(1 - first.crane_index), sketch.path)
+  if not forgives_a_miss(sketch, first.load, area.rect, spot) { return false }
+  if area.top() != lift.resting_height(sketch.areas, spot) { return false }
+  if area.rect.has(path[0]) and second.findings(path).is_empty() { return false }
+  is_at_an_end = area.rect.has(path[0]) or area.rect.has(path[path.size - 1])
+  for entry in 1..path.size {
+    for exit in 0..entry {
+      (way_in, way_out) = (path[..exit + 1] + [spot], [spot] + path[entry..])
+      if not (first.findings(way_in) + second.findings(way_out)).is_empty() { continue }
+      takes_one = [first, second].any(job => job.findings(way_in + way_out).is_empty())
+      if not (is_at_an_end and takes_one) { return true }
+    }
+  }
+
+  false
+}
+
+test "a handover is offered wherever a square of 0.5 m would do" {
+  set_time_limit(120s)
+  var squares = 0
+  for seed in 0..4_000 {
+    // One landing area is stretched to as much as 50 m a side, and one end is put in it.
+    var sketch = random_sketch(seed), rng = random.new(u64(seed))
+    (width, depth) = (100 + rng.below(401), 100 + rng.below(301))
+    (west, south) = (rng.below(601 - width), rng.below(401 - depth))
+    sketch.areas[0].rect = Rect { west, south, east: west + width, north: south + depth }
+    end = if seed % 2 == 0 { 0 } else { sketch.path.size - 1 }
+    sketch.path[end] = Point { x: west + rng.below(width), y: south + rng.below(depth) }
+
+    corners = List.filled_by(40, _ => (west + rng.below(width), south + rng.below(depth)))
+    has_square = corners.any(
+      ((x, y)) => List
+        .filled_by(36, i => Point { x: x + i % 6, y: y + i / 6 })
+        .all(spot => would_do(sketch, sketch.areas[0], spot))
+    )
+    if not has_square { continue }
+    :forbidden(_, options) = review.of(sketch) else continue
+    squares += 1
+    expect options.any(route => {
+      route.stages[0].crane == sketch.lifting_crane and route.handover?.landing == 0
+    })
+  }
+
+  expect squares > 100
 }
