@@ -1,8 +1,6 @@
 # Notes
 
 ## Open questions
-- **How narrow a handover is worth finding?** Where two cranes' ranges overlap by 0.5 m, it's found
-  on a landing area that's 8 m long, but can be missed on one of 42 m. A finer search is slower.
 - **Should quitting check the file?** If something else removes or replaces it, that's only noticed
   at the next edit. With no further edit, `q` ends quietly, and the sketch on the screen is gone.
 
@@ -64,10 +62,11 @@
   most. Looking at an option doesn't change the drawn path.
 - A handover's landing area may be off the path. The detour keeps as many drawn points as it can,
   and says how many it leaves out.
-- A landing area is tried on a grid of up to 41 by 41 spots, from its middle outward, so a workable
-  sliver between them can be missed.
+- A landing area is tried from its middle outward, on a grid of up to 101 by 101 spots. README.md
+  gives the smallest handover that this is sure to find.
 - A load isn't handed over in the area where it starts, to a crane that could do the whole lift. Nor
-  is it in the area where it starts or ends, if either crane could go that way alone.
+  is it in the area where it starts or ends, at a spot whose best way either crane could go alone.
+  The area's other spots are still tried.
 - The cursor picks a path point, or else a crane, or else the smallest area, from up to 0.5 m away.
   Of two that tie, it picks the later, which is the one that the map shows.
 - A file that isn't a valid sketch is refused. If something else changes the file while it's open,

@@ -73,15 +73,18 @@ a failure is a panic. It's proved that one which passes has all of these:
 - That following the steps' words is safe. On 3,000 random decks, a model crane reads every route's
   words and makes the moves. It has to keep to the chart and both gaps, stay within 0.3 m of the
   line, and visit the path's points in order.
-- That a safe lift isn't refused, that a handover is found, and the order of the options. A
-  handover that only works in a narrow strip of a large landing area can be missed.
+- That a safe lift isn't refused, that a handover is found, and the order of the options. On a
+  landing area of up to 50 m a side, one is found whenever the spots that would do include a square
+  of 0.5 m, with its sides east-west and north-south. The middle of any area is tried. A narrower
+  strip can be missed, and so can that square on a larger area.
 - That a sketch isn't lost: `N` and `q` ask when they should, and saving goes through simulated
   crashes, power cuts, disk faults and changes by another program.
 - That a value which is typed by a label is the one that the sketch gets.
 - Where on a leg a fault is marked, what the cursor picks, and all that's drawn or worded.
 
-An edit to a deck of 500 obstacles, 40 landing areas, 8 cranes and 100 path points takes about 3
-seconds to review. The time grows with the landing areas, and 540 of them take half a minute.
+An edit to a deck of 500 obstacles, 40 landing areas of 10 by 10 m, 8 cranes and 100 path points
+takes about 3 seconds to review. The time grows with the number and size of the landing areas that
+give no handover. If all 40 are 50 by 50 m and none does, it can take 20 seconds.
 
 ## The code
 | In src/ | What's there |

@@ -8,8 +8,11 @@ import ./plan { Area }
 // How far from its spot the steps may land the load.
 const margin = 2
 
-// A landing area is tried at up to this many spots each way from its middle.
-const spots_each_way = 20
+// A landing area is tried on a grid of spots, with gaps of at most 0.5 m if it's up to 50 m a side.
+// So no square of 0.5 m falls between them.
+const widest_gap = 5
+const fewest_gaps_each_way = 20
+const most_gaps_each_way = 50
 
 // The first crane carries the load along `way_in` to `spot`, and the second takes it along
 // `way_out`. They leave out `skipped` of the drawn points.
@@ -154,33 +157,52 @@ fn can_carry(job: Job, way: [Point], start: Point?, end: Point?) -> Bool {
 
 // Tries legs for one crane. Nearby legs tend to fail for the same reason, so it tests the faults
 // that it has met before it goes through the whole deck.
-type Scout { job: Job, suspects: List<Fault> = [] }
+type Scout {
+  job: Job,
+  obstacles: List<Area>,  // only these can forbid a leg
+  reached: Size,          // it can follow the path from the start as far as this point
+  first_entry: Size,      // and from this one to the end
+  suspects: List<Fault> = [],
+}
+
+fn Scout.new(job: Job, path: [Point]) -> Scout {
+  is_blocked = geometry.legs(path).map(leg => not job.leg_faults(leg).is_empty())
+  Scout {
+    job,
+    obstacles: job.areas.filter(area => not job.can_clear(area)),
+    reached: is_blocked.find(true) else is_blocked.size,
+    first_entry: (is_blocked.find_last_where(flag => flag) else -1) + 1,
+  }
+}
 
 fn Scout.is_free(edit self, from: Point, to: Point) -> Bool {
-  leg = Leg { from, to }
-  if @suspects.any(fault => @job.has_fault(leg, fault)) { return false }
-  fault = @job.leg_faults(leg).first() else return true
+  (job, leg) = (Job { ..@job, areas: @obstacles }, Leg { from, to })
+  if @suspects.any(fault => job.has_fault(leg, fault)) { return false }
+  fault = job.leg_faults(leg).first() else return true
   @suspects.push(fault)
   false
 }
 
-// A spot where the first crane can set the load down, and the last drawn point that it can come
-// from.
-type Drop { spot: Point, last_exit: Size }
+// Whether it could go the offer's whole way by itself.
+fn Scout.can_go_alone(edit self, path: [Point], offer: Offer) -> Bool {
+  (exit, entry) = (offer.way_in.size - 2, path.size - offer.way_out.size + 1)
+  exit <= @reached
+    and entry >= @first_entry
+    and @is_free(path[exit], offer.spot)
+    and @is_free(offer.spot, path[entry])
+}
 
-// A second crane, which can follow the path from its point `first_entry` on.
-type Taker { crane: Size, first_entry: Size }
+// A spot in a landing area where the first crane can set the load down, and the last drawn point
+// that it can come from.
+type Drop { landing: Size, spot: Point, last_exit: Size }
 
 fn proposals(first: Job, path: [Point]) -> List<Offer> {
-  takers = takers_for(first, path)
+  var takers = takers_for(first, path)
   if takers.is_empty() or not first.end_faults(path[0], :pick_up).is_empty() { return [] }
-  var giver = Scout { job: first }, reached = 0, found = List<Offer>()
-  while reached + 2 < path.size and giver.is_free(path[reached], path[reached + 1]) { reached += 1 }
-
+  var giver = Scout.new(first, path), found = List<Offer>()
   for landing, area in first.areas {
-    drops = drops_in(edit giver, area, path[..reached + 1])
-    for taker in takers {
-      if best_offer(first, taker, path, landing, drops) is some(offer) { found.push(offer) }
+    if area.kind is :landing(_) {
+      found.append(offers_in(edit giver, edit takers, path, landing))
     }
   }
 
@@ -192,66 +214,89 @@ fn Offer.cost(self) -> (Int, F64) {
   (@skipped, geometry.length(@way_in) + geometry.length(@way_out))
 }
 
-fn takers_for(first: Job, path: [Point]) -> List<Taker> {
-  last = path.size - 1
-  var takers = List<Taker>()
+// Returns the other cranes that could set the load down at the path's end.
+fn takers_for(first: Job, path: [Point]) -> List<Scout> {
+  end = path[path.size - 1]
+  var takers = List<Scout>()
   for crane in 0..first.cranes.size {
-    var scout = Scout { job: first.with_crane(crane) }, first_entry = last
-    if crane == first.crane_index or not scout.is_free(path[last], path[last]) { continue }
-    if not scout.job.end_faults(path[last], :set_down).is_empty() { continue }
-    while first_entry > 1 and scout.is_free(path[first_entry - 1], path[first_entry]) {
-      first_entry -= 1
+    job = first.with_crane(crane)
+    if crane != first.crane_index and job.findings([end, end]).is_empty() {
+      takers.push(Scout.new(job, path))
     }
-
-    takers.push(Taker { crane, first_entry })
   }
 
   takers
 }
 
-// `exits` is the part of the path that the first crane can follow.
-fn drops_in(edit giver: Scout, area: Area, exits: [Point]) -> List<Drop> {
-  :landing(height) = area.kind else return []
-  job = giver.job
-  var drops = List<Drop>()
-  for spot in spots(area.rect, job.load) {
-    if not can_hold(job, spot) or lift.resting_height(job.areas, spot) != height { continue }
-    last_exit = exits.find_last_where(exit => giver.is_free(exit, spot)) else continue
-    if job.end_faults(spot, :set_down).is_empty() { drops.push(Drop { spot, last_exit }) }
+// For each taker, chooses the first of the spots that keep the most drawn points.
+fn offers_in(edit giver: Scout, edit takers: [Scout], path: [Point], landing: Size) -> List<Offer> {
+  var best = List<Offer?>.filled(takers.size, none)
+  for spot in spots(giver.job.areas[landing].rect, giver.job.load) {
+    var seekers = List<Size>()
+    for i, taker in takers {
+      if best[i]?.skipped != 0 and can_hold(taker.job, spot) { seekers.push(i) }
+    }
+
+    // Trying the drop is the slow part, so it's done once, and only if it could be of use.
+    if seekers.is_empty() { continue }
+    drop = drop_at(edit giver, path, landing, spot) else continue
+    for i in seekers {
+      to_beat = best[i]?.skipped else path.size
+      offer = offer_at(edit giver, edit takers[i], path, drop, to_beat) else continue
+      if not gains_nothing(edit giver, edit takers[i], path, offer) { best[i] = offer }
+    }
   }
 
-  drops
+  best.filter_map(offer => offer)
 }
 
-// Of the drops that keep the most drawn points, chooses the first. If several legs could bend to
-// it, chooses the shortest way.
-fn best_offer(first: Job, taker: Taker, path: [Point], landing: Size, drops: [Drop]) -> Offer? {
-  var giver = Scout { job: first }, second = Scout { job: first.with_crane(taker.crane) }
+fn drop_at(edit giver: Scout, path: [Point], landing: Size, spot: Point) -> Drop? {
+  job = giver.job
+  if not can_hold(job, spot) { return none }
+  exits = path[..min(giver.reached + 1, path.size - 1)]
+  last_exit = try exits.find_last_where(exit => giver.is_free(exit, spot))
+  if job.areas[landing].top() != lift.resting_height(job.areas, spot) { return none }
+  if job.end_faults(spot, :set_down).is_empty() { Drop { landing, spot, last_exit } } else { none }
+}
+
+// There's no point in moving the load within the area where it starts or ends, if one crane could
+// do it all.
+fn gains_nothing(edit giver: Scout, edit taker: Scout, path: [Point], offer: Offer) -> Bool {
+  (area, last) = (giver.job.areas[offer.landing].rect, path.size - 1)
+  if area.has(path[0]) and taker.reached == last { return true }
+  if not area.has(path[0]) and not area.has(path[last]) { return false }
+  giver.can_go_alone(path, offer) or taker.can_go_alone(path, offer)
+}
+
+// Returns the way by one drop that leaves out the fewest drawn points, if that's under `to_beat`.
+// If several legs could bend to it, chooses the shortest way.
+fn offer_at(
+  edit giver: Scout,
+  edit taker: Scout,
+  path: [Point],
+  drop: Drop,
+  to_beat: Int,
+) -> Offer? {
+  spot = drop.spot
   var best: Offer? = none
-  for drop in drops {
-    spot = drop.spot
-    if not can_hold(second.job, spot) { continue }
-    to_beat = best?.skipped else path.size
-    if to_beat == 0 { break }
-    for entry in taker.first_entry..min(drop.last_exit + 1 + to_beat, path.size) {
-      if not second.is_free(spot, path[entry]) { continue }
-      exits = path[..min(entry, drop.last_exit + 1)]
-      exit = exits.find_last_where(point => giver.is_free(point, spot)) else continue
-      offer = Offer {
-        landing,
-        second_crane: taker.crane,
-        spot,
-        way_in: path[..exit + 1] + [spot],
-        way_out: [spot] + path[entry..],
-        skipped: entry - exit - 1,
-      }
-
-      is_beaten = best is some(rival) and rival.cost() <= offer.cost()
-      if offer.skipped < to_beat and not is_beaten { best = offer }
-
-      // A later entry would only leave out more.
-      if entry > drop.last_exit { break }
+  for entry in max(taker.first_entry, 1)..min(drop.last_exit + 1 + to_beat, path.size) {
+    if not taker.is_free(spot, path[entry]) { continue }
+    exits = path[..min(entry, drop.last_exit + 1)]
+    exit = exits.find_last_where(point => giver.is_free(point, spot)) else continue
+    offer = Offer {
+      landing: drop.landing,
+      second_crane: taker.job.crane_index,
+      spot,
+      way_in: path[..exit + 1] + [spot],
+      way_out: [spot] + path[entry..],
+      skipped: entry - exit - 1,
     }
+
+    is_beaten = best is some(rival) and rival.cost() <= offer.cost()
+    if offer.skipped < to_beat and not is_beaten { best = offer }
+
+    // A later entry would only leave out more.
+    if entry > drop.last_exit { break }
   }
 
   best
@@ -269,7 +314,7 @@ fn spots(rect: Rect, load: Load) -> List<Point> {
 // Returns evenly spaced positions that include both ends and the middle.
 fn spread(low: Int, high: Int) -> List<Int> {
   if low > high { return [] }
-  gaps = 2 * spots_each_way
+  gaps = 2 * (high - low).ceil_div(2 * widest_gap).clamp(fewest_gaps_each_way, most_gaps_each_way)
   var positions = List.filled_by(gaps + 1, i => low + (high - low) * i / gaps)
   positions.dedup()
   positions

@@ -48,7 +48,7 @@ test "either crane needs the margin on its near side too" {
     var cranes: List<Crane> = [crane_at(200, 100), crane_at(500, 100)]
     cranes[weak].chart.entries[0].radius = radius
     job = Job { deck, areas, cranes, crane_index: 0, load: crate }
-    expect offers(job, points([(370, 110), (330, 110)])).size == expected
+    expect offers(job, points([(360, 200), (340, 200)])).size == expected
   }
 }
 

@@ -98,7 +98,7 @@ pub fn Job.capacity(self, leg: Leg) -> Int? {
   if near > far { none } else { limits.capacity(Span { near, far }) }
 }
 
-fn Job.can_clear(self, area: Area) -> Bool {
+pub fn Job.can_clear(self, area: Area) -> Bool {
   area.top() is some(top) and top + @load.under_gap <= @ceiling()
 }
 

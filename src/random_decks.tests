@@ -54,3 +54,12 @@ pub fn random_sketch(seed: Int) -> Plan {
   path = List.filled_by(2 + rng.below(3), _ => random_point(edit rng))
   Plan { cranes, areas, load, path, lifting_crane: rng.below(2) }
 }
+
+// One end of the path is put in the first landing area: at its middle, or up to 2 m from there.
+pub fn with_an_end_in_landing(seed: Int) -> Plan {
+  var sketch = random_sketch(seed)
+  middle = sketch.areas[0].rect.middle()
+  end = if seed % 2 == 0 { 0 } else { sketch.path.size - 1 }
+  sketch.path[end] = Point { x: middle.x + seed % 3 * 10, y: middle.y }
+  sketch
+}

@@ -8,7 +8,7 @@ import ./lift
 import ./load { Load }
 import ./order_reader { heading_in, order_in }
 import ./plan { Area, Crane, Plan }
-import ./random_decks { random_sketch }
+import ./random_decks { random_sketch, with_an_end_in_landing }
 import ./report { Item }
 import ./review { Stage }
 
@@ -319,55 +319,47 @@ test "no route that's shown does harm, and each fault that's shown is real" {
   expect allowed > 50 and handovers > 50 and faults > 1_000
 }
 
+// Tries every way by the spot, and returns the fewest drawn points that a handover there leaves
+// out. Returns none if the spot won't do.
+fn fewest_left_out(sketch: Plan, area: Area, spot: Point) -> Int? {
+  first = review.job_of(sketch) else panic("it's complete")
+  (second, path) = (first.with_crane(1 - first.crane_index), sketch.path)
+  if not forgives_a_miss(sketch, first.load, area.rect, spot) { return none }
+  if area.top() != lift.resting_height(sketch.areas, spot) { return none }
+  if area.rect.has(path[0]) and second.findings(path).is_empty() { return none }
+  is_at_an_end = area.rect.has(path[0]) or area.rect.has(path[path.size - 1])
+  for skipped in 0..path.size - 1 {
+    var has_way = false
+    for entry in skipped + 1..path.size {
+      (way_in, way_out) = (path[..entry - skipped] + [spot], [spot] + path[entry..])
+      if not (first.findings(way_in) + second.findings(way_out)).is_empty() { continue }
+      takes_one = [first, second].any(job => job.findings(way_in + way_out).is_empty())
+      if is_at_an_end and takes_one { return none }
+      has_way = true
+    }
+
+    if has_way { return skipped }
+  }
+
+  none
+}
+
 test "the handover search is as good as trying every way through an area's middle" {
+  set_time_limit(120s)
+  has_an_end_there = each(false, true)
   var tried = 0
   for seed in 0..3_000 {
-    sketch = random_sketch(seed)
-    path = sketch.path
-    first = review.job_of(sketch) else panic("it's complete")
-    offers = handover.offers(first, path)
+    sketch = if has_an_end_there { with_an_end_in_landing(seed) } else { random_sketch(seed) }
+    offers = handover.offers(review.job_of(sketch) else panic("it's complete"), sketch.path)
     for landing, area in sketch.areas {
-      spot = area.rect.middle()
-      :landing(height) = area.kind else continue
-      if not forgives_a_miss(sketch, first.load, area.rect, spot) { continue }
-      if lift.resting_height(sketch.areas, spot) != height { continue }
-      for entry in 1..path.size {
-        for exit in 0..entry {
-          if not first.findings(path[..exit + 1] + [spot]).is_empty() { continue }
-          if not first.with_crane(1 - first.crane_index)
-              .findings([spot] + path[entry..])
-              .is_empty() {
-            continue
-          }
-
-          tried += 1
-          expect offers.any(offer => offer.landing == landing and offer.skipped <= entry - exit - 1)
-        }
-      }
+      if area.kind is not :landing(_) { continue }
+      fewest = fewest_left_out(sketch, area, area.rect.middle()) else continue
+      tried += 1
+      expect offers.any(offer => offer.landing == landing and offer.skipped <= fewest)
     }
   }
 
   expect tried > 50
-}
-
-// Whether the load could be handed over at the spot, by any way that keeps the path's two ends.
-fn would_do(sketch: Plan, area: Area, spot: Point) -> Bool {
-  first = review.job_of(sketch) else panic("it's complete")
-  (second, path) = (first.with_crane(1 - first.crane_index), sketch.path)
-  if not forgives_a_miss(sketch, first.load, area.rect, spot) { return false }
-  if area.top() != lift.resting_height(sketch.areas, spot) { return false }
-  if area.rect.has(path[0]) and second.findings(path).is_empty() { return false }
-  is_at_an_end = area.rect.has(path[0]) or area.rect.has(path[path.size - 1])
-  for entry in 1..path.size {
-    for exit in 0..entry {
-      (way_in, way_out) = (path[..exit + 1] + [spot], [spot] + path[entry..])
-      if not (first.findings(way_in) + second.findings(way_out)).is_empty() { continue }
-      takes_one = [first, second].any(job => job.findings(way_in + way_out).is_empty())
-      if not (is_at_an_end and takes_one) { return true }
-    }
-  }
-
-  false
 }
 
 test "a handover is offered wherever a square of 0.5 m would do" {
@@ -386,7 +378,7 @@ test "a handover is offered wherever a square of 0.5 m would do" {
     has_square = corners.any(
       ((x, y)) => List
         .filled_by(36, i => Point { x: x + i % 6, y: y + i / 6 })
-        .all(spot => would_do(sketch, sketch.areas[0], spot))
+        .all(spot => fewest_left_out(sketch, sketch.areas[0], spot) is not none)
     )
     if not has_square { continue }
     :forbidden(_, options) = review.of(sketch) else continue

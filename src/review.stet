@@ -95,20 +95,10 @@ fn handovers(first: Job, path: [Point]) -> List<Route> {
   for offer in handover.offers(first, path) {
     invariant every route in routes { is_route(first, path, route) and route.handover is not none }
 
-    if not gains_nothing(first, path, offer) { routes.push(route_by(first, path, offer)) }
+    routes.push(route_by(first, path, offer))
   }
 
   routes
-}
-
-// There's no point in moving the load within the area where it starts or ends, if one crane could
-// do it all.
-fn gains_nothing(first: Job, path: [Point], offer: Offer) -> Bool {
-  (area, second) = (first.areas[offer.landing].rect, first.with_crane(offer.second_crane))
-  if area.has(path[0]) and second.findings(path).is_empty() { return true }
-  if not area.has(path[0]) and not area.has(path[path.size - 1]) { return false }
-  way = offer.way_in + offer.way_out[1..]
-  first.findings(way).is_empty() or second.findings(way).is_empty()
 }
 
 fn route_by(first: Job, path: [Point], offer: Offer) -> Route {

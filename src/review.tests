@@ -3,7 +3,7 @@ import ./example
 import ./fixtures { crane_at, lift_to, long_crane, points }
 import ./load { Load }
 import ./plan { Crane }
-import ./random_decks { random_sketch }
+import ./random_decks { with_an_end_in_landing }
 import ./units { Distance }
 
 // Returns the cranes of each option.
@@ -62,16 +62,11 @@ test "no crane is asked to lift the load and put it back where it was" {
   expect options_for(sketch) == []
 }
 
-test "a handover where the load starts or ends is offered just when it takes both cranes" {
+test "a handover where the load starts or ends is only offered if it takes both cranes" {
   set_time_limit(120s)
-  var offered = 0, left_out = 0
+  var offered = 0
   for seed in 0..3_000 {
-    // One end of the path is put in a landing area: at its middle, or up to 2 m from there.
-    var sketch = random_sketch(seed)
-    middle = sketch.areas[0].rect.middle()
-    end = if seed % 2 == 0 { 0 } else { sketch.path.size - 1 }
-    sketch.path[end] = Point { x: middle.x + seed % 3 * 10, y: middle.y }
-
+    sketch = with_an_end_in_landing(seed)
     :forbidden(_, options) = of(sketch) else continue
     for route in options {
       expect route.stages.all(part => part.steps.any(step => step.motion is :travel(_, _)))
@@ -80,16 +75,9 @@ test "a handover where the load starts or ends is offered just when it takes bot
         expect takes_both_cranes(sketch, offer)
       }
     }
-
-    for offer in handover.offers(job_of(sketch) else panic("it's complete"), sketch.path) {
-      if options.any(route => route.handover == offer) { continue }
-      left_out += 1
-      expect not takes_both_cranes(sketch, offer)
-        or of(Plan { ..sketch, lifting_crane: offer.second_crane }) is :allowed(_)
-    }
   }
 
-  expect offered > 10 and left_out > 10
+  expect offered > 10
 }
 
 // Whether neither of the deck's two cranes is allowed to go the offer's way by itself.

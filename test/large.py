@@ -18,7 +18,7 @@ def area(name, west, south, width, depth, kind):
     return {"name": name, "rect": rect, "kind": kind}
 
 
-def sketch(is_walled_in):
+def sketch(is_walled_in, landing_side=100):
     """The largest deck, with 8 cranes, 540 areas and 100 path points that take two cranes."""
     entries = [{"radius": 50 * i, "capacity": 100_000 - 2_000 * i} for i in range(1, 41)]
     cranes = [
@@ -31,7 +31,8 @@ def sketch(is_walled_in):
         for i in range(500)
     ]
     areas += [
-        area(f"Laydown {i}", 4_600 + 110 * (i % 8), 3_900 + 110 * (i // 8), 100, 100, {"landing": 0})
+        area(f"Laydown {i}", 4_600 + 110 * (i % 8), 3_900 + 110 * (i // 8),
+             landing_side, landing_side, {"landing": 0})
         for i in range(40)
     ]
     if is_walled_in:
@@ -73,5 +74,6 @@ def play(contents, exchanges):
 
 
 play(sketch(False), [("", "hands"), ("o", "OPTION"), ("p", "Unhook")])
+play(sketch(True, landing_side=500), [("", "found.")])
 saved = play(sketch(True), [("", "found."), ("X", "SKETCH")])
 assert saved["path"] == [] and len(saved["areas"]) == 541
