@@ -56,3 +56,35 @@ test "a file that something else changes is left alone, and the sketch is printe
     expect read_file("deck.json") == theirs
   })
 }
+
+test "a sketch whose file is removed or replaced is printed at q, though it was never edited"
+    with scenarios {
+  scenarios.run(main.main, autostart: false, () => {
+    write_file("deck.json", to_json(example.sketch))
+    program = start_command("deck.json", has_terminal: true)
+    wait(1s)
+    theirs: Text? = each(none, "their text")
+    match theirs {
+      none => scenarios.main_host().edit_disk(disk => { _ = disk.files.swap_remove("deck.json") })
+      some(text) => write_file("deck.json", text)
+    }
+
+    program.type_text("q")
+    expect program.wait_for_exit(5s) == 1 and read_file("deck.json") == theirs
+    expect program.terminal_output().contains(to_json(example.sketch).trim())
+    what = if theirs is none { "removed" } else { "changed" }
+    expect program.terminal_output().contains("something else has {what} the file")
+  })
+}
+
+test "q prints nothing if the file was left alone, or is a new name" with scenarios {
+  scenarios.run(main.main, autostart: false, () => {
+    write_file("deck.json", to_json(example.sketch))
+    program = start_command(each("deck.json", "new.json"), has_terminal: true)
+    wait(1s)
+    program.type_text("q")
+    expect program.wait_for_exit(5s) == 0 and read_file("new.json") is none
+    expect program.terminal_output().cut_text("\x1b[?1049l").1 is some(after)
+      and not after.contains("\n")
+  })
+}
