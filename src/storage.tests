@@ -57,6 +57,10 @@ test "a file that something else changes is left alone, and the sketch is printe
   })
 }
 
+fn remove_file() {
+  scenarios.main_host().edit_disk(disk => { _ = disk.files.swap_remove("deck.json") })
+}
+
 test "a sketch whose file is removed or replaced is printed at q, though it was never edited"
     with scenarios {
   scenarios.run(main.main, autostart: false, () => {
@@ -65,7 +69,7 @@ test "a sketch whose file is removed or replaced is printed at q, though it was 
     wait(1s)
     theirs: Text? = each(none, "their text")
     match theirs {
-      none => scenarios.main_host().edit_disk(disk => { _ = disk.files.swap_remove("deck.json") })
+      none => remove_file()
       some(text) => write_file("deck.json", text)
     }
 
@@ -86,5 +90,60 @@ test "q prints nothing if the file was left alone, or is a new name" with scenar
     expect program.wait_for_exit(5s) == 0 and read_file("new.json") is none
     expect program.terminal_output().cut_text("\x1b[?1049l").1 is some(after)
       and not after.contains("\n")
+  })
+}
+
+type Event = add_point | undo | pause | remove | overwrite | empty
+type Ending = quit | interrupt | terminate | hang_up
+
+test "however it ends, the sketch is in its file, or else it's printed and the file left alone" (
+  events: List<Event>,
+  ending: Ending,
+) with scenarios {
+  scenarios.run(main.main, autostart: false, () => {
+    var sketch = Plan { path: points([(1, 1)]) }, east = 300, theirs = List<Text?>()
+    write_file("deck.json", to_json(sketch))
+    program = start_command("deck.json", has_terminal: true)
+    wait(1s)
+    for event in events.first_items(6) {
+      match event {
+        :add_point => {
+          program.type_text("l ")
+          east += 10
+          sketch.path.append(points([(east, 200)]))
+        }
+        :undo => {
+          program.type_text("u")
+          sketch.path.truncate(max(sketch.path.size - 1, 1))
+        }
+        :pause => wait(1s)
+        :remove => remove_file()
+        :overwrite => write_file("deck.json", to_json(example.sketch))
+        :empty => write_file("deck.json", "")
+      }
+
+      if event is :remove | :overwrite | :empty { theirs.push(read_file("deck.json")) }
+      wait(70ms)
+    }
+
+    match ending {
+      :quit => program.type_text("q")
+      :interrupt => program.type_text("\x03")
+      :terminate => program.signal(:term)
+      :hang_up => program.signal(:hup)
+    }
+
+    code = program.wait_for_exit(10s) else panic("it didn't end")
+    is_printed = program.terminal_output().contains(to_json(sketch).trim())
+    expect is_printed == not theirs.is_empty()
+    expect read_file("deck.json")
+      == if theirs.last() is some(last) { last } else { to_json(sketch) }
+    if ending is :quit {
+      expect code == if is_printed { 1 } else { 0 }
+    }
+
+    if ending is :interrupt {
+      expect code == if is_printed { 1 } else { 130 }
+    }
   })
 }
