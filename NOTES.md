@@ -1,8 +1,7 @@
 # Notes
 
 ## Open questions
-- **Should quitting check the file?** If something else removes or replaces it, that's only noticed
-  at the next edit. With no further edit, `q` ends quietly, and the sketch on the screen is gone.
+None.
 
 ## Rules that must always hold
 1. A crane is never asked to lift more than its chart allows, anywhere along the path. Between two
@@ -13,7 +12,7 @@
    halves of the lift keep the rules above.
 5. The steps take the load along the path that was checked, and a forbidden lift gets no steps.
 6. What the screen says is about the sketch as it is now, never an earlier one.
-7. A sketch isn't lost without warning.
+7. A sketch isn't lost without warning, even if it's never edited.
 8. A sketch that an earlier version saved still opens.
 9. A load is never hooked on or unhooked where its base isn't supported.
 10. A load that lands up to 0.2 m from a handover's spot is still wholly in the landing area, and
@@ -71,6 +70,9 @@
   Of two that tie, it picks the later, which is the one that the map shows.
 - A file that isn't a valid sketch is refused. If something else changes the file while it's open,
   it isn't overwritten. While saving fails the screen says so, and the sketch is printed at the end.
+- However the program ends, it checks the file, even if nothing was edited. If that's been removed or
+  changed, or can't be read, it's left alone, the sketch is printed with the reason, and the exit
+  code is 1, unless a signal ended it. A new name that was never written ends quietly.
 - With a file, `N` asks before it erases the sketch, and only `y` agrees. Clearing the path or
   removing a thing doesn't ask, but says how to undo it. Undo lasts until the program ends.
 - Without a file, `q` asks before it drops changes. Ctrl-C doesn't.

@@ -56,8 +56,8 @@ and end at the set-down, and so keep within the chart and clear at the side. So 
   the first's ends, at the same height. For a handover, all this rests on the check below.
 
 **The sketch.** No edit leaves anything off the deck, for which its file would be refused. If the
-cranes' names all differ, no form makes two the same. Only the functions that open and save the
-sketch use files.
+cranes' names all differ, no form makes two the same. Only the functions that open, save and
+check the sketch's file use files.
 
 The proofs cover calls that return. None says that the program can't panic.
 
@@ -78,7 +78,8 @@ a failure is a panic. It's proved that one which passes has all of these:
   of 0.5 m, with its sides east-west and north-south. The middle of any area is tried. A narrower
   strip can be missed, and so can that square on a larger area.
 - That a sketch isn't lost: `N` and `q` ask when they should, and saving goes through simulated
-  crashes, power cuts, disk faults and changes by another program.
+  crashes, power cuts, disk faults and changes by another program. However the program ends, it
+  prints the sketch if the file no longer holds it.
 - That a value which is typed by a label is the one that the sketch gets.
 - Where on a leg a fault is marked, what the cursor picks, and all that's drawn or worded.
 

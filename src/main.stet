@@ -12,7 +12,7 @@ import ./storage { SketchFile }
 import ./view
 
 // No other code can touch the file, so nothing gets past the check for somebody else's changes.
-claim never uses files except [storage.open, storage.SketchFile.save]
+claim never uses files except [storage.open, storage.SketchFile.save, storage.SketchFile.finish]
 
 // Plans a crane lift across an offshore deck. The sketch is saved in FILE as it changes. Without
 // FILE, it opens an example to practise on, and saves nothing. Press ? inside for the keys.
@@ -38,10 +38,6 @@ fn start(path: Path?) -> State {
   State { app: App.new(file.sketch, :in_file), file }
 }
 
-fn save(edit state: State) {
-  if edit state.file is some(file) { file.save(state.app.plan()) }
-}
-
 // A save that fails is shown, and tried again.
 fn autosave(edit state: State) {
   edit file = state.file else return
@@ -51,7 +47,7 @@ fn autosave(edit state: State) {
   file.prepare(state.app.plan())
   if not ui.every("save", save_interval) { return }
   state.app.saving = :in_file
-  save(edit state) catch e { state.app.saving = :failing("{e}") }
+  file.save(state.app.plan()) catch e { state.app.saving = :failing("{e}") }
 }
 
 // Takes over the terminal, runs the view until it ends, and then puts the terminal back.
@@ -80,8 +76,9 @@ pub fn main() -> u8 {
     io.report(1, "liftplan: can't use the terminal: {e}")
   }
 
-  // The work is saved however the screen ended.
-  save(edit state) catch e {
+  // The work is saved, and the file checked, however the screen ended.
+  edit file = state.file else return code
+  file.finish(state.app.plan()) catch e {
     Console.print(storage.to_json(state.app.plan()))
     return io.report(1, "liftplan: can't save the sketch, so it's printed above: {e}")
   }

@@ -3,13 +3,14 @@ import io
 import json
 import ./plan { Plan }
 
-pub type Problem = off_the_deck | changed_elsewhere
+pub type Problem = off_the_deck | changed_elsewhere | removed_elsewhere
 
 pub Problem is Shown {
   fn text(self) -> LogLine {
     match self {
       :off_the_deck => "something in it is off the deck"
       :changed_elsewhere => "something else has changed the file"
+      :removed_elsewhere => "something else has removed the file"
     }
   }
 }
@@ -46,11 +47,31 @@ pub fn SketchFile.save(edit self, sketch: Plan) {
   if @ours.size == 1 { return }
   contents = copy to_json(sketch).bytes
   io.update(@path, wait: 1s, found => {
-    if not @ours.has(found.map(bytes => copy bytes)) { fail Problem.changed_elsewhere }
+    @check(found.map(bytes => copy bytes))
     contents
   })
 
   @ours = [contents]
+}
+
+// Saves for the last time, and fails unless the file then holds the sketch. A new name that was
+// never written has nothing to lose.
+pub fn SketchFile.finish(edit self, sketch: Plan) {
+  claim never uses files except [SketchFile.save, files.read]
+
+  @save(sketch)
+  if @ours == [none] { return }
+  stat = io.stat(@path) else fail Problem.removed_elsewhere
+
+  // Reading a pipe or a device in its place might never end.
+  if stat.kind is not :file { fail Problem.changed_elsewhere }
+  @check(io.read(@path))
+}
+
+// Fails if something else has been at the file.
+fn SketchFile.check(self, found: List<u8>?) {
+  if @ours.has(found) { return }
+  fail if found is none { Problem.removed_elsewhere } else { Problem.changed_elsewhere }
 }
 
 pub fn to_json(sketch: Plan) -> Text { "{json.encode(sketch)}\n" }

@@ -147,3 +147,27 @@ test "however it ends, the sketch is in its file, or else it's printed and the f
     }
   })
 }
+
+test "a new name that was never written ends quietly, even if something else has taken it"
+    with scenarios {
+  scenarios.run(main.main, autostart: false, () => {
+    program = start_command("deck.json", has_terminal: true)
+    wait(1s)
+    write_file("deck.json", "their text")
+    program.type_text("q")
+    expect program.wait_for_exit(5s) == 0 and read_file("deck.json") == "their text"
+  })
+}
+
+test "a file that's replaced by something that isn't one is reported, and not read" with scenarios {
+  scenarios.run(main.main, autostart: false, () => {
+    write_file("deck.json", to_json(example.sketch))
+    program = start_command("deck.json", has_terminal: true)
+    wait(1s)
+    remove_file()
+    write_file("deck.json/inside", "")
+    program.type_text("q")
+    expect program.wait_for_exit(5s) == 1
+    expect program.terminal_output().contains("something else has changed the file")
+  })
+}
