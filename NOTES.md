@@ -64,8 +64,8 @@ None.
 - A landing area is tried from its middle outward, on a grid of up to 101 by 101 spots. README.md
   gives the smallest handover that this is sure to find.
 - A load isn't handed over in the area where it starts, to a crane that could do the whole lift. Nor
-  is it in the area where it starts or ends, at a spot whose best way either crane could go alone.
-  The area's other spots are still tried.
+  is it in the area where it starts or ends, at a spot where either crane alone could go the way that
+  keeps the most drawn points. The area's other spots are still tried.
 - The cursor picks a path point, or else a crane, or else the smallest area, from up to 0.5 m away.
   Of two that tie, it picks the later, which is the one that the map shows.
 - A file that isn't a valid sketch is refused. If something else changes the file while it's open,

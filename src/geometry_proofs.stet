@@ -90,7 +90,6 @@ proof fn stays_around(
   mul_monotonic(norm(x, y), (span.far - distance) * (span.far - distance), whole * whole)
   triangle(x * whole, y * whole, east, north, (span.far - distance) * whole, distance * whole)
   if span.near > 0 {
-    mul_monotonic((span.near + distance) * (span.near + distance), norm(x, y), whole * whole)
     triangle(
       x * whole + east,
       y * whole + north,
@@ -111,7 +110,6 @@ proof fn triangle(a: Int, b: Int, c: Int, d: Int, first: Int, second: Int) {
 
   if norm(a, b) <= first * first {
     cauchy_schwarz(a, b, c, d)
-    product_grows(norm(a, b), norm(c, d), first * first, second * second)
     root_grows(a * c + b * d, first * second)
   }
 }

@@ -137,6 +137,7 @@ fn Job.is_supported(self, point: Point) -> Bool {
 fn Job.base_fits(self, rect: Rect, point: Point) -> Bool {
   claim result == bears(rect, point, @load)
 
+  // Either way round, the base lies on the rectangle just when two opposite corners do.
   proof corners_decide(rect, point, @load.length, @load.width)
   proof corners_decide(rect, point, @load.width, @load.length)
 

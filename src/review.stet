@@ -52,7 +52,7 @@ pub fn of(sketch: Plan) -> Review {
   options = other_routes(job, sketch.path)
 
   // Whichever cranes a route uses, its rules make it deliver the load.
-  prove every route in options { delivers(sketch, route) } by { route_delivers(sketch, route) }
+  prove every route in options { delivers(sketch, route) }
   :forbidden(trouble.locate(job, findings), options)
 }
 
