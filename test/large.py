@@ -74,6 +74,9 @@ def play(contents, exchanges):
 
 
 play(sketch(False), [("", "hands"), ("o", "OPTION"), ("p", "Unhook")])
-play(sketch(True, landing_side=500), [("", "found.")])
+
+# At 50 m a side the areas reach past the wall, so the search has to go far from their middles.
+play(sketch(True, landing_side=500), [("", "hands")])
+
 saved = play(sketch(True), [("", "found."), ("X", "SKETCH")])
 assert saved["path"] == [] and len(saved["areas"]) == 541
