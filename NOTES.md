@@ -7,7 +7,7 @@ None.
 1. A crane is never asked to lift more than its chart allows, anywhere along the path. Between two
    entries the lower capacity applies, outside the chart there is none, and the slings count.
 2. No part of the load's outline passes over a zone, or hits equipment.
-3. The hook is never asked to go higher than it can.
+3. The hook is never asked to go higher than it can at that radius.
 4. A handover is offered only where both cranes can carry the load and its slings, and only if both
    halves of the lift keep the rules above.
 5. The steps take the load along the path that was checked, and a forbidden lift gets no steps.
@@ -17,11 +17,16 @@ None.
 9. A load is never hooked on or unhooked where its base isn't supported.
 10. A load that lands up to 0.2 m from a handover's spot is still wholly in the landing area, and
     both cranes can still lift it.
+11. A crew that follows the steps never brings an entered boom into anything on the deck, or into
+    its own load.
+12. A sketch with no booms gets the verdict, faults, options and steps that it got before a boom
+    could be entered.
 
 ## Other rules
 - Lengths are typed to 0.1 m and weights to 1 kg. Anything finer is refused, and never rounded.
 - A deck's sides are 1 m to 1,000 m. Radii, heights and a load's sides go up to 200 m, and weights
-  to 100,000 t. The deck can't shrink past what's on it.
+  to 100,000 t. A boom may be up to 1,000 m long, so that any chart can have one. The deck can't
+  shrink past what's on it.
 - A chart has at least two entries. Exactly on an entry, that entry's own capacity applies, and a
   load that equals the capacity is allowed.
 - A crane can't be given the name of another, even in other capitals, since the steps go by name.
@@ -29,10 +34,26 @@ None.
 - The map marks a crane with the first number in its name, so Crane 2 is C2. Those with no number
   get the lowest that are left.
 - Every height is from the deck, even for a thing that stands on another.
-- A crane swings all the way round, and has one hook height for every radius.
-- The boom is taken to be level at the hook's greatest height, so only what's at least that tall
-  stops it. A real boom is lower near its foot, so draw tall equipment beside a crane as a zone.
-- A zone is closed to the boom as well as the load, unless its setting opens it to the boom.
+- A crane swings all the way round.
+- A boom's length and foot are given together or not at all, and the length has to exceed the
+  chart's last radius. A form or a file that breaks this is refused, with the reason. The hook's
+  least drop is 2 m by default, and is only kept with a boom.
+- An entered boom is a straight line from its foot, at the crane's centre, to its tip, above the
+  load's centre. The hook goes no higher than the tip less the drop, or than Highest hook.
+- Where that's too low to lift the load over something, it's `X`. Where it's too low for the height
+  that the leg is flown at, it's `H`, unless the leg has an `X` (one for no room at an end doesn't
+  count). `H` suggests another path point, unless the load couldn't clear even the bare deck there.
+- Within the side gap of equipment, a landing area or its own load's outline, an entered boom has to
+  be above that thing's top by the gap underneath, or it's `B`. A thing that has an `X` on a leg gets
+  no `B` there, and nor does the load at the height that would clear that thing.
+- Those checks take the boom as 0.3 m shorter and its side gap as 0.3 m wider, and a fault gives the
+  lowest height on its stretch as they take it. They never refuse a lift that would pass with a boom
+  0.5 m shorter and both gaps 0.5 m wider. They aren't made outside the chart.
+- With no boom entered, the hook has one height for every radius, and the boom is taken to be level
+  at that height, so only what's at least that tall stops it. The screen says so whenever that
+  crane's steps are listed.
+- A zone is closed to the boom, at any height, as well as the load, unless its setting opens it to
+  the boom.
 - A load may spin, so its outline is the circle that its corners sweep, unless tag lines hold it
   east-west or north-south.
 - The path is straight lines, and the load's centre stays over the deck. In flight, its outline
@@ -45,7 +66,8 @@ None.
 - Steps give bearings to 0.1° and radii to 0.1 m, so a load may land up to 0.2 m from its point.
 - So at a handover the whole outline (with no gap) is at least 0.2 m inside every edge of the landing
   area, and both cranes can carry the load at every radius within 0.2 m of the spot's. Exactly 0.2 m
-  is enough. The drawn pick-up and set-down need no such margin.
+  is enough. The drawn pick-up and set-down need no such margin. An entered boom keeps its rules
+  anywhere within that 0.2 m too.
 - The program chooses the heights. Each leg is flown as low as what's under it allows.
 - At each end, the load stands on the highest thing under its centre. Anything higher within its
   outline and side gap forbids the lift.
