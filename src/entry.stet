@@ -1,7 +1,11 @@
 // The form for each thing that the crew enters, and what it does to the sketch. Weights, charts and
 // the heights of hooks, loads and equipment have no defaults, so they can't be overlooked.
 import unicode
-import ./form { Field, Form, Invalid, chart_field, metres_field, tonnes_field }
+import ./boom { Boom, usual_drop }
+import ./chart { Chart }
+import ./form {
+  Field, Form, Invalid, chart_field, metres_field, optional_metres_field, tonnes_field,
+}
 import ./geometry { Point, Rect }
 import ./load { Facing, Load, max_drift }
 import ./plan { Area, Crane, Deck, Kind, Plan, Zone }
@@ -148,8 +152,18 @@ fn crane_form(cranes: [Crane], index: Size, at: Point) -> Form {
     metres_field(:pedestal, current?.pedestal_width else 30),
   ]
 
-  hint = "The chart 5:20 15:8 30:3 means 20 t at 5 m, 8 t at 15 m and 3 t at 30 m."
-  Form { title: "Crane", hint, fields: fields + place_fields(at) }
+  hint = "The chart 5:20 15:8 30:3 means 20 t at 5 m, 8 t at 15 m and 3 t at 30 m. "
+    + "The foot is measured from the deck, and the drop from the tip. "
+    + "For no boom, type none as length and foot."
+  Form { title: "Crane", hint, fields: fields + place_fields(at) + boom_fields(current?.boom) }
+}
+
+fn boom_fields(current: Boom?) -> List<Field> {
+  [
+    optional_metres_field(:boom_length, current?.length),
+    optional_metres_field(:boom_foot, current?.foot),
+    metres_field(:hook_drop, current?.drop else usual_drop),
+  ]
 }
 
 fn read_crane(filled: Form, sketch: Plan, index: Size) -> Crane {
@@ -160,13 +174,36 @@ fn read_crane(filled: Form, sketch: Plan, index: Size) -> Crane {
     }
   }
 
+  limits = filled.chart()
   Crane {
     name,
-    chart: filled.chart(),
+    chart: limits,
     hook_height: filled.height(:hook_height),
     pedestal_width: filled.length(:pedestal),
     at: read_place(filled, sketch.deck),
+    boom: read_boom(filled, limits),
   }
+}
+
+fn read_boom(filled: Form, limits: Chart) -> Boom? {
+  (lacks_length, lacks_foot) = (filled.is_left_out(:boom_length), filled.is_left_out(:boom_foot))
+  if lacks_length and lacks_foot { return none }
+  if lacks_length or lacks_foot {
+    fail Invalid {
+      field: if lacks_length { :boom_length } else { :boom_foot },
+      message: "Give both the length and the foot, or none for both.",
+    }
+  }
+
+  length = filled.decimetres(:boom_length, 1, max_distance)
+  if length <= limits.max_radius() {
+    fail Invalid {
+      field: :boom_length,
+      message: "It has to be longer than the chart's last radius, {metres(limits.max_radius())} m.",
+    }
+  }
+
+  Boom { length, foot: filled.height(:boom_foot), drop: filled.height(:hook_drop) }
 }
 
 fn area_form(areas: [Area], index: Size, shape: Shape, rect: Rect) -> Form {

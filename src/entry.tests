@@ -1,4 +1,4 @@
-import ./chart { Chart, Entry }
+import ./chart { Entry }
 import ./editing
 import ./example
 import ./fixtures
@@ -137,6 +137,50 @@ test "so is each of an area's" {
     expect sketch.areas
       == [Area { name: "Bay", rect: Rect { west: 10, south: 20, east: 40, north: 70 }, kind }]
   }
+}
+
+const with_boom = fixtures.boom_lift([])
+const with_no_boom = fixtures.without_boom(with_boom)
+
+fn boom_after(sketch: Plan, answers: [(Str, Str)]) -> Boom? {
+  answered(:crane(0, sketch.cranes[0].at), answers, sketch).cranes[0].boom
+}
+
+test "so is each of a boom's, and the drop is 2 m unless it's typed" {
+  answers: List<(Str, Str)> = [("Boom length, m", "28.1"), ("Boom foot height, m", "0")]
+  expect boom_after(with_no_boom, answers) == Boom { length: 281, foot: 0, drop: 20 }
+  expect boom_after(with_no_boom, answers + [("Least hook drop, m", "1.1")])
+    == Boom { length: 281, foot: 0, drop: 11 }
+}
+
+test "a boom stays until it's taken off" {
+  expect boom_after(with_boom, []) == with_boom.cranes[0].boom
+  expect boom_after(with_no_boom, []) is none
+  expect boom_after(with_boom, [("Boom length, m", "none"), ("Boom foot height, m", " None")])
+    is none
+}
+
+test "a boom's length and foot go together" {
+  (sketch, word) = each((with_no_boom, "30"), (with_boom, "none"))
+  expect boom_after(sketch, [(each("Boom length, m", "Boom foot height, m"), word)]) fails Invalid {
+    message: "Give both the length and the foot, or none for both.",
+    ..,
+  }
+}
+
+test "a boom has to be longer than the chart's last radius, and can be for any chart" {
+  expect boom_after(with_boom, [("Boom length, m", "28")]) fails Invalid {
+    field: :boom_length,
+    message: "It has to be longer than the chart's last radius, 28.0 m.",
+  }
+
+  expect boom_after(with_boom, [("Chart, m:t m:t …", "3:10 30:10")]) fails Invalid {
+    field: :boom_length,
+    message: "It has to be longer than the chart's last radius, 30.0 m.",
+  }
+
+  longest: List<(Str, Str)> = [("Chart, m:t m:t …", "3:10 200:10"), ("Boom length, m", "200.1")]
+  expect boom_after(with_boom, longest)?.length == 2_001
 }
 
 test "what's left alone is the safer choice" {

@@ -1,4 +1,5 @@
 // Small sketches for the tests. Lengths are in decimetres.
+import ./boom { Boom }
 import ./chart { Chart, Entry }
 import ./geometry { Point, Rect }
 import ./load { Load }
@@ -70,4 +71,21 @@ pub fn lift_to(x: Distance, y: Distance, areas: [Area] = [], load: Load = held_c
     load,
     path: points([(150, 300), (x, y)]),
   }
+}
+
+// It can carry 10 t from 3 m to 28 m, with its hook up to 25 m, on a boom of 30 m from 10 m up.
+pub fn boom_crane(name: Str, x: Distance) -> Crane {
+  var crane = long_crane(name, x)
+  crane.chart.entries[1].radius = 280
+  Crane { ..crane, boom: Boom { length: 300, foot: 100, drop: 20 } }
+}
+
+// On a deck of 80 by 40 m, such a crane at 5 E 20 N carries the held crate.
+pub fn boom_lift(path: [(Distance, Distance)], areas: [Area] = []) -> Plan {
+  Plan { ..lift_to(0, 0, areas), cranes: [boom_crane("Crane 1", 50)], path: points(path) }
+}
+
+pub fn without_boom(take sketch: Plan, crane: Size = 0) -> Plan {
+  sketch.cranes[crane].boom = none
+  sketch
 }

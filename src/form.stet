@@ -13,6 +13,9 @@ pub table Name | label: Str {
   chart        | "Chart, m:t m:t …"
   hook_height  | "Highest hook, m"
   pedestal     | "Pedestal width, m"
+  boom_length  | "Boom length, m"
+  boom_foot    | "Boom foot height, m"
+  hook_drop    | "Least hook drop, m"
   weight       | "Weight, t"
   sling_weight | "Slings' weight, t"
   length       | "Length, m"
@@ -41,6 +44,13 @@ pub fn metres_field(name: Name, value: Int?) -> Field {
   Field { name, kept: value.map(decimetres => metres(decimetres)) else "" }
 }
 
+// A blank field keeps its value, so it takes a word to leave one out.
+const no_value = "none"
+
+pub fn optional_metres_field(name: Name, value: Int?) -> Field {
+  if value is none { Field { name, kept: no_value } } else { metres_field(name, value) }
+}
+
 pub fn tonnes_field(name: Name, value: Int?) -> Field {
   Field { name, kept: value.map(kilograms => tonnes(kilograms)) else "" }
 }
@@ -66,6 +76,8 @@ pub fn Form.text(self, name: Name) -> Text {
   if text.is_empty() { fail Invalid { field: name, message: "This needs a value." } }
   text
 }
+
+pub fn Form.is_left_out(self, name: Name) -> Bool { @text(name).equals_no_case_ascii(no_value) }
 
 pub fn Form.decimetres(self, name: Name, low: Int, high: Int) -> Int {
   claim if succeeds { low <= result <= high }

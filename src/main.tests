@@ -88,6 +88,24 @@ test "a file that isn't a sketch is refused, and left alone" {
   expect io.read_text("deck.json") == bad
 }
 
+test "a boom is saved, and a file with a bad one is refused with the reason" {
+  sketch = fixtures.boom_lift([])
+  good = storage.to_json(sketch)
+  io.save("deck.json", good)
+  expect saved_sketch() == sketch
+
+  (bad, reason) = each(
+    (good.replace(`"length":300`, `"length":280`), "longer than the chart's last radius"),
+    (good.replace(`"radius":280`, `"radius":300`), "longer than the chart's last radius"),
+    (good.replace(`"length":300,`, ""), "length"),
+    (good.replace(`"foot":100,`, ""), "foot"),
+  )
+
+  io.save("deck.json", bad)
+  expect main() == 1 and Log.lines.any(line => line.contains(reason))
+  expect io.read_text("deck.json") == bad
+}
+
 test "a sketch that can't be saved is flagged, and printed at the end" {
   run_as_written()
   Fs.free_bytes = 0

@@ -1,5 +1,6 @@
 // The crew's sketch.
 import json { Json }
+import ./boom { Boom }
 import ./chart { Chart }
 import ./geometry { Point, Rect }
 import ./load { Load }
@@ -17,7 +18,10 @@ pub data Crane {
   pedestal_width: Length,
   hook_height: Height,  // the highest that the hook can go
   chart: Chart,
+  boom: Boom? = none,  // without one, it's taken to be level at `hook_height`
 }
+  where if boom is some(entered) { entered.length > chart.max_radius() },
+    "the boom has to be longer than the chart's last radius"
 
 pub type Kind = equipment(Height) | landing(Height) | zone(Zone)
 

@@ -310,6 +310,15 @@ test "Enter in an unfinished form goes to the field that's missing" {
   expect desk.state.plan().load == fixtures.crate
 }
 
+test "the crane's form fits the screen, even with a long chart and a mistake" {
+  var desk = Desk.new(fixtures.boom_lift([]))
+  entries = List.filled_by(40, i => " {100 + i}:9.5").join("")
+  screen = desk.press(go(5, 20) + "\r\t" + entries + "\r")
+  for words in ["Name", "Least hook drop", "length and foot.", "radius, 139.0 m.", "Esc cancel"] {
+    expect screen.contains(words)
+  }
+}
+
 test "letters in a form aren't commands, and Esc discards it" {
   var desk = Desk.new(example.sketch)
   expect desk.press("wqxN\r").contains("Type from 0 to 100000 tonnes")
