@@ -1,4 +1,5 @@
 // A crane's boom: a straight line from its foot, at the crane's centre, to its tip, above the load.
+import ./load
 import ./units { Distance, Height }
 
 pub const usual_drop = 20
@@ -8,4 +9,14 @@ pub data Boom {
   length: Distance,
   foot: Height,
   drop: Height = usual_drop,  // the least that the hook hangs below the tip
+}
+
+// The checks take the boom as this much shorter. Its tip is then no higher than the real one's,
+// wherever the steps stray to.
+pub const caution = load.max_drift
+
+// Returns how far the tip is above the foot, as the checks take it.
+pub fn Boom.rise(self, squared_radius: Int) -> Int {
+  shorter = max(@length - caution, 0)
+  max(shorter * shorter - squared_radius, 0).isqrt()
 }

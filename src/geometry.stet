@@ -124,6 +124,8 @@ pub data Outline { half_width: Extent = 0, half_depth: Extent = 0, radius: Radiu
 pub type Extent = Int where 0 <= it <= 2_000
 pub type Radius = Int where 1 <= it <= 4_000
 
+pub fn Outline.widened(self, extra: Int) -> Outline { Outline { ..self, radius: @radius + extra } }
+
 // Whether an outline that's centred on (x / whole, y / whole) keeps off the rectangle. They may
 // touch.
 pub spec fn is_clear_at(x: Int, y: Int, whole: Int, outline: Outline, rect: Rect) -> Bool {

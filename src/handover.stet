@@ -169,7 +169,7 @@ fn Scout.new(job: Job, path: [Point]) -> Scout {
   is_blocked = geometry.legs(path).map(leg => not job.leg_faults(leg).is_empty())
   Scout {
     job,
-    obstacles: job.areas.filter(area => not job.can_clear(area)),
+    obstacles: job.areas.filter(area => job.crane().boom is not none or not job.can_clear(area)),
     reached: is_blocked.find(true) else is_blocked.size,
     first_entry: (is_blocked.find_last_where(flag => flag) else -1) + 1,
   }
@@ -177,7 +177,7 @@ fn Scout.new(job: Job, path: [Point]) -> Scout {
 
 fn Scout.is_free(edit self, from: Point, to: Point) -> Bool {
   (job, leg) = (Job { ..@job, areas: @obstacles }, Leg { from, to })
-  if @suspects.any(fault => job.has_fault(leg, fault)) { return false }
+  if @suspects.any(fault => job.repeats(leg, fault)) { return false }
   fault = job.leg_faults(leg).first() else return true
   @suspects.push(fault)
   false

@@ -20,7 +20,7 @@ pub type Fault =
   | too_near
   | too_far
   | too_heavy
-  | too_tall  // the hook can't even lift the load clear of the bare deck
+  | too_high(over: Size?)  // the hook can't hold the height that clears this area, or the bare deck
   | hits_area(Size)
   | hits_crane(Size)
   | boom_hits_area(Size)
@@ -37,8 +37,14 @@ pub fn Job.with_crane(self, crane_index: Size) -> Job { Job { ..self, crane_inde
 
 pub fn Job.span(self, leg: Leg) -> Span { leg.span_from(@crane().at) }
 
-// The highest that the load's underside can go.
-pub fn Job.ceiling(self) -> Int { @crane().hook_height - @load.drop() }
+// Returns the height at which the load's underside clears an area, or else the bare deck.
+pub fn Job.height_over(self, over: Size?) -> Int {
+  index = over else return @load.under_gap
+  (@areas[index].top() else panic("no load is flown over a zone")) + @load.under_gap
+}
+
+// The highest that the load's underside can be held all along a leg.
+pub fn Job.ceiling(self, leg: Leg) -> Int { @crane().hook_limit(leg) - @load.drop() }
 
 fn Job.passes_over(self, leg: Leg, rect: Rect) -> Bool {
   claim result or load_keeps_off(self, leg, rect)
@@ -98,8 +104,21 @@ pub fn Job.capacity(self, leg: Leg) -> Int? {
   if near > far { none } else { limits.capacity(Span { near, far }) }
 }
 
+// Whether Highest hook is enough to lift the load over the area. A boom may still be too low.
 pub fn Job.can_clear(self, area: Area) -> Bool {
-  area.top() is some(top) and top + @load.under_gap <= @ceiling()
+  area.top() is some(top) and top + @load.under_gap + @load.drop() <= @crane().hook_height
+}
+
+fn Job.hits(self, leg: Leg, area: Area) -> Bool {
+  if not @can_clear(area) { return @passes_over(leg, area.rect) }
+  @crane().sweep(leg) is some(sloping)
+    and area.top() is some(top)
+    and @passes_over(leg, area.rect)
+    and sloping.is_hook_too_low_over(
+      area.rect,
+      @load.outline(),
+      top + @load.under_gap + @load.drop(),
+    )
 }
 
 fn Job.stops_boom(self, area: Area) -> Bool {
@@ -158,8 +177,8 @@ pub fn Job.has_fault(self, leg: Leg, fault: Fault) -> Bool {
     :too_near => @span(leg).near < @crane().chart.min_radius()
     :too_far => @span(leg).far > @crane().chart.max_radius()
     :too_heavy => @capacity(leg) is some(most) and @load.gross_weight() > most
-    :too_tall => @load.under_gap > @ceiling()
-    :hits_area(i) => not @can_clear(@areas[i]) and @passes_over(leg, @areas[i].rect)
+    :too_high(over) => @height_over(over) > @ceiling(leg)
+    :hits_area(i) => @hits(leg, @areas[i])
     :hits_crane(i) => @passes_over_crane(leg, @cranes[i])
     :boom_hits_area(i) => @stops_boom(@areas[i]) and @boom_passes_over(leg, @areas[i].rect)
     :boom_hits_crane(i) => i != @crane_index and @boom_passes_over_crane(leg, @cranes[i])
@@ -170,11 +189,33 @@ pub fn Job.has_fault(self, leg: Leg, fault: Fault) -> Bool {
   }
 }
 
+// Whether a fault that was found on another leg forbids this one too. It takes more than
+// `has_fault`, which supposes that the load is flown at the other leg's height.
+pub fn Job.repeats(self, leg: Leg, fault: Fault) -> Bool {
+  if fault is :too_high(some(i)) and not @passes_over(leg, @areas[i].rect) { return false }
+  @has_fault(leg, fault)
+}
+
 // Returns what forbids carrying the load along a leg.
 pub fn Job.leg_faults(self, leg: Leg) -> List<Fault> {
   claim if result.is_empty() { is_safe_leg(self, leg) }
 
-  @chart_faults(leg) + @area_faults(leg) + @crane_faults(leg)
+  in_the_way = @area_faults(leg) + @crane_faults(leg)
+  @chart_faults(leg) + @height_faults(leg, in_the_way) + in_the_way
+}
+
+// Returns what forbids flying the whole leg at one height, apart from what's `in_the_way` already.
+fn Job.height_faults(self, leg: Leg, in_the_way: [Fault]) -> List<Fault> {
+  // Under a level boom, a height that the hook can reach anywhere is one that it can hold.
+  if @crane().boom is none {
+    return if @has_fault(leg, :too_high(none)) { [:too_high(none)] } else { [] }
+  }
+
+  over = @highest_under(leg)
+  is_blocked = in_the_way.any(fault => fault is :hits_area(_) | :hits_crane(_))
+  var faults = List<Fault>()
+  if not is_blocked and @has_fault(leg, :too_high(over)) { faults.push(:too_high(over)) }
+  faults
 }
 
 fn Job.chart_faults(self, leg: Leg) -> List<Fault> {
@@ -189,17 +230,15 @@ fn Job.chart_faults(self, leg: Leg) -> List<Fault> {
 
 // The boom is only mentioned where the load itself gets by.
 fn Job.area_faults(self, leg: Leg) -> List<Fault> {
-  claim if result.is_empty() { is_within_hook(self, @travel_height(leg)) }
   claim if result.is_empty() { is_clear_at_height(self, leg, @travel_height(leg)) }
   claim if result.is_empty() {
     every area in @areas { boom_is_clear_of(self, leg, area) }
   }
 
   var faults = List<Fault>()
-  if @has_fault(leg, :too_tall) { faults.push(:too_tall) }
   for i in 0..@areas.size {
     invariant if faults.is_empty() {
-      @load.under_gap <= @ceiling() and every area in @areas[..i] {
+      every area in @areas[..i] {
         (@can_clear(area) or not @passes_over(leg, area.rect)) and boom_is_clear_of(self, leg, area)
       }
     }
@@ -276,10 +315,17 @@ pub fn Job.travel_height(self, leg: Leg) -> Int {
     area.top() is some(top) and @passes_over(leg, area.rect) and result == top + @load.under_gap
   }
 
-  var highest = 0
-  for area in @areas {
-    if area.top() is some(top) and @passes_over(leg, area.rect) { highest = max(highest, top) }
+  @height_over(@highest_under(leg))
+}
+
+// Returns the highest area that the load passes over, if any is above the deck.
+fn Job.highest_under(self, leg: Leg) -> Size? {
+  var found: Size? = none, highest = 0
+  for i, area in @areas {
+    if area.top() is some(top) and top > highest and @passes_over(leg, area.rect) {
+      (found, highest) = (i, top)
+    }
   }
 
-  highest + @load.under_gap
+  found
 }

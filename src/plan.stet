@@ -2,8 +2,9 @@
 import json { Json }
 import ./boom { Boom }
 import ./chart { Chart }
-import ./geometry { Point, Rect }
+import ./geometry { Leg, Point, Rect }
 import ./load { Load }
+import ./sweep { Sweep }
 import ./units { Distance, Height, Length }
 
 pub const min_deck_side = 10
@@ -66,6 +67,16 @@ pub fn Crane.pedestal(self) -> Rect {
     east: min(@at.x + half, units.max_distance),
     north: min(@at.y + half, units.max_distance),
   }
+}
+
+// Returns none if no boom was entered.
+pub fn Crane.sweep(self, leg: Leg) -> Sweep? {
+  Sweep { boom: try @boom, pivot: @at, chart: @chart, leg }
+}
+
+// Returns the highest that the hook can be held all along a leg. A boom only counts in the chart.
+pub fn Crane.hook_limit(self, leg: Leg) -> Int {
+  if @sweep(leg)?.hook_limit() is some(limit) { min(limit, @hook_height) } else { @hook_height }
 }
 
 // Returns none for a zone, which no height clears.

@@ -20,7 +20,7 @@ pub table advice(missing: Missing) -> Str {
 pub table letter(fault: Fault) -> Str {
   :too_near or :too_far                          => "R"
   :too_heavy                                     => "W"
-  :too_tall                                      => "H"
+  :too_high(_)                                   => "H"
   :hits_area(_) or :hits_crane(_) or :no_room(_) => "X"
   :boom_hits_area(_) or :boom_hits_crane(_)      => "B"
   :no_support(_)                                 => "S"
@@ -49,9 +49,18 @@ fn explanation(job: Job, found: Trouble) -> Text {
       capacity = job.capacity(found.stretch) else panic("an overload is within the chart")
       "Too heavy: {tonnes(job.load.gross_weight())} t with slings, but the chart allows {tonnes(capacity)} t."
     }
-    :too_tall => hook_shortfall(job, "the deck", 0)
+    :too_high(over) => {
+      obstacle = over.map(i => job.areas[i].name) else "the deck"
+      shortfall = hook_shortfall(job, found.stretch, obstacle, job.height_over(over))
+      can_fly_lower = job.height_over(none) <= job.ceiling(found.stretch)
+      if can_fly_lower {
+        "{shortfall} Add another path point, to fly this part lower."
+      } else {
+        shortfall
+      }
+    }
     :hits_area(i) => match job.areas[i].top() {
-      some(top) => hook_shortfall(job, job.areas[i].name, top)
+      some(_) => hook_shortfall(job, found.stretch, job.areas[i].name, job.height_over(i))
       none => "No-go zone: the load passes over {job.areas[i].name}."
     }
     :hits_crane(i) => "The load hits the pedestal of {job.cranes[i].name}."
@@ -65,9 +74,9 @@ fn explanation(job: Job, found: Trouble) -> Text {
   }
 }
 
-fn hook_shortfall(job: Job, obstacle: Str, top: Int) -> Text {
-  needed = top + job.load.under_gap + job.load.drop()
-  "Too high: clearing {obstacle} needs the hook at {metres(needed)} m, but it stops at {metres(job.crane().hook_height)} m."
+fn hook_shortfall(job: Job, stretch: Leg, obstacle: Str, height: Int) -> Text {
+  (needed, limit) = (height + job.load.drop(), job.crane().hook_limit(stretch))
+  "Too high: clearing {obstacle} needs the hook at {metres(needed)} m, but it stops at {metres(limit)} m."
 }
 
 // The steps are numbered straight through a handover.

@@ -1,8 +1,11 @@
 import ./example
-import ./fixtures { area, closed_zone, crane_at, crate, deck, held_crate, lift_to, points }
+import ./fixtures {
+  area, boom_lift, closed_zone, crane_at, crate, deck, held_crate, lift_to, points,
+}
 import ./load { Load }
 import ./plan { Area, Crane }
 import ./steps { Motion, Pose }
+import ./units { Distance }
 
 fn words_for(motion: Motion) -> List<Text> {
   (areas, cranes) = ([area((390, 90), (410, 110), :landing(25))], [crane_at(300, 100)])
@@ -102,6 +105,66 @@ test "a load isn't hooked on or unhooked over the deck's edge, though it may fly
   expect faults_in(Plan { ..over, path: over.path.reversed() })
     == ["S No support at the pick-up: the load would overhang the deck."]
   expect faults_in(Plan { ..over, path: points([(150, 300), (200, 400), (250, 300)]) }) == []
+}
+
+fn equipment(name: Str, from: (Distance, Distance), to: (Distance, Distance), top: Int) -> Area {
+  Area { ..area(from, to, :equipment(top)), name }
+}
+
+fn lift_over_tank(top: Int) -> Plan {
+  boom_lift([(320, 140), (320, 260)], [equipment("Tank", (310, 190), (330, 210), top)])
+}
+
+test "far out, the tip is too low to lift the load over what Highest hook would clear" {
+  expect faults_in(lift_over_tank(160))
+    == ["X Too high: clearing Tank needs the hook at 22.0 m, but it stops at 20.0 m."]
+  expect faults_in(lift_over_tank(100)) == []
+  expect faults_in(fixtures.without_boom(lift_over_tank(160))) == []
+}
+
+const rack = equipment("Rack", (170, 290), (180, 310), 160)
+const past_rack = boom_lift([(120, 300), (300, 300)], [rack])
+
+test "a leg that's flown too high for its far end needs another point" {
+  expect faults_in(past_rack) == [
+    "H Too high: clearing Rack needs the hook at 22.0 m, but it stops at 20.5 m. Add another path point, to fly this part lower.",
+  ]
+
+  :forbidden([found], _) = review.of(past_rack) else panic("it hasn't one fault")
+  expect found.stretch == Leg { from: Point { x: 293, y: 300 }, to: Point { x: 300, y: 300 } }
+
+  split = Plan { ..past_rack, path: points([(120, 300), (220, 300), (300, 300)]) }
+  :allowed(route) = review.of(split) else panic("it isn't allowed")
+  hoists = route.stages[0].steps.filter(step => step.motion is :hoist(_))
+  expect hoists.map(step => step.height) == [170, 10]
+}
+
+test "no point is suggested where the load couldn't clear the bare deck" {
+  load = Load { ..held_crate, sling_height: 176 }
+  expect faults_in(Plan { ..past_rack, load, areas: [] })
+    == ["H Too high: clearing the deck needs the hook at 20.6 m, but it stops at 20.5 m."]
+  expect faults_in(Plan { ..past_rack, load, areas: [Area { ..rack, kind: :equipment(10) }] })
+    == ["H Too high: clearing Rack needs the hook at 21.6 m, but it stops at 20.5 m."]
+  expect faults_in(Plan { ..past_rack, load: Load { ..load, sling_height: 175 }, areas: [] }) == []
+}
+
+test "a leg that has an X gets no H" {
+  bay = area((230, 310), (240, 330), closed_zone)
+  expect faults_in(Plan { ..past_rack, areas: [rack, bay] })
+    == ["X No-go zone: the load passes over Area 230."]
+}
+
+test "Highest hook still applies under a tip that's higher" {
+  expect faults_in(Plan { ..past_rack, areas: [Area { ..rack, kind: :equipment(191) }] })
+    == ["X Too high: clearing Rack needs the hook at 25.1 m, but it stops at 25.0 m."]
+}
+
+test "outside the chart, R is enough" {
+  beyond = equipment("Tank", (400, 190), (420, 210), 160)
+  expect faults_in(boom_lift([(340, 200), (500, 200)], [beyond]))
+    == ["R Out of reach: 45.0 m, but the chart ends at 28.0 m."]
+  expect faults_in(boom_lift([(200, 200), (500, 200)], [Area { ..beyond, kind: :equipment(100) }]))
+    == ["R Out of reach: 45.0 m, but the chart ends at 28.0 m."]
 }
 
 test "a handover says how many drawn points it leaves out" {
