@@ -11,8 +11,8 @@ pub data Boom {
   drop: Height = usual_drop,  // the least that the hook hangs below the tip
 }
 
-// The checks take the boom as this much shorter. Its tip is then no higher than the real one's,
-// wherever the steps stray to.
+// The checks take the boom as this much shorter, and the gap at its side as this much wider. That
+// allows for wherever the steps stray to.
 pub const caution = load.max_drift
 
 // Returns how far the tip is above the foot, as the checks take it.

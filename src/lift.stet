@@ -121,10 +121,13 @@ fn Job.hits(self, leg: Leg, area: Area) -> Bool {
     )
 }
 
-fn Job.stops_boom(self, area: Area) -> Bool {
+fn Job.boom_hits(self, leg: Leg, area: Area) -> Bool {
   match area.kind {
-    :equipment(height) | :landing(height) => height >= @crane().hook_height
-    :zone(zone) => not zone.is_open_to_boom
+    :equipment(top) | :landing(top) => match @crane().sweep(leg) {
+      some(sloping) => sloping.is_too_low_over(area.rect, @load.side_gap, top + @load.under_gap)
+      none => top >= @crane().hook_height and @boom_passes_over(leg, area.rect)
+    }
+    :zone(zone) => not zone.is_open_to_boom and @boom_passes_over(leg, area.rect)
   }
 }
 
@@ -180,7 +183,7 @@ pub fn Job.has_fault(self, leg: Leg, fault: Fault) -> Bool {
     :too_high(over) => @height_over(over) > @ceiling(leg)
     :hits_area(i) => @hits(leg, @areas[i])
     :hits_crane(i) => @passes_over_crane(leg, @cranes[i])
-    :boom_hits_area(i) => @stops_boom(@areas[i]) and @boom_passes_over(leg, @areas[i].rect)
+    :boom_hits_area(i) => @boom_hits(leg, @areas[i])
     :boom_hits_crane(i) => i != @crane_index and @boom_passes_over_crane(leg, @cranes[i])
     :no_room(i) => @areas[i].top() is some(top)
       and @passes_over(leg, @areas[i].rect)

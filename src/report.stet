@@ -66,7 +66,14 @@ fn explanation(job: Job, found: Trouble) -> Text {
     :hits_crane(i) => "The load hits the pedestal of {job.cranes[i].name}."
     :boom_hits_area(i) if job.areas[i].kind is :zone(_) =>
       "No-go zone: the boom passes over {job.areas[i].name}."
-    :boom_hits_area(i) => "The boom hits {job.areas[i].name}."
+    :boom_hits_area(i) => match crane.sweep(found.stretch) {
+      some(sloping) => {
+        (area, needed) = (job.areas[i], job.height_over(i))
+        lowest = sloping.lowest_over(area.rect, job.load.side_gap, needed)
+        "The boom hits {area.name}: {boom_shortfall(lowest, needed)}"
+      }
+      none => "The boom hits {job.areas[i].name}."
+    }
     :boom_hits_crane(i) => "The boom hits {job.cranes[i].name}."
     :no_room(i) => "No room for the load to stand: {job.areas[i].name} is in the way."
     :no_support(end) =>
@@ -77,6 +84,10 @@ fn explanation(job: Job, found: Trouble) -> Text {
 fn hook_shortfall(job: Job, stretch: Leg, obstacle: Str, height: Int) -> Text {
   (needed, limit) = (height + job.load.drop(), job.crane().hook_limit(stretch))
   "Too high: clearing {obstacle} needs the hook at {metres(needed)} m, but it stops at {metres(limit)} m."
+}
+
+fn boom_shortfall(lowest: Int, needed: Int) -> Text {
+  "it comes down to {metres(lowest)} m, but needs {metres(needed)} m."
 }
 
 // The steps are numbered straight through a handover.

@@ -159,10 +159,43 @@ test "Highest hook still applies under a tip that's higher" {
     == ["X Too high: clearing Rack needs the hook at 25.1 m, but it stops at 25.0 m."]
 }
 
+fn lift_past_module(x: Distance, top: Int) -> Plan {
+  boom_lift([(x, 140), (x, 260)], [equipment("Module", (90, 190), (110, 210), top)])
+}
+
+test "a boom is low near its foot, and lower when it reaches out" {
+  expect faults_in(lift_past_module(290, 120))
+    == ["B The boom hits Module: it comes down to 12.2 m, but needs 13.0 m."]
+  expect faults_in(lift_past_module(290, 100)) == []
+  expect faults_in(lift_past_module(170, 120)) == []
+  expect faults_in(fixtures.without_boom(lift_past_module(290, 120))) == []
+}
+
+test "a raised landing area stops the boom as equipment does" {
+  var sketch = lift_past_module(290, 120)
+  sketch.areas[0].kind = :landing(120)
+  expect faults_in(sketch) == faults_in(lift_past_module(290, 120))
+}
+
+test "a boom passes above Highest hook, but not over a closed zone or a pedestal" {
+  var sketch =
+    boom_lift([(230, 140), (230, 260)], [equipment("Stack", (150, 190), (170, 210), 180)])
+  sketch.cranes[0].hook_height = 150
+  expect faults_in(sketch) == []
+  expect faults_in(fixtures.without_boom(sketch)) == ["B The boom hits Stack."]
+  expect faults_in(Plan { ..sketch, areas: [], cranes: sketch.cranes + [crane_at(160, 200)] })
+    == ["B The boom hits Crane 160."]
+  sketch.areas[0].kind = closed_zone
+  expect faults_in(sketch) == ["B No-go zone: the boom passes over Stack."]
+  sketch.areas[0].kind = fixtures.open_zone
+  expect faults_in(sketch) == []
+}
+
 test "outside the chart, R is enough" {
   beyond = equipment("Tank", (400, 190), (420, 210), 160)
   expect faults_in(boom_lift([(340, 200), (500, 200)], [beyond]))
     == ["R Out of reach: 45.0 m, but the chart ends at 28.0 m."]
+  expect faults_in(lift_past_module(340, 120)).map(fault => fault[..1]) == ["R"]
   expect faults_in(boom_lift([(200, 200), (500, 200)], [Area { ..beyond, kind: :equipment(100) }]))
     == ["R Out of reach: 45.0 m, but the chart ends at 28.0 m."]
 }

@@ -2,14 +2,15 @@
 //
 // The boom is lowest where the load is farthest out, so a piece of the leg is tested as if it were
 // that low all the way. A piece that fails is halved, until it's too short for that to matter.
-import ./boom { Boom }
+import ./boom { Boom, caution }
 import ./chart { Chart }
 import ./geometry { Leg, Outline, Point, Rect }
+import ./units { Length }
 
 pub data Sweep { boom: Boom, pivot: Point, chart: read Chart, leg: Leg }
 
-// What has to be at `height` or above, wherever the outline is over the rectangle.
-type Hazard = hook_over(Rect, Outline, height: Int)
+// What has to be at `height` or above, wherever an outline around it is over the rectangle.
+type Hazard = hook_over(Rect, Outline, height: Int) | boom_over(Rect, Outline, height: Int)
 
 // A place from the pivot, in parts of a decimetre.
 type Offset { east: Int, north: Int }
@@ -28,6 +29,22 @@ pub fn Sweep.is_hook_too_low_over(self, rect: Rect, outline: Outline, height: In
   @meets(:hook_over(rect, outline, height), @whole_leg())
 }
 
+// Whether the boom is below `height` somewhere that it's within `gap` of the rectangle.
+pub fn Sweep.is_too_low_over(self, rect: Rect, gap: Length, height: Int) -> Bool {
+  height > @boom.foot and @meets(:boom_over(rect, Outline { radius: gap }, height), @whole_leg())
+}
+
+// Returns how low the boom comes within `gap` of the rectangle, given that it's below `needed`.
+pub fn Sweep.lowest_over(self, rect: Rect, gap: Length, needed: Int) -> Int {
+  var kept = Int(@boom.foot), missed = needed
+  while missed - kept > 1 {
+    middle = (kept + missed) / 2
+    if @is_too_low_over(rect, gap, middle) { missed = middle } else { kept = middle }
+  }
+
+  kept
+}
+
 fn Sweep.meets(self, hazard: Hazard, piece: Piece) -> Bool {
   if not @may_meet(hazard, piece) { return false }
   if @leaves_chart() and @is_outside_chart(@shrunk(piece, 1, 1)) { return false }
@@ -42,6 +59,12 @@ fn Sweep.may_meet(self, hazard: Hazard, piece: Piece) -> Bool {
       if @hook_limit_on(piece) >= height { return false }
       leg = @shrunk(piece, 1, 1)
       not geometry.clears(leg.from, leg.to, leg.to, outline.widened(1), rect)
+    }
+    :boom_over(rect, outline, height) => {
+      // The part that's too low sweeps a smaller copy of the whole boom's triangle.
+      (needed, rise) = (height - @boom.foot, @least_rise(piece))
+      low = @shrunk(piece, needed, max(rise, needed))
+      not geometry.clears(@pivot, low.from, low.to, outline.widened(caution), rect)
     }
   }
 }
