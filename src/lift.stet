@@ -25,7 +25,8 @@ pub type Fault =
   | hits_crane(Size)
   | boom_hits_area(Size)
   | boom_hits_crane(Size)
-  | no_room(Size)  // an area is in the way of picking up or setting down
+  | load_hits_boom(over: Size?)  // at the height that clears this area, or the bare deck
+  | no_room(Size)                // an area is in the way of picking up or setting down
   | no_support(End)
 
 // Where on the path a fault is. A fault at an end has a leg of no length.
@@ -41,6 +42,11 @@ pub fn Job.span(self, leg: Leg) -> Span { leg.span_from(@crane().at) }
 pub fn Job.height_over(self, over: Size?) -> Int {
   index = over else return @load.under_gap
   (@areas[index].top() else panic("no load is flown over a zone")) + @load.under_gap
+}
+
+// Returns how high the boom has to be over a load that's flown at that height.
+pub fn Job.needed_over_load(self, over: Size?) -> Int {
+  @height_over(over) + @load.height + @load.under_gap
 }
 
 // The highest that the load's underside can be held all along a leg.
@@ -114,9 +120,8 @@ fn Job.hits(self, leg: Leg, area: Area) -> Bool {
   @crane().sweep(leg) is some(sloping)
     and area.top() is some(top)
     and @passes_over(leg, area.rect)
-    and sloping.is_hook_too_low_over(
-      area.rect,
-      @load.outline(),
+    and sloping.is_too_low(
+      :hook_over(area.rect, @load.outline()),
       top + @load.under_gap + @load.drop(),
     )
 }
@@ -124,7 +129,8 @@ fn Job.hits(self, leg: Leg, area: Area) -> Bool {
 fn Job.boom_hits(self, leg: Leg, area: Area) -> Bool {
   match area.kind {
     :equipment(top) | :landing(top) => match @crane().sweep(leg) {
-      some(sloping) => sloping.is_too_low_over(area.rect, @load.side_gap, top + @load.under_gap)
+      some(sloping) =>
+        sloping.is_too_low(:boom_over(area.rect, @load.side_gap), top + @load.under_gap)
       none => top >= @crane().hook_height and @boom_passes_over(leg, area.rect)
     }
     :zone(zone) => not zone.is_open_to_boom and @boom_passes_over(leg, area.rect)
@@ -185,6 +191,8 @@ pub fn Job.has_fault(self, leg: Leg, fault: Fault) -> Bool {
     :hits_crane(i) => @passes_over_crane(leg, @cranes[i])
     :boom_hits_area(i) => @boom_hits(leg, @areas[i])
     :boom_hits_crane(i) => i != @crane_index and @boom_passes_over_crane(leg, @cranes[i])
+    :load_hits_boom(over) => @crane().sweep(leg) is some(sloping)
+      and sloping.is_too_low(:boom_over_load(@load.outline()), @needed_over_load(over))
     :no_room(i) => @areas[i].top() is some(top)
       and @passes_over(leg, @areas[i].rect)
       and top > resting_height(@areas, leg.from)
@@ -195,7 +203,11 @@ pub fn Job.has_fault(self, leg: Leg, fault: Fault) -> Bool {
 // Whether a fault that was found on another leg forbids this one too. It takes more than
 // `has_fault`, which supposes that the load is flown at the other leg's height.
 pub fn Job.repeats(self, leg: Leg, fault: Fault) -> Bool {
-  if fault is :too_high(some(i)) and not @passes_over(leg, @areas[i].rect) { return false }
+  if fault is :too_high(some(i)) | :load_hits_boom(some(i))
+      and not @passes_over(leg, @areas[i].rect) {
+    return false
+  }
+
   @has_fault(leg, fault)
 }
 
@@ -218,6 +230,10 @@ fn Job.height_faults(self, leg: Leg, in_the_way: [Fault]) -> List<Fault> {
   is_blocked = in_the_way.any(fault => fault is :hits_area(_) | :hits_crane(_))
   var faults = List<Fault>()
   if not is_blocked and @has_fault(leg, :too_high(over)) { faults.push(:too_high(over)) }
+
+  // The load never gets to the height that would clear something that it hits.
+  is_flown = not (over is some(i) and in_the_way.has(:hits_area(i)))
+  if is_flown and @has_fault(leg, :load_hits_boom(over)) { faults.push(:load_hits_boom(over)) }
   faults
 }
 

@@ -4,6 +4,7 @@ import ./lift { Fault, Job }
 import ./plan { Plan }
 import ./review { Missing, Route, Stage }
 import ./steps { Step }
+import ./sweep { Hazard }
 import ./trouble { Trouble }
 import ./units { metres, tonnes }
 
@@ -23,6 +24,7 @@ pub table letter(fault: Fault) -> Str {
   :too_high(_)                                   => "H"
   :hits_area(_) or :hits_crane(_) or :no_room(_) => "X"
   :boom_hits_area(_) or :boom_hits_crane(_)      => "B"
+  :load_hits_boom(_)                             => "B"
   :no_support(_)                                 => "S"
 }
 
@@ -66,13 +68,16 @@ fn explanation(job: Job, found: Trouble) -> Text {
     :hits_crane(i) => "The load hits the pedestal of {job.cranes[i].name}."
     :boom_hits_area(i) if job.areas[i].kind is :zone(_) =>
       "No-go zone: the boom passes over {job.areas[i].name}."
-    :boom_hits_area(i) => match crane.sweep(found.stretch) {
-      some(sloping) => {
-        (area, needed) = (job.areas[i], job.height_over(i))
-        lowest = sloping.lowest_over(area.rect, job.load.side_gap, needed)
-        "The boom hits {area.name}: {boom_shortfall(lowest, needed)}"
-      }
-      none => "The boom hits {job.areas[i].name}."
+    :boom_hits_area(i) if crane.boom is none => "The boom hits {job.areas[i].name}."
+    :boom_hits_area(i) => {
+      hazard: Hazard = :boom_over(job.areas[i].rect, job.load.side_gap)
+      shortfall = boom_shortfall(job, found.stretch, hazard, job.height_over(i))
+      "The boom hits {job.areas[i].name}: it {shortfall}."
+    }
+    :load_hits_boom(over) => {
+      hazard: Hazard = :boom_over_load(job.load.outline())
+      shortfall = boom_shortfall(job, found.stretch, hazard, job.needed_over_load(over))
+      "The load would hit the boom, which {shortfall}."
     }
     :boom_hits_crane(i) => "The boom hits {job.cranes[i].name}."
     :no_room(i) => "No room for the load to stand: {job.areas[i].name} is in the way."
@@ -86,8 +91,9 @@ fn hook_shortfall(job: Job, stretch: Leg, obstacle: Str, height: Int) -> Text {
   "Too high: clearing {obstacle} needs the hook at {metres(needed)} m, but it stops at {metres(limit)} m."
 }
 
-fn boom_shortfall(lowest: Int, needed: Int) -> Text {
-  "it comes down to {metres(lowest)} m, but needs {metres(needed)} m."
+fn boom_shortfall(job: Job, stretch: Leg, hazard: Hazard, needed: Int) -> Text {
+  sloping = job.crane().sweep(stretch) else panic("only an entered boom slopes")
+  "comes down to {metres(sloping.lowest(hazard, needed))} m, but needs {metres(needed)} m"
 }
 
 // The steps are numbered straight through a handover.

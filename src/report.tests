@@ -1,3 +1,4 @@
+import ./boom { Boom }
 import ./example
 import ./fixtures {
   area, boom_lift, closed_zone, crane_at, crate, deck, held_crate, lift_to, points,
@@ -189,6 +190,29 @@ test "a boom passes above Highest hook, but not over a closed zone or a pedestal
   expect faults_in(sketch) == ["B No-go zone: the boom passes over Stack."]
   sketch.areas[0].kind = fixtures.open_zone
   expect faults_in(sketch) == []
+}
+
+test "a long load that's flown high would hit its own boom" {
+  sketch = boom_lift([(150, 140), (150, 260)], [equipment("Tank", (140, 190), (160, 210), 180)])
+  expect faults_in(sketch) == []
+
+  long = Plan { ..sketch, load: Load { ..held_crate, length: 120 } }
+  expect faults_in(long)
+    == ["B The load would hit the boom, which comes down to 19.0 m, but needs 22.0 m."]
+  expect faults_in(Plan { ..long, areas: [] }) == []
+  expect faults_in(fixtures.without_boom(long)) == []
+}
+
+test "a tall load can hit the boom over the bare deck, though the hook can hold it" {
+  var sketch = Plan {
+    ..past_rack,
+    load: Load { ..held_crate, sling_height: 0, height: 200 },
+    areas: [],
+  }
+
+  sketch.cranes[0].boom = Boom { length: 300, foot: 100, drop: 0 }
+  expect faults_in(sketch).all(fault => fault.starts_with("B The load would hit the boom"))
+  expect not faults_in(sketch).is_empty()
 }
 
 test "outside the chart, R is enough" {

@@ -9,8 +9,11 @@ import ./units { Length }
 
 pub data Sweep { boom: Boom, pivot: Point, chart: read Chart, leg: Leg }
 
-// What has to be at `height` or above, wherever an outline around it is over the rectangle.
-type Hazard = hook_over(Rect, Outline, height: Int) | boom_over(Rect, Outline, height: Int)
+// Where the hook or the boom has to keep to some height.
+pub type Hazard =
+  | hook_over(Rect, Outline)      // wherever the load's outline is over the rectangle
+  | boom_over(Rect, gap: Length)  // wherever the boom is within the gap of it
+  | boom_over_load(Outline)       // wherever the boom is within the load's outline
 
 // A place from the pivot, in parts of a decimetre.
 type Offset { east: Int, north: Int }
@@ -24,49 +27,66 @@ pub fn Sweep.hook_limit(self) -> Int? {
   if @is_outside_chart(@leg) { none } else { @hook_limit_on(@whole_leg()) }
 }
 
-// Whether the hook can't be at `height` somewhere that the outline is over the rectangle.
-pub fn Sweep.is_hook_too_low_over(self, rect: Rect, outline: Outline, height: Int) -> Bool {
-  @meets(:hook_over(rect, outline, height), @whole_leg())
+// Whether the hook or the boom is below `height` at the hazard, anywhere that's in the chart.
+pub fn Sweep.is_too_low(self, hazard: Hazard, height: Int) -> Bool {
+  @is_too_low_on(@whole_leg(), hazard, height)
 }
 
-// Whether the boom is below `height` somewhere that it's within `gap` of the rectangle.
-pub fn Sweep.is_too_low_over(self, rect: Rect, gap: Length, height: Int) -> Bool {
-  height > @boom.foot and @meets(:boom_over(rect, Outline { radius: gap }, height), @whole_leg())
-}
-
-// Returns how low the boom comes within `gap` of the rectangle, given that it's below `needed`.
-pub fn Sweep.lowest_over(self, rect: Rect, gap: Length, needed: Int) -> Int {
+// Returns how low the boom comes at a hazard, given that it's below `needed`.
+pub fn Sweep.lowest(self, hazard: Hazard, needed: Int) -> Int {
   var kept = Int(@boom.foot), missed = needed
   while missed - kept > 1 {
     middle = (kept + missed) / 2
-    if @is_too_low_over(rect, gap, middle) { missed = middle } else { kept = middle }
+    if @is_too_low(hazard, middle) { missed = middle } else { kept = middle }
   }
 
   kept
 }
 
-fn Sweep.meets(self, hazard: Hazard, piece: Piece) -> Bool {
-  if not @may_meet(hazard, piece) { return false }
+fn Sweep.is_too_low_on(self, piece: Piece, hazard: Hazard, height: Int) -> Bool {
+  if @is_surely_high(piece, hazard, height) { return false }
   if @leaves_chart() and @is_outside_chart(@shrunk(piece, 1, 1)) { return false }
   if piece.is_short() { return true }
   (first, second) = piece.halves()
-  @meets(hazard, first) or @meets(hazard, second)
+  @is_too_low_on(first, hazard, height) or @is_too_low_on(second, hazard, height)
 }
 
-fn Sweep.may_meet(self, hazard: Hazard, piece: Piece) -> Bool {
+fn Sweep.is_surely_high(self, piece: Piece, hazard: Hazard, height: Int) -> Bool {
   match hazard {
-    :hook_over(rect, outline, height) => {
-      if @hook_limit_on(piece) >= height { return false }
-      leg = @shrunk(piece, 1, 1)
-      not geometry.clears(leg.from, leg.to, leg.to, outline.widened(1), rect)
-    }
-    :boom_over(rect, outline, height) => {
-      // The part that's too low sweeps a smaller copy of the whole boom's triangle.
-      (needed, rise) = (height - @boom.foot, @least_rise(piece))
-      low = @shrunk(piece, needed, max(rise, needed))
-      not geometry.clears(@pivot, low.from, low.to, outline.widened(caution), rect)
-    }
+    :hook_over(rect, outline) => @hook_limit_on(piece) >= height or @misses(piece, rect, outline)
+    :boom_over(rect, gap) => @passes_above(piece, rect, gap, height - @boom.foot)
+    :boom_over_load(outline) => @passes_above_load(piece, outline, height - @boom.foot)
   }
+}
+
+// Whether the load's outline keeps off the rectangle, however the piece's ends were rounded.
+fn Sweep.misses(self, piece: Piece, rect: Rect, outline: Outline) -> Bool {
+  leg = @shrunk(piece, 1, 1)
+  geometry.clears(leg.from, leg.to, leg.to, outline.widened(1), rect)
+}
+
+// The part of the boom that's less than `needed` above its foot sweeps a smaller copy of the whole
+// boom's triangle, and that has to keep off the rectangle.
+fn Sweep.passes_above(self, piece: Piece, rect: Rect, gap: Length, needed: Int) -> Bool {
+  if needed <= 0 { return true }
+  low = @shrunk(piece, needed, max(@least_rise(piece), needed))
+  geometry.clears(@pivot, low.from, low.to, Outline { radius: gap + caution }, rect)
+}
+
+// The part of the boom that's high enough has to span the load's outline. That's so if the outline
+// would keep off the pivot, were the load only that part's reach away from it.
+fn Sweep.passes_above_load(self, piece: Piece, outline: Outline, needed: Int) -> Bool {
+  if needed <= 0 { return true }
+  rise = @least_rise(piece)
+  if rise <= needed { return false }
+  high = @shrunk(piece, rise - needed, rise)
+  geometry.clears(
+    high.from,
+    high.to,
+    high.to,
+    outline.widened(caution),
+    Rect.between(@pivot, @pivot),
+  )
 }
 
 fn Sweep.hook_limit_on(self, piece: Piece) -> Int { @boom.foot + @least_rise(piece) - @boom.drop }
