@@ -232,7 +232,8 @@ fn Job.height_faults(self, leg: Leg, in_the_way: [Fault]) -> List<Fault> {
   if not is_blocked and @has_fault(leg, :too_high(over)) { faults.push(:too_high(over)) }
 
   // The load never gets to the height that would clear something that it hits.
-  is_flown = not (over is some(i) and in_the_way.has(:hits_area(i)))
+  top = @height_over(over) - @load.under_gap
+  is_flown = not in_the_way.any(fault => fault is :hits_area(i) and @areas[i].top() == top)
   if is_flown and @has_fault(leg, :load_hits_boom(over)) { faults.push(:load_hits_boom(over)) }
   faults
 }

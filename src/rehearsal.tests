@@ -2,6 +2,7 @@
 // every harm. It's written from the specification, and shares none of the program's checks.
 import random
 import ./app { App }
+import ./boom_model { Footprint, footprint }
 import ./geometry { Point, Rect }
 import ./handover
 import ./lift
@@ -16,34 +17,6 @@ fn chart_allows(crane: Crane, radius: F64) -> Int {
   inner = crane.chart.entries.last_where(entry => F64(entry.radius) <= radius + 1e-6) else return 0
   outer = crane.chart.entries.first_where(entry => F64(entry.radius) >= radius - 1e-6) else return 0
   min(inner.capacity, outer.capacity)
-}
-
-// Something's place on the deck, by its middle and half of each side.
-type Footprint { x: F64, y: F64, half_width: F64, half_depth: F64 }
-
-fn footprint(rect: Rect) -> Footprint {
-  Footprint {
-    x: F64(rect.west + rect.east) / 2.0,
-    y: F64(rect.south + rect.north) / 2.0,
-    half_width: F64(rect.east - rect.west) / 2.0,
-    half_depth: F64(rect.north - rect.south) / 2.0,
-  }
-}
-
-// Returns the distance to a rectangle around (x, y), which is negative if they overlap.
-fn Footprint.gap_to(self, x: F64, y: F64, half_width: F64 = 0.0, half_depth: F64 = 0.0) -> F64 {
-  across = (x - @x).abs() - @half_width - half_width
-  along = (y - @y).abs() - @half_depth - half_depth
-  if across > 0.0 and along > 0.0 { across.hypot(along) } else { max(across, along) }
-}
-
-fn Footprint.gap_to_load(self, load: Load, x: F64, y: F64) -> F64 {
-  (half_length, half_width) = (F64(load.length) / 2.0, F64(load.width) / 2.0)
-  match load.facing {
-    :any => @gap_to(x, y) - half_length.hypot(half_width)
-    :east_west => @gap_to(x, y, half_length, half_width)
-    :north_south => @gap_to(x, y, half_width, half_length)
-  }
 }
 
 // How much has to be left free: of the radius, beside the load and the boom, and under the load.

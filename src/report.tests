@@ -215,6 +215,13 @@ test "a tall load can hit the boom over the bare deck, though the hook can hold 
   expect not faults_in(sketch).is_empty()
 }
 
+test "the load isn't said to hit the boom at a height that an X rules out" {
+  var sketch = lift_over_tank(0)
+  sketch.load = Load { ..held_crate, height: 200 }
+  expect faults_in(sketch)
+    == ["X Too high: clearing Tank needs the hook at 24.0 m, but it stops at 20.0 m."]
+}
+
 test "outside the chart, R is enough" {
   beyond = equipment("Tank", (400, 190), (420, 210), 160)
   expect faults_in(boom_lift([(340, 200), (500, 200)], [beyond]))
