@@ -1,5 +1,6 @@
 // Makes up decks of two cranes and seven areas, with a load and a path.
 import random
+import ./boom { Boom }
 import ./chart { Chart, Entry }
 import ./geometry { Point, Rect }
 import ./load { Facing, Load }
@@ -61,5 +62,17 @@ pub fn with_an_end_in_landing(seed: Int) -> Plan {
   middle = sketch.areas[0].rect.middle()
   end = if seed % 2 == 0 { 0 } else { sketch.path.size - 1 }
   sketch.path[end] = Point { x: middle.x + seed % 3 * 10, y: middle.y }
+  sketch
+}
+
+// Gives one of the cranes a boom, or both.
+pub fn with_booms(take sketch: Plan, seed: Int) -> Plan {
+  var rng = random.new(u64(seed + 1_000_000))
+  for i in 0..2 {
+    length = sketch.cranes[i].chart.max_radius() + 1 + rng.below(40)
+    boom = Boom { length, foot: rng.below(100), drop: rng.below(30) }
+    if seed % 5 != i { sketch.cranes[i].boom = boom }
+  }
+
   sketch
 }

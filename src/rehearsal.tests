@@ -2,16 +2,17 @@
 // every harm. It's written from the specification, and shares none of the program's checks.
 import random
 import ./app { App }
-import ./boom_model { Footprint, footprint }
+import ./boom_model { Footprint, footprint, stance }
 import ./geometry { Point, Rect }
 import ./handover
 import ./lift
 import ./load { Load }
 import ./order_reader { heading_in, order_in }
 import ./plan { Area, Crane, Plan }
-import ./random_decks { random_sketch, with_an_end_in_landing }
+import ./random_decks { random_sketch, with_an_end_in_landing, with_booms }
 import ./report { Item }
 import ./review { Stage }
+import ./trouble { Trouble }
 
 fn chart_allows(crane: Crane, radius: F64) -> Int {
   inner = crane.chart.entries.last_where(entry => F64(entry.radius) <= radius + 1e-6) else return 0
@@ -19,8 +20,29 @@ fn chart_allows(crane: Crane, radius: F64) -> Int {
   min(inner.capacity, outer.capacity)
 }
 
-// How much has to be left free: of the radius, beside the load and the boom, and under the load.
-type Margins { radius: F64 = 0.0, side: F64 = 0.0, under: Int = 0 }
+// How much has to be left free: of the radius, beside the load and the boom, under them, and of the
+// boom's length.
+type Margins { radius: F64 = 0.0, side: F64 = 0.0, under: Int = 0, length: Int = 0 }
+
+// Whether an entered boom is too low for the hook, the load or anything that has a height.
+fn boom_is_too_low(
+  sketch: Plan,
+  load: Load,
+  crane: Crane,
+  x: F64,
+  y: F64,
+  height: Int,
+  margins: Margins,
+) -> Bool {
+  if crane.boom is none { return false }
+  boom = stance(crane, x, y, margins.length) else return true
+  side = margins.side - 1e-6
+  F64(height + load.height + load.sling_height) > boom.hook_limit
+    or boom.dips_near_load(load, side, height + load.height + margins.under)
+    or sketch.areas.any(area => {
+      area.top() is some(top) and boom.dips_near(footprint(area.rect), side, top + margins.under)
+    })
+}
 
 // Whether anything is wrong with the load's underside at this place and height.
 fn is_harmful(
@@ -42,6 +64,8 @@ fn is_harmful(
     return true
   }
 
+  if boom_is_too_low(sketch, load, crane, x, y, height, margins) { return true }
+
   side = margins.side - 1e-6
   var boom_stops = List<Footprint>()
   for i, other in sketch.cranes {
@@ -53,7 +77,8 @@ fn is_harmful(
 
   for area in sketch.areas {
     (stops_load, stops_boom) = match area.kind {
-      :equipment(top) | :landing(top) => (height < top + margins.under, top >= crane.hook_height)
+      :equipment(top) | :landing(top) =>
+        (height < top + margins.under, crane.boom is none and top >= crane.hook_height)
       :zone(zone) => (true, not zone.is_open_to_boom)
     }
 
@@ -239,14 +264,60 @@ fn rehearse_route(state: App, load: Load) {
   expect first == items.size
   if route.handover is some(offer) {
     expect forgives_a_miss(state.plan(), load, state.plan().areas[offer.landing].rect, offer.spot)
+    (giver, taker) = (route.stages[0], route.stages[1])
+    lift_off_the_spot(
+      state.plan(),
+      load,
+      giver,
+      giver.steps[giver.steps.size - 2].height,
+      offer.spot,
+    )
+    lift_off_the_spot(state.plan(), load, taker, taker.steps[1].height, offer.spot)
   }
+}
+
+// From 0.2 m on any side of the spot, the load can be lifted to this height with both gaps in full.
+fn lift_off_the_spot(sketch: Plan, load: Load, stage: Stage, height: Int, spot: Point) {
+  margins = Margins { side: F64(load.side_gap), under: load.under_gap }
+  for way in 0..12 {
+    angle = F64(30 * way).to_radians()
+    (x, y) = (F64(spot.x) + 2.0 * angle.sin(), F64(spot.y) + 2.0 * angle.cos())
+    expect not boom_is_too_low(sketch, load, sketch.cranes[stage.crane], x, y, height, margins)
+  }
+}
+
+// Whether there's harm where a fault is shown, with the caution that the checks are allowed.
+fn is_real(sketch: Plan, load: Load, trouble: Trouble) -> Bool {
+  (x, y) = (F64(trouble.stretch.from.x), F64(trouble.stretch.from.y))
+  index = sketch.lifting_crane
+  crane = sketch.cranes[index]
+  limit = stance(crane, x, y, 5)?.hook_limit else F64(crane.hook_height)
+  height = match trouble.fault {
+    :no_room(_) => load.under_gap
+    :too_high(some(i)) | :load_hits_boom(some(i)) => (sketch.areas[i].top() else 0) + load.under_gap
+    :load_hits_boom(none) => load.under_gap
+    else => limit.floor().to_int_clamped(-100, 2_000) - load.height - load.sling_height
+  }
+
+  margins = if crane.boom is none {
+    Margins { radius: 1.0, side: F64(load.side_gap) + 4.0, under: load.under_gap }
+  } else {
+    Margins { radius: 1.0, side: F64(load.side_gap) + 5.0, under: load.under_gap + 5, length: 5 }
+  }
+
+  is_harmful(sketch, load, index, x, y, height, margins)
+}
+
+fn random_deck(seed: Int, has_booms: Bool) -> Plan {
+  if has_booms { with_booms(random_sketch(seed), seed) } else { random_sketch(seed) }
 }
 
 test "no route that's shown does harm, and each fault that's shown is real" {
   set_time_limit(120s)
+  has_booms = each(false, true)
   var allowed = 0, handovers = 0, faults = 0
   for seed in 0..3_000 {
-    sketch = random_sketch(seed)
+    sketch = random_deck(seed, has_booms)
     load = sketch.load else panic("it has one")
     var state = App.new(sketch, :nowhere)
     match copy state.review() {
@@ -259,13 +330,7 @@ test "no route that's shown does harm, and each fault that's shown is real" {
         expect state.route() is none and not troubles.is_empty()
         for trouble in troubles {
           faults += 1
-          if trouble.fault is :no_support(_) { continue }
-          (x, y) = (F64(trouble.stretch.from.x), F64(trouble.stretch.from.y))
-          index = sketch.lifting_crane
-          highest = sketch.cranes[index].hook_height - load.height - load.sling_height
-          height = if trouble.fault is :no_room(_) { load.under_gap } else { highest }
-          margins = Margins { radius: 1.0, side: F64(load.side_gap) + 4.0, under: load.under_gap }
-          expect is_harmful(sketch, load, index, x, y, height, margins)
+          expect trouble.fault is :no_support(_) or is_real(sketch, load, trouble)
         }
 
         for end in lift.End.all {
@@ -319,10 +384,11 @@ fn fewest_left_out(sketch: Plan, area: Area, spot: Point) -> Int? {
 
 test "the handover search is as good as trying every way through an area's middle" {
   set_time_limit(120s)
-  has_an_end_there = each(false, true)
+  (has_an_end_there, has_booms) = (each(false, true), each(false, true))
   var tried = 0
   for seed in 0..3_000 {
-    sketch = if has_an_end_there { with_an_end_in_landing(seed) } else { random_sketch(seed) }
+    var sketch = if has_an_end_there { with_an_end_in_landing(seed) } else { random_sketch(seed) }
+    if has_booms { sketch = with_booms(sketch, seed) }
     offers = handover.offers(review.job_of(sketch) else panic("it's complete"), sketch.path)
     for landing, area in sketch.areas {
       if area.kind is not :landing(_) { continue }
@@ -337,10 +403,11 @@ test "the handover search is as good as trying every way through an area's middl
 
 test "a handover is offered wherever a square of 0.5 m would do" {
   set_time_limit(120s)
+  has_booms = each(false, true)
   var squares = 0
   for seed in 0..4_000 {
     // One landing area is stretched to as much as 50 m a side, and one end is put in it.
-    var sketch = random_sketch(seed), rng = random.new(u64(seed))
+    var sketch = random_deck(seed, has_booms), rng = random.new(u64(seed))
     (width, depth) = (100 + rng.below(401), 100 + rng.below(301))
     (west, south) = (rng.below(601 - width), rng.below(401 - depth))
     sketch.areas[0].rect = Rect { west, south, east: west + width, north: south + depth }

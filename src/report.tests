@@ -123,6 +123,11 @@ test "far out, the tip is too low to lift the load over what Highest hook would 
   expect faults_in(fixtures.without_boom(lift_over_tank(160))) == []
 }
 
+test "a fault that falls between two points still gives the hook's limit there" {
+  expect faults_in(lift_over_tank(140))
+    == ["X Too high: clearing Tank needs the hook at 20.0 m, but it stops at 19.9 m."]
+}
+
 const rack = equipment("Rack", (170, 290), (180, 310), 160)
 const past_rack = boom_lift([(120, 300), (300, 300)], [rack])
 

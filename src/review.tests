@@ -1,6 +1,7 @@
+import ./boom { Boom }
 import ./chart { Chart, Entry }
 import ./example
-import ./fixtures { crane_at, lift_to, long_crane, points }
+import ./fixtures { boom_crane, boom_lift, crane_at, lift_to, long_crane, points, without_boom }
 import ./load { Load }
 import ./plan { Crane }
 import ./random_decks { with_an_end_in_landing }
@@ -142,4 +143,37 @@ test "a larger area at the set-down doesn't lose a handover because its middle n
   }
 
   expect options_for(sketch) == [[0, 1]]
+}
+
+const between_booms = Plan {
+  ..boom_lift([(150, 300), (430, 300)], [fixtures.area((250, 160), (330, 240), :landing(0))]),
+  cranes: [boom_crane("Crane 1", 50), boom_crane("Crane 2", 530)],
+}
+
+test "each crane in a handover is judged by its own boom" {
+  expect options_for(between_booms) == [[0, 1]]
+
+  module = fixtures.area((470, 190), (490, 210), :equipment(140))
+  blocked = Plan { ..between_booms, areas: between_booms.areas + [module] }
+  expect options_for(blocked) == []
+  expect options_for(without_boom(blocked, 0)) == []
+  expect options_for(without_boom(blocked, 1)) == [[0, 1]]
+}
+
+test "so is another crane alone" {
+  module = fixtures.area((470, 190), (490, 210), :equipment(140))
+  sketch = Plan { ..between_booms, areas: [module], path: points([(350, 140), (350, 260)]) }
+  expect options_for(sketch) == []
+  expect options_for(without_boom(sketch, 1)) == [[1]]
+}
+
+test "a handover needs the hook to lift the load 0.2 m farther out than the spot" {
+  // The area has one spot, 24 m from each crane. A hook can go to 26 m there, but to just 25.7 m at
+  // 24.2 m, and to 25.1 m on a boom that's 0.5 m shorter. It's needed 6 m above the area.
+  (top, expected) = each((198, 0), (186, 1))
+  var sketch = between_booms
+  sketch.areas = [fixtures.area((268, 183), (312, 217), :landing(top))]
+  for edit crane in sketch.cranes { crane.hook_height = 300 }
+  sketch.cranes[each(0, 1)].boom = Boom { length: 400, foot: 200 }
+  expect options_for(sketch).size == expected
 }

@@ -6,6 +6,9 @@ import ./lift { Fault, Finding, Job }
 // Stretches that are closer than this are shown as one.
 const smallest_break = 10.0
 
+// How many points back a graze is looked for.
+const graze_points = 4
+
 pub data Trouble { fault: Fault, stretch: Leg }
 
 // Returns at least one stretch for each finding, in the order that the load would meet them.
@@ -35,7 +38,16 @@ fn stretches(job: Job, finding: Finding) -> List<Leg> {
   }
 
   // A graze of a few centimetres can fall between the points.
-  if found.is_empty() { [finding.leg] } else { found }
+  if found.is_empty() { [around_graze(job, finding) else finding.leg] } else { found }
+}
+
+// A boom's fault gives its height on the stretch, so the whole leg could be far out.
+fn around_graze(job: Job, finding: Finding) -> Leg? {
+  if job.crane().boom is none { return none }
+  points = points_along(finding.leg)
+  List
+    .filled_by(points.size, i => Leg { from: points[max(i - graze_points, 0)], to: points[i] })
+    .first_where(short => job.has_fault(short, finding.fault))
 }
 
 // Returns the whole-decimetre points on both sides of the leg, in order.
