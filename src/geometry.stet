@@ -117,6 +117,14 @@ pub fn Rect.has(self, point: Point) -> Bool {
   @west <= point.x <= @east and @south <= point.y <= @north
 }
 
+// A quick test that the leg is more than `distance` to one side of the rectangle.
+pub fn Leg.is_well_off(self, rect: Rect, distance: Int) -> Bool {
+  max(@from.x, @to.x) + distance < rect.west
+    or min(@from.x, @to.x) - distance > rect.east
+    or max(@from.y, @to.y) + distance < rect.south
+    or min(@from.y, @to.y) - distance > rect.north
+}
+
 // What has to be kept free around a point, seen from above: a rectangle that's centred on it, and
 // everything within `radius` of that. With no rectangle, it's a circle.
 pub data Outline { half_width: Extent = 0, half_depth: Extent = 0, radius: Radius }

@@ -176,11 +176,21 @@ fn Scout.new(job: Job, path: [Point]) -> Scout {
 }
 
 fn Scout.is_free(edit self, from: Point, to: Point) -> Bool {
-  (job, leg) = (Job { ..@job, areas: @obstacles }, Leg { from, to })
-  if @suspects.any(fault => job.repeats(leg, fault)) { return false }
-  fault = job.leg_faults(leg).first() else return true
+  leg = Leg { from, to }
+  if @rules_out(leg) { return false }
+  fault = Job { ..@job, areas: @obstacles }.leg_faults(leg).first() else return true
   @suspects.push(fault)
   false
+}
+
+fn Scout.rules_out(self, leg: Leg) -> Bool {
+  job = Job { ..@job, areas: @obstacles }
+  @suspects.any(fault => job.repeats(leg, fault))
+}
+
+// A fault at the spot itself would forbid every leg to it.
+fn Scout.may_serve(self, spot: Point) -> Bool {
+  can_hold(@job, spot) and not @rules_out(Leg.at(spot))
 }
 
 // Whether it could go the offer's whole way by itself.
@@ -234,7 +244,7 @@ fn offers_in(edit giver: Scout, edit takers: [Scout], path: [Point], landing: Si
   for spot in spots(giver.job.areas[landing].rect, giver.job.load) {
     var seekers = List<Size>()
     for i, taker in takers {
-      if best[i]?.skipped != 0 and can_hold(taker.job, spot) { seekers.push(i) }
+      if best[i]?.skipped != 0 and taker.may_serve(spot) { seekers.push(i) }
     }
 
     // Trying the drop is the slow part, so it's done once, and only if it could be of use.
@@ -252,7 +262,7 @@ fn offers_in(edit giver: Scout, edit takers: [Scout], path: [Point], landing: Si
 
 fn drop_at(edit giver: Scout, path: [Point], landing: Size, spot: Point) -> Drop? {
   job = giver.job
-  if not can_hold(job, spot) { return none }
+  if not giver.may_serve(spot) { return none }
   exits = path[..min(giver.reached + 1, path.size - 1)]
   last_exit = try exits.find_last_where(exit => giver.is_free(exit, spot))
   if job.areas[landing].top() != lift.resting_height(job.areas, spot) { return none }

@@ -55,6 +55,8 @@ pub fn Job.ceiling(self, leg: Leg) -> Int { @crane().hook_limit(leg) - @load.dro
 fn Job.passes_over(self, leg: Leg, rect: Rect) -> Bool {
   claim result or load_keeps_off(self, leg, rect)
 
+  // Most things are far off, and that's quicker to see than the outline is to work out.
+  if leg.is_well_off(rect, @load.length + @load.width + @load.side_gap) { return false }
   not geometry.clears(leg.from, leg.to, leg.to, @load.outline(), rect)
 }
 
@@ -117,9 +119,10 @@ pub fn Job.can_clear(self, area: Area) -> Bool {
 
 fn Job.hits(self, leg: Leg, area: Area) -> Bool {
   if not @can_clear(area) { return @passes_over(leg, area.rect) }
-  @crane().sweep(leg) is some(sloping)
-    and area.top() is some(top)
+  @crane().boom is not none
     and @passes_over(leg, area.rect)
+    and area.top() is some(top)
+    and @crane().sweep(leg) is some(sloping)
     and sloping.is_too_low(
       :hook_over(area.rect, @load.outline()),
       top + @load.under_gap + @load.drop(),

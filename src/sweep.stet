@@ -4,7 +4,7 @@
 // that low all the way. A piece that fails is halved, until it's too short for that to matter.
 import ./boom { Boom, caution }
 import ./chart { Chart }
-import ./geometry { Leg, Outline, Point, Rect }
+import ./geometry { Leg, Outline, Point, Rect, Span }
 import ./units { Length }
 
 pub data Sweep { boom: Boom, pivot: Point, chart: read Chart, leg: Leg }
@@ -24,11 +24,13 @@ type Piece { from: Offset, to: Offset, scale: Int }
 // Returns the lowest that the tip keeps the hook to, over the part of the leg that's in the chart.
 // Returns none if no part is.
 pub fn Sweep.hook_limit(self) -> Int? {
-  if @is_outside_chart(@leg) { none } else { @hook_limit_on(@whole_leg()) }
+  if @is_outside_chart(@leg.span_from(@pivot)) { return none }
+  @boom.foot + @least_rise(@whole_leg()) - @boom.drop
 }
 
 // Whether the hook or the boom is below `height` at the hazard, anywhere that's in the chart.
 pub fn Sweep.is_too_low(self, hazard: Hazard, height: Int) -> Bool {
+  if height <= @boom.foot and hazard is not :hook_over(_, _) { return false }
   @is_too_low_on(@whole_leg(), hazard, height)
 }
 
@@ -44,18 +46,28 @@ pub fn Sweep.lowest(self, hazard: Hazard, needed: Int) -> Int {
 }
 
 fn Sweep.is_too_low_on(self, piece: Piece, hazard: Hazard, height: Int) -> Bool {
-  if @is_surely_high(piece, hazard, height) { return false }
-  if @leaves_chart() and @is_outside_chart(@shrunk(piece, 1, 1)) { return false }
+  if @is_high_enough(piece, @least_rise(piece), hazard, height) { return false }
+  span = @shrunk(piece, 1, 1).span_from(@pivot)
+  if @is_outside_chart(span) and not @is_inside_chart(@leg.span_from(@pivot)) { return false }
   if piece.is_short() { return true }
+
+  // Halving can't help if it fails even with the tip as high as it gets.
+  most_rise = @boom.rise(span.near * span.near)
+  if @is_inside_chart(span) and not @is_high_enough(piece, most_rise, hazard, height) {
+    return true
+  }
+
   (first, second) = piece.halves()
   @is_too_low_on(first, hazard, height) or @is_too_low_on(second, hazard, height)
 }
 
-fn Sweep.is_surely_high(self, piece: Piece, hazard: Hazard, height: Int) -> Bool {
+// Tests the piece as if the tip were `rise` above the foot all along it.
+fn Sweep.is_high_enough(self, piece: Piece, rise: Int, hazard: Hazard, height: Int) -> Bool {
+  needed = height - @boom.foot
   match hazard {
-    :hook_over(rect, outline) => @hook_limit_on(piece) >= height or @misses(piece, rect, outline)
-    :boom_over(rect, gap) => @passes_above(piece, rect, gap, height - @boom.foot)
-    :boom_over_load(outline) => @passes_above_load(piece, outline, height - @boom.foot)
+    :hook_over(rect, outline) => rise - @boom.drop >= needed or @misses(piece, rect, outline)
+    :boom_over(rect, gap) => @passes_above(piece, rise, needed, rect, gap)
+    :boom_over_load(outline) => @passes_above_load(piece, rise, needed, outline)
   }
 }
 
@@ -67,17 +79,14 @@ fn Sweep.misses(self, piece: Piece, rect: Rect, outline: Outline) -> Bool {
 
 // The part of the boom that's less than `needed` above its foot sweeps a smaller copy of the whole
 // boom's triangle, and that has to keep off the rectangle.
-fn Sweep.passes_above(self, piece: Piece, rect: Rect, gap: Length, needed: Int) -> Bool {
-  if needed <= 0 { return true }
-  low = @shrunk(piece, needed, max(@least_rise(piece), needed))
+fn Sweep.passes_above(self, piece: Piece, rise: Int, needed: Int, rect: Rect, gap: Length) -> Bool {
+  low = @shrunk(piece, needed, max(rise, needed))
   geometry.clears(@pivot, low.from, low.to, Outline { radius: gap + caution }, rect)
 }
 
 // The part of the boom that's high enough has to span the load's outline. That's so if the outline
 // would keep off the pivot, were the load only that part's reach away from it.
-fn Sweep.passes_above_load(self, piece: Piece, outline: Outline, needed: Int) -> Bool {
-  if needed <= 0 { return true }
-  rise = @least_rise(piece)
+fn Sweep.passes_above_load(self, piece: Piece, rise: Int, needed: Int, outline: Outline) -> Bool {
   if rise <= needed { return false }
   high = @shrunk(piece, rise - needed, rise)
   geometry.clears(
@@ -89,8 +98,6 @@ fn Sweep.passes_above_load(self, piece: Piece, outline: Outline, needed: Int) ->
   )
 }
 
-fn Sweep.hook_limit_on(self, piece: Piece) -> Int { @boom.foot + @least_rise(piece) - @boom.drop }
-
 // Returns the tip's rise at the piece's farther end, or at the end of the chart if that's nearer.
 fn Sweep.least_rise(self, piece: Piece) -> Int {
   farthest = max(piece.from.squared_length(), piece.to.squared_length())
@@ -98,13 +105,11 @@ fn Sweep.least_rise(self, piece: Piece) -> Int {
   @boom.rise(min(farthest.ceil_div(piece.scale * piece.scale), last * last))
 }
 
-fn Sweep.leaves_chart(self) -> Bool {
-  span = @leg.span_from(@pivot)
-  span.near < @chart.min_radius() or span.far > @chart.max_radius()
+fn Sweep.is_inside_chart(self, span: Span) -> Bool {
+  @chart.min_radius() <= span.near and span.far <= @chart.max_radius()
 }
 
-fn Sweep.is_outside_chart(self, leg: Leg) -> Bool {
-  span = leg.span_from(@pivot)
+fn Sweep.is_outside_chart(self, span: Span) -> Bool {
   span.far < @chart.min_radius() or span.near > @chart.max_radius()
 }
 

@@ -45,6 +45,12 @@ def sketch(is_walled_in, landing_side=100):
     return {"deck": deck, "cranes": cranes, "areas": areas, "load": load, "path": path}
 
 
+def with_booms(contents, length, foot):
+    for crane in contents["cranes"]:
+        crane["boom"] = {"length": length, "foot": foot, "drop": 20}
+    return contents
+
+
 def wait_for(terminal, word):
     started, output = time.monotonic(), b""
     while word.encode() not in output:
@@ -74,6 +80,11 @@ def play(contents, exchanges):
 
 
 play(sketch(False), [("", "hands"), ("o", "OPTION"), ("p", "Unhook")])
+
+# From a low foot, the booms have to be checked against every vessel.
+for length, foot in [(2_100, 100), (2_010, 0)]:
+    play(with_booms(sketch(False), length, foot), [("", "hands"), ("o", "OPTION"), ("p", "Unhook")])
+    play(with_booms(sketch(True), length, foot), [("", "found.")])
 
 # At 50 m a side the areas reach past the wall, so the search has to go far from their middles.
 play(sketch(True, landing_side=500), [("", "hands")])
