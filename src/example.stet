@@ -1,4 +1,5 @@
 // A deck to practise on. A pump has to go from the west end to the east, which takes two cranes.
+import ./boom { Boom }
 import ./chart { Chart, Entry }
 import ./geometry { Point, Rect }
 import ./load { Load }
@@ -30,6 +31,7 @@ const west_crane = Crane {
       Entry { radius: 300, capacity: 5_000 },
     ],
   },
+  boom: Boom { length: 340, foot: 100 },
 }
 
 const east_crane = Crane {
@@ -45,6 +47,7 @@ const east_crane = Crane {
       Entry { radius: 340, capacity: 6_000 },
     ],
   },
+  boom: Boom { length: 380, foot: 120 },
 }
 
 fn area(name: Str, from: (u16, u16), to: (u16, u16), kind: Kind) -> Area {

@@ -118,6 +118,9 @@ pub fn dialog(edit is_open: Bool) {
     ui.text(
       "Between its yellow rings, the crane can carry this load. North is up, and bearings run clockwise from it. Heights are of the load's underside. In a step, swing and reach together, at steady rates."
     )
+    ui.text(
+      "A boom slopes up from its foot, and its tip sinks as it reaches out. It keeps both gaps, even from its load. Under the map, \"hook\" is how high that can go at the cursor. A boom that isn't entered is taken as level."
+    )
     if ui.is_pressed(:escape) or ui.is_pressed(:char('?')) or ui.is_pressed(:char('q')) {
       is_open = false
     }

@@ -106,6 +106,43 @@ test "a boom is saved, and a file with a bad one is refused with the reason" {
   expect io.read_text("deck.json") == bad
 }
 
+// The release before booms wrote this.
+const saved_before_booms = [
+  `{"deck":{"width":800,"depth":400},"cranes":[{"name":"Crane 1","at":{"x":50,"y":200},`,
+  `"pedestal_width":20,"hook_height":250,"chart":{"entries":[{"radius":30,"capacity":10000},`,
+  `{"radius":280,"capacity":10000}]}}],"areas":[{"name":"Module","rect":{"west":90,`,
+  `"south":190,"east":110,"north":210},"kind":{"equipment":120}}],"load":{"weight":8000,`,
+  `"sling_weight":0,"length":40,"width":30,"height":20,"sling_height":30,"facing":"east_west",`,
+  `"side_gap":5,"under_gap":10},"path":[{"x":290,"y":140},{"x":290,"y":260}],`,
+  `"lifting_crane":0}`,
+].join("")
+
+test "a sketch from before booms opens, and a boom that's entered counts at once and is kept" {
+  run_as_written()
+  io.save("deck.json", saved_before_booms)
+  enter_boom = "g5\t20\r\r\t\t\t\t\t\t30\t10\r"
+  (keys, verdict) = each(
+    ("", "ALLOWED"),
+    (enter_boom, "FORBIDDEN"),
+    (enter_boom + "u", "ALLOWED"),
+    (enter_boom + "ur", "FORBIDDEN"),
+  )
+
+  Stdin.after(1s, keys)
+  Stdin.after(2s, "q")
+  expect main() == 0 and screen().contains(verdict)
+  expect screen().contains("The boom was taken as level for Crane 1.") == (verdict == "ALLOWED")
+  if verdict == "ALLOWED" { return }
+
+  Stdout.out.clear()
+  Stdin.after(1s, "g5\t20\r\r")
+  Stdin.after(2s, "\x03")
+  _ = main()
+  for words in ["FORBID", "length, m       30.0", "foot height, m  10.0", "drop, m   2.0"] {
+    expect screen().contains(words)
+  }
+}
+
 test "a sketch that can't be saved is flagged, and printed at the end" {
   run_as_written()
   Fs.free_bytes = 0

@@ -167,11 +167,21 @@ pub fn summary(sketch: Plan, route: Route) -> Text {
   "{first} hands over to {second} at {landing}{detour}."
 }
 
-// Says how far a point is from a crane, and what its chart allows there.
+// Returns none if each of the route's cranes has a boom entered.
+pub fn level_boom_warning(sketch: Plan, route: Route) -> Text? {
+  cranes = route.stages.map(stage => sketch.cranes[stage.crane])
+  names = cranes.filter(crane => crane.boom is none).map(crane => crane.name)
+  if names.is_empty() { none } else { "The boom was taken as level for {names.join(" and ")}." }
+}
+
+// Says how far a point is from a crane, and what its chart and its hook allow there.
 pub fn reach(crane: plan.Crane, at: Point) -> Text {
   span = Leg.at(at).span_from(crane.at)
   match crane.chart.capacity(span) {
-    some(capacity) => "{crane.name}: {tonnes(capacity)} t at {metres(span.far)} m"
+    some(capacity) => {
+      limit = crane.hook_limit(Leg.at(at))
+      "{crane.name}: {tonnes(capacity)} t at {metres(span.far)} m, hook {metres(limit)} m"
+    }
     none if span.far > crane.chart.max_radius() => "{crane.name}: too far at {metres(span.far)} m"
     none => "{crane.name}: too near at {metres(span.near)} m"
   }

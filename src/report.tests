@@ -247,8 +247,8 @@ test "the status line gives the lower capacity between two entries, and none off
   crane = crane_at(0, 0)
   expect [(49, 0), (200, 0), (200, 1), (300, 1)].map(((x, y)) => reach(crane, Point { x, y })) == [
     "Crane 0: too near at 4.9 m",
-    "Crane 0: 8 t at 20.0 m",
-    "Crane 0: 4 t at 20.1 m",
+    "Crane 0: 8 t at 20.0 m, hook 20.0 m",
+    "Crane 0: 4 t at 20.1 m, hook 20.0 m",
     "Crane 0: too far at 30.1 m",
   ]
 }

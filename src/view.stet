@@ -38,6 +38,11 @@ pub fn show(edit state: App) {
     )
   }))
 
+  if state.route() is some(route)
+      and report.level_boom_warning(state.plan(), route) is some(warning) {
+    ui.label(warning, style: Style { color: :yellow })
+  }
+
   if state.saving is :failing(reason) {
     ui.label("NOT SAVED: {reason}", style: Style { color: :red, bold: true })
   }
@@ -100,7 +105,10 @@ fn status_line(state: App) {
   }
 
   if state.thing_at_cursor() is some(thing) { parts.push(editing.name(state.plan(), thing)) }
-  ui.label(parts.join(" │ "))
+  ui.with_size(height: :fixed(1), (columns, _) => {
+    spaced = parts.join(" │ ")
+    ui.label(if spaced.char_count() <= columns { spaced } else { parts.join("│") })
+  })
 }
 
 fn hint_lines(state: App) {

@@ -139,6 +139,41 @@ test "an end with no support is marked S, even where another point is at the sam
   expect marks == ["S1C1", "S2C1", "S4C1"]
 }
 
+test "the hook's limit at the cursor is beside the capacity" {
+  var desk = Desk.new(fixtures.boom_lift([]))
+  expect desk.press(go(32, 20)).contains("Crane 1: 10 t at 27.0 m, hook 20.3 m")
+  expect desk.press(go(17, 20)).contains("Crane 1: 10 t at 12.0 m, hook 25.0 m")
+  expect not desk.press(go(34, 20)).contains(", hook")
+}
+
+test "a long status line closes up to fit" {
+  var desk = Desk.new(example.sketch)
+  screen = desk.press("op.")
+  expect screen.contains("│0.1 m moves│East crane: 9 t at 17.9 m, hook 25.0 m│path point 3")
+}
+
+test "wherever its steps are listed, the screen names each crane whose boom was taken as level" {
+  (west, east) = (fixtures.without_boom(example.sketch), fixtures.without_boom(example.sketch, 1))
+  (sketch, names) = each(
+    (west, "West crane"),
+    (east, "East crane"),
+    (fixtures.without_boom(west, 1), "West crane and East crane"),
+  )
+
+  var desk = Desk.new(sketch)
+  expect not desk.press("").contains("level")
+  _ = desk.press("o")
+  for _ in desk.state.items() {
+    expect desk.press("n").contains("The boom was taken as level for {names}.")
+  }
+}
+
+test "the example's cranes have booms" {
+  var desk = Desk.new(example.sketch)
+  expect example.sketch.cranes.all(crane => crane.boom is not none)
+  expect not desk.press("o").contains("level")
+}
+
 test "a path is drawn with Space, and shortened with Backspace" {
   var desk = Desk.new(example.sketch)
   expect desk.press("X").contains("Press Space at the pick-up")
@@ -388,6 +423,12 @@ test "the whole help fits the screen, and closes at Esc" {
   screen = desk.press("?")
   expect screen.contains("clear the path") and screen.contains("Esc closes")
   expect not desk.press(escape).contains("clear the path")
+}
+
+test "the help explains the boom, to its last word" {
+  var desk = Desk.new(example.sketch)
+  screen = desk.press("?")
+  expect screen.contains("A boom slopes") and screen.contains("taken as level.")
 }
 
 test "the help explains every fault's letter" {
