@@ -17,6 +17,12 @@ pub const caution = load.max_drift
 
 // Returns how far the tip is above the foot, as the checks take it.
 pub fn Boom.rise(self, squared_radius: Int) -> Int {
+  claim result >= 0
+  claim if result > 0 and squared_radius >= 0 {
+    @length >= caution
+      and result * result + squared_radius <= (@length - caution) * (@length - caution)
+  }
+
   shorter = max(@length - caution, 0)
   max(shorter * shorter - squared_radius, 0).isqrt()
 }

@@ -1,5 +1,5 @@
 // Exact geometry on the deck. x runs east and y north from its south-west corner, in decimetres.
-part geometry_proofs
+part geometry_proofs, geometry_places
 
 import ./units { Distance, metres }
 
@@ -17,6 +17,7 @@ fn squared_distance(a: Point, b: Point) -> Int {
 pub fn root_above(square: Int) -> Int {
   require square >= 0
   claim result >= 0 and result * result >= square
+  claim result == 0 or (result - 1) * (result - 1) < square
 
   root = square.isqrt()
   if root * root == square { root } else { root + 1 }
@@ -165,20 +166,26 @@ spec fn beyond(position: Int, low: Int, high: Int) -> Int {
   if position < low { position - low } else if position > high { position - high } else { 0 }
 }
 
-// Whether that's so at every place in the triangle, each of which is a weighted mean of its
-// corners.
-pub spec fn is_clear_all_over(a: Point, b: Point, c: Point, outline: Outline, rect: Rect) -> Bool {
-  every i: Int, j: Int, k: Int {
-    if i >= 0 and j >= 0 and k >= 0 {
-      is_clear_at(
-        a.x * i + b.x * j + c.x * k,
-        a.y * i + b.y * j + c.y * k,
-        i + j + k,
-        outline,
-        rect,
-      )
-    }
+// A place in a triangle is a weighted mean of its corners. As a spec type, this has no upper limit.
+pub spec data Weights { i: Int, j: Int, k: Int }
+
+pub spec fn is_clear_at_mean(
+  a: Point,
+  b: Point,
+  c: Point,
+  weights: Weights,
+  outline: Outline,
+  rect: Rect,
+) -> Bool {
+  (i, j, k) = (weights.i, weights.j, weights.k)
+  if i >= 0 and j >= 0 and k >= 0 {
+    is_clear_at(a.x * i + b.x * j + c.x * k, a.y * i + b.y * j + c.y * k, i + j + k, outline, rect)
   }
+}
+
+// Whether the outline keeps off the rectangle at every place in the triangle.
+pub spec fn is_clear_all_over(a: Point, b: Point, c: Point, outline: Outline, rect: Rect) -> Bool {
+  every weights: Weights { is_clear_at_mean(a, b, c, weights, outline, rect) }
 }
 
 pub spec fn is_clear_of_square(

@@ -5,7 +5,7 @@ part of geometry
 spec fn norm(x: Int, y: Int) -> Int { x * x + y * y }
 
 // No place on a leg is farther than both of its ends.
-proof fn no_farther(x: Int, y: Int, run: Int, rise: Int, part: Int, whole: Int, limit: Int) {
+pub proof fn no_farther(x: Int, y: Int, run: Int, rise: Int, part: Int, whole: Int, limit: Int) {
   require 0 <= part <= whole, norm(x, y) <= limit, norm(x + run, y + rise) <= limit
   claim norm(x * whole + run * part, y * whole + rise * part) <= limit * whole * whole
 
@@ -150,17 +150,8 @@ proof fn apart_is_clear(
 
   claim is_clear_all_over(a, b, c, outline, rect)
 
-  prove every i: Int, j: Int, k: Int {
-    if i >= 0 and j >= 0 and k >= 0 {
-      is_clear_at(
-        a.x * i + b.x * j + c.x * k,
-        a.y * i + b.y * j + c.y * k,
-        i + j + k,
-        outline,
-        rect,
-      )
-    }
-  } by {
+  prove every weights: Weights { is_clear_at_mean(a, b, c, weights, outline, rect) } by {
+    (i, j, k) = (weights.i, weights.j, weights.k)
     past_is_clear(
       a.x * i + b.x * j + c.x * k,
       a.y * i + b.y * j + c.y * k,
@@ -173,6 +164,26 @@ proof fn apart_is_clear(
       edge_y,
       gap,
     )
+  }
+}
+
+pub proof fn well_off_is_clear(leg: Leg, outline: Outline, rect: Rect, distance: Int) {
+  require leg.is_well_off(rect, distance)
+  require outline.half_width + outline.radius <= distance,
+    outline.half_depth + outline.radius <= distance
+  claim is_clear_all_over(leg.from, leg.to, leg.to, outline, rect)
+
+  (west, east) = (rect.west - outline.half_width, rect.east + outline.half_width)
+  (south, north) = (rect.south - outline.half_depth, rect.north + outline.half_depth)
+  (a, b, gap) = (leg.from, leg.to, outline.radius)
+  if max(a.x, b.x) + distance < rect.west {
+    apart_is_clear(a, b, b, outline, rect, -1, 0, west, south, gap)
+  } else if min(a.x, b.x) - distance > rect.east {
+    apart_is_clear(a, b, b, outline, rect, 1, 0, east, south, gap)
+  } else if max(a.y, b.y) + distance < rect.south {
+    apart_is_clear(a, b, b, outline, rect, 0, -1, west, south, gap)
+  } else {
+    apart_is_clear(a, b, b, outline, rect, 0, 1, west, north, gap)
   }
 }
 
@@ -258,6 +269,7 @@ pub proof fn clear_of_whole_square(
       )
     }
   } by {
+    prove is_clear_at_mean(a, b, c, Weights { i, j, k }, outline, rect)
     no_nearer_to_square(
       a.x * i + b.x * j + c.x * k,
       i + j + k,
@@ -306,4 +318,8 @@ proof fn no_nearer_to_square(
 
 pub proof fn inside_is_not_clear(a: Point, b: Point, c: Point, outline: Outline, rect: Rect) {
   claim if rect.has(c) { not is_clear_all_over(a, b, c, outline, rect) }
+
+  prove if rect.has(c) {
+    not is_clear_at_mean(a, b, c, Weights { i: 0, j: 0, k: 1 }, outline, rect)
+  }
 }

@@ -5,6 +5,7 @@ import ./chart
 import ./geometry { Leg, Outline, Point, Rect, Span }
 import ./load { Load }
 import ./plan { Area, Crane, Deck }
+import ./sweep { Sweep }
 
 // One of the deck's cranes, with the load on its hook.
 pub data Job { deck: Deck, areas: [Area], cranes: [Crane], crane_index: Size, load: Load }
@@ -56,7 +57,12 @@ fn Job.passes_over(self, leg: Leg, rect: Rect) -> Bool {
   claim result or load_keeps_off(self, leg, rect)
 
   // Most things are far off, and that's quicker to see than the outline is to work out.
-  if leg.is_well_off(rect, @load.length + @load.width + @load.side_gap) { return false }
+  distance = @load.length + @load.width + @load.side_gap
+  if leg.is_well_off(rect, distance) {
+    proof geometry.well_off_is_clear(leg, @load.outline(), rect, distance)
+    return false
+  }
+
   not geometry.clears(leg.from, leg.to, leg.to, @load.outline(), rect)
 }
 
@@ -118,6 +124,8 @@ pub fn Job.can_clear(self, area: Area) -> Bool {
 }
 
 fn Job.hits(self, leg: Leg, area: Area) -> Bool {
+  claim result or @can_clear(area) or not @passes_over(leg, area.rect)
+
   if not @can_clear(area) { return @passes_over(leg, area.rect) }
   @crane().boom is not none
     and @passes_over(leg, area.rect)
@@ -130,6 +138,8 @@ fn Job.hits(self, leg: Leg, area: Area) -> Bool {
 }
 
 fn Job.boom_hits(self, leg: Leg, area: Area) -> Bool {
+  claim if is_within_chart(self, leg) and not result { boom_is_clear_of(self, leg, area) }
+
   match area.kind {
     :equipment(top) | :landing(top) => match @crane().sweep(leg) {
       some(sloping) =>
@@ -224,6 +234,14 @@ pub fn Job.leg_faults(self, leg: Leg) -> List<Fault> {
 
 // Returns what forbids flying the whole leg at one height, apart from what's `in_the_way` already.
 fn Job.height_faults(self, leg: Leg, in_the_way: [Fault]) -> List<Fault> {
+  claim if result.is_empty() and in_the_way.is_empty() {
+    @load.under_gap + @load.drop() <= @crane().hook_height
+  }
+
+  claim if result.is_empty() and in_the_way.is_empty() and is_within_chart(self, leg) {
+    is_under_boom(self, leg, @travel_height(leg))
+  }
+
   // Under a level boom, a height that the hook can reach anywhere is one that it can hold.
   if @crane().boom is none {
     return if @has_fault(leg, :too_high(none)) { [:too_high(none)] } else { [] }
@@ -254,7 +272,11 @@ fn Job.chart_faults(self, leg: Leg) -> List<Fault> {
 // The boom is only mentioned where the load itself gets by.
 fn Job.area_faults(self, leg: Leg) -> List<Fault> {
   claim if result.is_empty() { is_clear_at_height(self, leg, @travel_height(leg)) }
-  claim if result.is_empty() {
+  claim if result.is_empty() and @load.under_gap + @load.drop() <= @crane().hook_height {
+    is_within_hook(self, @travel_height(leg))
+  }
+
+  claim if result.is_empty() and is_within_chart(self, leg) {
     every area in @areas { boom_is_clear_of(self, leg, area) }
   }
 
@@ -262,7 +284,8 @@ fn Job.area_faults(self, leg: Leg) -> List<Fault> {
   for i in 0..@areas.size {
     invariant if faults.is_empty() {
       every area in @areas[..i] {
-        (@can_clear(area) or not @passes_over(leg, area.rect)) and boom_is_clear_of(self, leg, area)
+        (@can_clear(area) or not @passes_over(leg, area.rect))
+          and (not is_within_chart(self, leg) or boom_is_clear_of(self, leg, area))
       }
     }
 
@@ -343,8 +366,26 @@ pub fn Job.travel_height(self, leg: Leg) -> Int {
 
 // Returns the highest area that the load passes over, if any is above the deck.
 fn Job.highest_under(self, leg: Leg) -> Size? {
+  claim if result is some(i) {
+    i < @areas.size and @areas[i].top() is not none and @passes_over(leg, @areas[i].rect)
+  }
+
+  claim every area in @areas {
+    if area.top() is some(top) and @passes_over(leg, area.rect) { top <= top_of(self, result) }
+  }
+
   var found: Size? = none, highest = 0
   for i, area in @areas {
+    invariant if found is some(at) {
+      at < i and @areas[at].top() == highest and @passes_over(leg, @areas[at].rect)
+    } else {
+      highest == 0
+    }
+
+    invariant every done in @areas[..i] {
+      if done.top() is some(top) and @passes_over(leg, done.rect) { top <= highest }
+    }
+
     if area.top() is some(top) and top > highest and @passes_over(leg, area.rect) {
       (found, highest) = (i, top)
     }

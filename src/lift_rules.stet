@@ -31,10 +31,29 @@ pub spec fn is_clear_at_height(job: Job, leg: Leg, height: Int) -> Bool {
   }
 }
 
+// This reads the crane itself, so that a slip in `Crane.sweep` can't change it too.
+spec fn sweep_of(job: Job, leg: Leg) -> Sweep? {
+  crane = job.cranes[job.crane_index]
+  Sweep { boom: try crane.boom, pivot: crane.at, chart: crane.chart, leg }
+}
+
+// With the load's underside at this height, an entered boom has room for the hook below its tip,
+// and keeps both gaps from the load.
+pub spec fn is_under_boom(job: Job, leg: Leg, height: Int) -> Bool {
+  sloping = sweep_of(job, leg) else return true
+  top = height + job.load.height
+  sweep.holds_hook(sloping, top + job.load.sling_height)
+    and sweep.passes_over_load(sloping, job.load.outline(), top + job.load.under_gap)
+}
+
 pub spec fn boom_is_clear_of(job: Job, leg: Leg, area: Area) -> Bool {
-  boom_keeps_off(job, leg, area.rect) or match area.kind {
-    :equipment(top) | :landing(top) => top < job.cranes[job.crane_index].hook_height
-    :zone(zone) => zone.is_open_to_boom
+  match area.kind {
+    :equipment(top) | :landing(top) => match sweep_of(job, leg) {
+      some(sloping) =>
+        sweep.passes_over(sloping, area.rect, job.load.side_gap, top + job.load.under_gap)
+      none => top < job.cranes[job.crane_index].hook_height or boom_keeps_off(job, leg, area.rect)
+    }
+    :zone(zone) => zone.is_open_to_boom or boom_keeps_off(job, leg, area.rect)
   }
 }
 
@@ -65,6 +84,7 @@ pub spec fn is_safe_leg(job: Job, leg: Leg) -> Bool {
   height = job.travel_height(leg)
   is_within_chart(job, leg)
     and is_within_hook(job, height)
+    and is_under_boom(job, leg, height)
     and is_clear_at_height(job, leg, height)
     and (every area in job.areas { boom_is_clear_of(job, leg, area) })
     and every i in 0..job.cranes.size { is_clear_of_crane(job, leg, i) }
@@ -124,4 +144,9 @@ pub spec fn is_safe_lift(job: Job, path: [Point]) -> Bool {
     and can_stand(job, path[0])
     and can_stand(job, path[path.size - 1])
     and every i in 1..path.size { is_safe_leg(job, Leg { from: path[i - 1], to: path[i] }) }
+}
+
+// The height of an area, or else of the deck.
+spec fn top_of(job: Job, over: Size?) -> Int {
+  if over is some(i) { job.areas.get(i)?.top() else 0 } else { 0 }
 }

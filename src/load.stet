@@ -45,6 +45,8 @@ pub fn Load.outline(self) -> Outline {
       and 2 * result.half_depth >= @length
   }
 
+  claim max(result.half_width, result.half_depth) + result.radius <= @length + @width + @side_gap
+
   (half_length, half_width) = (@length.ceil_div(2), @width.ceil_div(2))
   match @facing {
     :any => Outline {

@@ -16,13 +16,14 @@ pub spec fn leads_on(before: Step, step: Step) -> Bool {
 }
 
 // The step has the load at a height that keeps the gap underneath all along its leg, and that the
-// hook can reach. It's no higher than that takes.
+// hook and the boom allow. It's no higher than that takes.
 pub spec fn is_in_flight(job: Job, path: [Point], step: Step) -> Bool {
   if step.leg + 1 >= path.size { return false }
   leg = Leg { from: path[step.leg], to: path[step.leg + 1] }
   (step.motion is :travel(_, _) or (step.motion is :hoist(_) and step.at == leg.from))
     and lift.is_clear_at_height(job, leg, step.height)
     and lift.is_within_hook(job, step.height)
+    and lift.is_under_boom(job, leg, step.height)
     and step.height == job.travel_height(leg)
 }
 
