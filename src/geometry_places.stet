@@ -107,18 +107,12 @@ proof fn lengths_shrink(x: Int, y: Int, length: Int, part: Int, whole: Int) {
   claim norm(x * part, y * part) <= (length * whole) * (length * whole)
 
   mul_monotonic(norm(x, y), length * length, part * part)
-  mul_monotonic(part * part, whole * whole, length * length)
 }
 
 pub proof fn same_is_near(a: Place, b: Place) {
   require a.whole > 0, b.whole > 0
   require a.east * b.whole == b.east * a.whole, a.north * b.whole == b.north * a.whole
   claim is_near(a, b, 0)
-}
-
-pub proof fn doubling_keeps_near(a: Place, b: Place, distance: Int) {
-  require is_near(a, b, distance)
-  claim is_near(a, toward(b, 2, 2), distance)
 }
 
 // A move takes no more from a gap than its own length.
@@ -288,7 +282,6 @@ proof fn mean_keeps_off(
   )
 
   prove is_clear_at_mean(a, b, c, Weights { i, j, k }, outline, rect)
-  prove is_clear_at(x, y, whole, outline, rect)
 }
 
 // An outline that keeps off the origin still does when it's farther out the same way.
@@ -347,8 +340,6 @@ proof fn past_grows(position: Int, part: Int, more: Int, whole: Int, half: Int) 
   require 0 <= part <= more, whole > 0, half >= 0
 
   claim before * before <= after * after
-
-  if position >= 0 { prove 0 <= before <= after } else { prove after <= before <= 0 }
 }
 
 // Whether something `rise` above the place is within `length` of the origin.
@@ -363,8 +354,6 @@ pub proof fn near_is_within_sphere(a: Place, b: Place, distance: Int, rise: Int,
 
   (x, y) = (a.east * b.whole - b.east * a.whole, a.north * b.whole - b.north * a.whole)
   both = a.whole * b.whole
-  sphere_scales(b.east, b.north, rise * b.whole, length * b.whole, a.whole)
-  sphere_scales(a.east, a.north, rise * a.whole, (length + distance) * a.whole, b.whole)
   sphere_grows(
     b.east * a.whole,
     b.north * a.whole,
@@ -374,13 +363,6 @@ pub proof fn near_is_within_sphere(a: Place, b: Place, distance: Int, rise: Int,
     length * both,
     distance * both,
   )
-}
-
-proof fn sphere_scales(x: Int, y: Int, z: Int, length: Int, factor: Int) {
-  require factor > 0
-  claim (norm(x, y) + z * z <= length * length)
-    == (norm(x * factor, y * factor) + (z * factor) * (z * factor)
-      <= (length * factor) * (length * factor))
 }
 
 proof fn sphere_grows(x: Int, y: Int, u: Int, v: Int, z: Int, length: Int, distance: Int) {

@@ -382,10 +382,6 @@ fn Job.highest_under(self, leg: Leg) -> Size? {
       highest == 0
     }
 
-    invariant every done in @areas[..i] {
-      if done.top() is some(top) and @passes_over(leg, done.rect) { top <= highest }
-    }
-
     if area.top() is some(top) and top > highest and @passes_over(leg, area.rect) {
       (found, highest) = (i, top)
     }

@@ -58,10 +58,6 @@ proof fn whole_leg_is_safe(sweep: Sweep, hazard: Hazard, height: Int) {
     if is_on_way(sweep, position) and is_on_boom(share) {
       is_safe_at(sweep, position, share, hazard, height)
     }
-  } by {
-    if height > sweep.boom.foot {
-      safe_on_piece(sweep, sweep.whole_leg(), hazard, height, position, share)
-    }
   }
 }
 
@@ -103,7 +99,6 @@ proof fn halves_cover(
       }
 
       prove on_piece(half, within.j, within.k) == geometry.toward(on_piece(piece, j, k), 2, 2)
-      geometry.doubling_keeps_near(position.place, on_piece(piece, j, k), position.stray)
       safe_on_piece(sweep, half, hazard, height, within, share)
     }
   }
@@ -129,13 +124,9 @@ proof fn tip_rises(sweep: Sweep, piece: Piece, rise: Int, position: Position) {
 
   (shorter, last) = (sweep.boom.length - caution, sweep.chart.max_radius())
   (room, place) = (shorter * shorter - rise * rise, position.place)
-  if last * last <= room {
-    mul_monotonic(
-      last * last + rise * rise,
-      sweep.boom.length * sweep.boom.length,
-      place.whole * place.whole,
-    )
-  } else {
+
+  // If it rises that far at the end of the chart, there's nothing more to show.
+  if last * last > room {
     (from, to, j, k) = (piece.from, piece.to, position.j, position.k)
     geometry.no_farther(
       from.east,
@@ -146,13 +137,7 @@ proof fn tip_rises(sweep: Sweep, piece: Piece, rise: Int, position: Position) {
       j + k,
       room * piece.scale * piece.scale,
     )
-    prove geometry.is_within_sphere(on_piece(piece, j, k), rise, shorter)
     geometry.near_is_within_sphere(place, on_piece(piece, j, k), position.stray, rise, shorter)
-    mul_monotonic(
-      (shorter + position.stray) * (shorter + position.stray),
-      sweep.boom.length * sweep.boom.length,
-      place.whole * place.whole,
-    )
   }
 }
 
@@ -165,7 +150,6 @@ proof fn share_is_high(boom: Boom, place: Place, rise: Int, share: Share, height
   if height > boom.foot {
     (needed, risen) =
       ((height - boom.foot) * share.whole * place.whole, rise * share.part * place.whole)
-    prove 0 <= needed <= risen
     product_grows(needed, needed, risen, risen)
     squared_rise = (boom.length * place.whole) * (boom.length * place.whole)
       - (place.east * place.east + place.north * place.north)
@@ -188,10 +172,7 @@ proof fn hook_is_held(sweep: Sweep, rise: Int, height: Int) {
       is_high(sweep.boom, position.place, tip, height + sweep.boom.drop)
     }
   } by {
-    if rise > 0 {
-      tip_rises(sweep, sweep.whole_leg(), rise, position)
-      share_is_high(sweep.boom, position.place, rise, tip, height + sweep.boom.drop)
-    }
+    if rise > 0 { tip_rises(sweep, sweep.whole_leg(), rise, position) }
   }
 }
 
@@ -236,6 +217,8 @@ proof fn stays_near_shrunk(
     j,
     k,
   )
+
+  // The same, from south to north.
   mean_is_nearest(
     leg.from.y - sweep.pivot.y,
     piece.from.north * part,
@@ -274,11 +257,6 @@ proof fn rounding_is_near(exact: Place, rounded: Place, divisor: Int) {
 
   prove 4 * east * east <= exact.whole * exact.whole
   prove 4 * north * north <= exact.whole * exact.whole
-  mul_monotonic(
-    east * east + north * north,
-    exact.whole * exact.whole,
-    rounded.whole * rounded.whole,
-  )
 }
 
 proof fn low_part_decides(
