@@ -236,6 +236,22 @@ test "outside the chart, R is enough" {
     == ["R Out of reach: 45.0 m, but the chart ends at 28.0 m."]
 }
 
+test "any boom, load and leg on the largest deck can be reviewed and put into words" (
+  boom: Boom,
+  load: Load,
+  places: (Point, Point, Point, Point),
+  top: units.Height,
+) {
+  if boom.length < 3 { return }
+  var crane = Crane { ..fixtures.long_crane("Crane", 0), at: places.0, hook_height: 2_000 }
+  crane.chart.entries[0].radius = 1
+  crane.chart.entries[1].radius = min(boom.length - 1, units.max_length)
+  crane.boom = boom
+  thing = area((places.0.x, places.0.y), (places.1.x, places.1.y), :equipment(top))
+  sketch = Plan { deck, cranes: [crane], areas: [thing], load, path: [places.2, places.3] }
+  expect faults_in(sketch).is_empty() == (review.of(sketch) is :allowed(_))
+}
+
 test "a handover says how many drawn points it leaves out" {
   sketch = Plan { ..example.sketch, path: points([(50, 160), (300, 390), (540, 180)]) }
   :forbidden(_, options) = review.of(sketch) else panic("it isn't forbidden")
