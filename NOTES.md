@@ -44,8 +44,8 @@ None.
   that the leg is flown at, it's `H`, unless the leg has an `X` (one for no room at an end doesn't
   count). `H` suggests another path point, unless the load couldn't clear even the bare deck there.
 - Within the side gap of equipment, a landing area or its own load's outline, an entered boom has to
-  be above that thing's top by the gap underneath, or it's `B`. A thing that has an `X` on a leg gets
-  no `B` there, and nor does the load at the height that would clear that thing.
+  be above that thing's top by the gap underneath, or it's `B`. A thing that has an `X` on a leg
+  gets no `B` there, and nor does the load at the height that would clear that thing.
 - Those checks take the boom as 0.3 m shorter and its side gap as 0.3 m wider, and a fault gives the
   lowest height on its stretch as they take it. They never refuse a lift that would pass with a boom
   0.5 m shorter and both gaps 0.5 m wider. They aren't made outside the chart.

@@ -4,7 +4,7 @@ equipment, landing areas and no-go zones, enter the load, and draw its path. It 
 reach and hoist steps, or marks where reach, capacity, height, a zone or a lack of support forbids
 the lift. If one crane can't finish, it looks for a landing area where another can take over.
 
-It's a planning sketch. It knows nothing of wind, sea state, deck strength or the boom's slope.
+It's a planning sketch. It knows nothing of wind, sea state or deck strength.
 
 ## Running it
     stet build
@@ -17,32 +17,57 @@ fault, `o` shows the handover, and `n` then walks through its steps.
 To plan a lift of your own:
 
 1. Move with the arrows, and press `c` at a crane. Type its chart, as in `5:20 20:8 30:4` for 20 t
-   at 5 m, 8 t at 20 m and 4 t at 30 m, and the hook's greatest height.
+   at 5 m, 8 t at 20 m and 4 t at 30 m, the hook's greatest height, and its boom (see below).
 2. Press `e` for equipment, `a` for a landing area or `z` for a zone at one corner, and Enter at the
    opposite corner. A height is that of its top above the deck, even if it's on something else.
 3. Press `w`, and type the weights and sizes of the load and its slings.
 4. Press Space at the pick-up, at each turn and at the set-down. Tab changes the crane.
 
 The map marks a forbidden stretch with `R` for reach, `W` for weight, `X` where the load is blocked,
-`B` where the boom is, and `H` if the hook can't lift the load off the deck. `S` marks a pick-up or a
-set-down where the load's base isn't supported. NOTES.md has the finer rules.
+`B` where the boom is, and `H` where the hook can't hold the height that the leg is flown at. `S`
+marks a pick-up or a set-down where the load's base isn't supported. NOTES.md has the finer rules.
+
+## The boom
+A crane's form takes the boom's length, the height of its foot above the deck, and the hook's least
+drop below the tip. To take the boom off again, type `none` as both its length and its foot.
+
+The boom is a straight line from its foot, at the crane's centre, to its tip, above the load. At a
+radius r, the tip is at foot + √(length² − r²). So it's low near the crane, and sinks as it reaches
+out.
+
+- The hook goes no higher than the tip less the drop, or than Highest hook. The line under the map
+  gives that limit at the cursor, as `hook 20.3 m`.
+- A leg is flown at one height. If that's too high for its far end, another path point may cure it.
+- The boom keeps both gaps from equipment, landing areas and its own load. Closed zones and other
+  cranes' pedestals stop it at any height.
+
+The checks take the boom as 0.3 m shorter and its side gap as 0.3 m wider, so the heights that they
+give are a little low. With no boom entered, it's taken as level at Highest hook, and the screen
+says so with the steps. A real boom is lower than that near its foot.
 
 ## What's proved
 **The lift.** If it's allowed, then at every place on its path, and not just at the drawn points:
 - The load and its slings are within the crane's chart. Between two entries they're within both.
 - The load's whole outline, with its side gap, keeps off every zone, and off each pedestal at its
   full width. It clears all equipment by the gap underneath, at a height that the hook can reach.
-- The boom keeps off the other cranes' pedestals, closed zones, and anything as high as the hook can
-  go. The other cranes' booms aren't in the sketch.
+- The boom keeps off the other cranes' pedestals and closed zones. If none was entered, it also
+  keeps off anything as high as the hook can go. It isn't checked against the other cranes' booms.
 
 At both ends, nothing within the load's outline is higher than what's under its centre. One thing
 of that height bears the whole base, but for 0.05 m at each edge. These proofs are about the drawn
 points and the straight lines between them.
 
+**An entered boom** is proved for the load up to 0.3 m off those lines too, so long as it isn't past
+the end of the chart. At the height that each leg is flown at:
+- The tip is above the hook by the least drop.
+- The boom is above equipment, landing areas and the load by the gap underneath, wherever it's
+  within the side gap of them. Only straying past 0.2 m comes out of that side gap, so both gaps are
+  kept in full if the load lands 0.2 m from a handover's spot.
+
 **The steps** are only ever worked out for a lift that keeps those rules.
 - They start and end at the height of what the load stands on. Each step between leaves the load
-  at a height that keeps the gap underneath all along its leg, and that the hook can reach. It's
-  never hoisted while it swings or reaches.
+  at a height that keeps the gap underneath all along its leg, and that the hook and the boom allow.
+  It's never hoisted while it swings or reaches.
 - Each step's hoist, swing and reach add up to the height, bearing and radius that it ends at.
 
 Where the bearings and radii lead is only tested: that they start at the pick-up, follow every leg
@@ -70,9 +95,11 @@ a failure is a panic. It's proved that one which passes has all of these:
 - The two halves keep to the drawn points, apart from the number that it says it leaves out.
 
 ## What's only tested
-- That following the steps' words is safe. On 3,000 random decks, a model crane reads every route's
-  words and makes the moves. It has to keep to the chart and both gaps, stay within 0.3 m of the
-  line, and visit the path's points in order.
+- That following the steps' words is safe. On 3,000 random decks, with and without booms, a model
+  crane reads every route's words and makes the moves. It has to keep to the chart, the hook's limit
+  and both gaps, stay within 0.3 m of the line, and visit the path's points in order.
+- That a boom's checks refuse nothing that would pass with a boom 0.5 m shorter and both gaps 0.5 m
+  wider, and that each fault gets the right letter.
 - That a safe lift isn't refused, that a handover is found, and the order of the options. On a
   landing area of up to 50 m a side, one is found whenever the spots that would do include a square
   of 0.5 m, with its sides east-west and north-south. The middle of any area is tried. A narrower
@@ -84,16 +111,18 @@ a failure is a panic. It's proved that one which passes has all of these:
 - Where on a leg a fault is marked, what the cursor picks, and all that's drawn or worded.
 
 An edit to a deck of 500 obstacles, 40 landing areas of 10 by 10 m, 8 cranes and 100 path points
-takes about 3 seconds to review. The time grows with the number and size of the landing areas that
-give no handover. If all 40 are 50 by 50 m and none does, it can take 20 seconds.
+takes under 2 seconds to review, with or without booms. If something leaves every area without a
+handover, booms can take that to 7 seconds. The time grows with the number and size of the landing
+areas that give no handover. If all 40 are 50 by 50 m and none does, it can take over 20 s.
 
 ## The code
 | In src/ | What's there |
 |-|-|
-| units, geometry, chart, load, plan | The sketch, and exact arithmetic on it |
-| lift | What forbids a lift |
+| units, geometry, chart, boom, load, plan | The sketch, and exact arithmetic on it |
+| lift, sweep | What forbids a lift, and where a sloping boom is too low |
 | steps, trouble, handover, review, draft | The steps, where the faults are, and other ways to lift |
-| lift_rules, step_rules, review_rules | The rules that the claims are stated in |
+| lift_rules, sweep_rules, step_rules, review_rules | The rules that the claims are stated in |
+| geometry_proofs, geometry_places, sweep_proofs | The algebra behind them |
 | app, editing, form, entry | What the user can do |
 | view, map, sheet, viewport, listing, report, dialogs, help | The screen and the keys |
 | main, storage, example | Starting and saving. The file is JSON, in decimetres and kilograms |
