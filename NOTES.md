@@ -1,7 +1,8 @@
 # Notes
 
 ## Open questions
-None.
+- Should a lift sheet ever replace a saved sketch? Its ticket says that a file is replaced without a
+  question, but that would break rule 7. So the name of a sketch is refused.
 
 ## Rules that must always hold
 1. A crane is never asked to lift more than its chart allows, anywhere along the path. Between two
@@ -21,6 +22,8 @@ None.
     its own load.
 12. A sketch with no booms gets the verdict, faults, options and steps that it got before a boom
     could be entered.
+13. A lift sheet has exactly the steps or faults that were listed when it was written.
+14. A write that fails never leaves part of a sheet.
 
 ## Other rules
 - Lengths are typed to 0.1 m and weights to 1 kg. Anything finer is refused, and never rounded.
@@ -98,3 +101,11 @@ None.
 - With a file, `N` asks before it erases the sketch, and only `y` agrees. Clearing the path or
   removing a thing doesn't ask, but says how to undo it. Undo lasts until the program ends.
 - Without a file, `q` asks before it drops changes. Ctrl-C doesn't.
+- `s` offers `lift.txt`, and then the last name that was written in this run. A name is relative to
+  the folder where the program was started, and may lead out of it, or be a full path. No folder is
+  created. With nothing listed, `s` says so and asks nothing.
+- A sheet replaces a file without a question. It's refused for the open sketch's file, any other
+  file that holds a sketch or can't be read, and a folder, a pipe or a device. If it can't be
+  written, the form stays open with the reason.
+- Writing a sheet isn't an edit: the cursor, the option, undo and whether `q` asks all stay the same.
+- A sheet is UTF-8. A control character in a name is written as U+FFFD, so it can't start a line.
