@@ -2,7 +2,7 @@
 import ./geometry { Leg, Point }
 import ./lift { Fault, Job }
 import ./plan { Plan }
-import ./review { Missing, Route, Stage }
+import ./review { Missing, Review, Route, Stage }
 import ./steps { Step }
 import ./sweep { Hazard }
 import ./trouble { Trouble }
@@ -11,7 +11,19 @@ import ./units { metres, tonnes }
 // An entry in the list beside the map, which is about `crane` with its load over `at`.
 pub data Item { heading: Text? = none, tag: Text, lines: List<Text>, crane: Size, at: Point }
 
-pub table advice(missing: Missing) -> Str {
+// Returns the verdict's word and its sentence. `option` is shown in place of a forbidden lift.
+pub fn verdict(sketch: Plan, outcome: Review, option: Size?) -> (Text, Text) {
+  match outcome {
+    :incomplete(missing) => ("SKETCH", advice(missing))
+    :allowed(route) => ("ALLOWED", summary(sketch, route))
+    :forbidden(_, options) if option is some(index) =>
+      ("OPTION {index + 1} of {options.size}", summary(sketch, options[index]))
+    :forbidden(_, _) =>
+      ("FORBIDDEN", "{sketch.cranes[sketch.lifting_crane].name} can't make this lift.")
+  }
+}
+
+table advice(missing: Missing) -> Str {
   :crane => "Move the cursor to a crane's place, and press c."
   :load  => "Press w to enter the load."
   :path  => "Press Space at the pick-up, at each turn and at the set-down."

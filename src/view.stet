@@ -69,30 +69,21 @@ pub fn show(edit state: App) {
 }
 
 fn verdict(state: App) {
-  (word, color, sentence) = verdict_words(state)
+  (word, sentence) = report.verdict(state.plan(), state.review(), state.option)
+  (color, way_out) = verdict_extras(state)
   badge = Run { text: " {word} ", style: Style { color, reverse: true, bold: true } }
-  ui.column(height: :fixed(2), () => ui.styled_text([badge, Run { text: " {sentence}" }]))
+  ui.column(height: :fixed(2), () => ui.styled_text([badge, Run { text: " {sentence}{way_out}" }]))
 }
 
-fn verdict_words(state: App) -> (Text, Color, Text) {
-  sketch = state.plan()
+// Returns what the screen adds to the verdict: a colour, and what to do about a forbidden lift.
+fn verdict_extras(state: App) -> (Color, Text) {
   match state.review() {
-    :incomplete(missing) => ("SKETCH", :cyan, report.advice(missing))
-    :allowed(route) => ("ALLOWED", :green, report.summary(sketch, route))
-    :forbidden(_, options) if state.option is some(index) => {
-      ("OPTION {index + 1} of {options.size}", :yellow, report.summary(sketch, options[index]))
-    }
-    :forbidden(_, options) => {
-      way_out = match options.first() {
-        some(route) => "Press o for another way: {report.summary(sketch, route)}"
-        none => "No other crane or handover was found."
-      }
-
-      (
-        "FORBIDDEN",
-        :red,
-        "{sketch.cranes[sketch.lifting_crane].name} can't make this lift. {way_out}",
-      )
+    :incomplete(_) => (:cyan, "")
+    :allowed(_) => (:green, "")
+    :forbidden(_, _) if state.option is not none => (:yellow, "")
+    :forbidden(_, options) => match options.first() {
+      some(route) => (:red, " Press o for another way: {report.summary(state.plan(), route)}")
+      none => (:red, " No other crane or handover was found.")
     }
   }
 }

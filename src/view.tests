@@ -4,8 +4,10 @@ import ./app { Saving }
 import ./example
 import ./fixtures
 import ./geometry { Point }
+import ./lift_sheet
 import ./load { Load }
 import ./plan { Plan }
+import ./random_decks
 
 const up = "\x1b[A"
 const backspace = "\x7f"
@@ -504,15 +506,14 @@ test "any keys, on a screen of any size, leave a sketch that's on its deck" (
   }
 }
 
+fn columns_from(first: Size, row: Str) -> Text {
+  row.char_list().last_items(max(row.char_count() - first, 0)).map(letter => "{letter}").join("")
+}
+
 // Returns the verdict and the list, without the map.
 fn Desk.review_text(edit self) -> Text {
   rows = @press("").lines().map(row => "{row}")
-  list = rows[2..21].map(
-    row => row.char_list()[..]
-      .last_items(max(row.char_count() - 45, 0))
-      .map(letter => "{letter}")
-      .join("")
-  )
+  list = rows[2..21].map(row => columns_from(45, row))
   (rows[..2] + list).join("\n")
 }
 
@@ -546,4 +547,26 @@ test "after every change, the verdict and the list are those of a fresh start on
   }
 
   expect changes > 50
+}
+
+test "a lift sheet has the words of a screen that's tall enough for the whole list" {
+  var verdicts = Set<Text>()
+  for seed in 0..60 {
+    var desk = Desk.new(random_decks.with_booms(random_decks.random_sketch(seed), seed))
+    desk.session.resize((180, 100))
+    for keys in ["", "on", "op"] {
+      screen = desk.press(keys)
+      rows = screen.lines()
+      verdict = rows[0].cut_text(" Press o").0.cut_text(" No other crane").0
+      warning = rows.first_where(row => row.starts_with("The boom was taken")) else ""
+      list = rows[3..].map(row => columns_from(120, row)).join(" ")
+      (sheet, shown) = (lift_sheet.text(desk.state), "{verdict} {warning} {list}")
+      (body, reminder) = sheet.cut_text("Bearings run")
+      expect body.words().list() == shown.words().list()
+      expect (reminder is none) == verdict.contains("FORBIDDEN")
+      verdicts.add(sheet.cut(' ').0)
+    }
+  }
+
+  expect verdicts.keys().sorted() == ["ALLOWED", "FORBIDDEN", "OPTION"]
 }

@@ -1,0 +1,63 @@
+import ./example
+import ./fixtures
+
+const last_line = "Bearings run clockwise from north. Heights are of the load's underside, above the deck. In a step, swing and reach together, at steady rates."
+
+test "a handover's sheet has each crane's heading over its own steps" {
+  var state = App.new(example.sketch, :nowhere)
+  state.next_option()
+  sheet = text(state)
+  [verdict, west, east, ending] = sheet.split_text("\n\n").list() else panic("it has four parts")
+  expect verdict == "OPTION 1 of 1  West crane hands over to East crane at Mid laydown."
+  expect west.starts_with("West crane: 7.8 t of 8 t allowed\n 1 Hook on")
+  expect east.starts_with("East crane: 7.8 t of 9 t allowed\n12 Hook on")
+  expect step_numbers(west) == List.filled_by(11, i => 1 + i)
+  expect step_numbers(east) == List.filled_by(11, i => 12 + i)
+  expect ending == "{last_line}\n"
+}
+
+fn step_numbers(sheet: Str) -> List<Int> {
+  sheet.lines().filter_map(line => line.trim().cut(' ').0.to_int())
+}
+
+test "a forbidden lift's sheet has its faults, and no steps, reminder or way out" {
+  expect text(App.new(example.sketch, :nowhere)) == """
+    FORBIDDEN  West crane can't make this lift.
+
+    W Too heavy: 7.8 t with slings, but the chart allows 5 t.
+      32.9 E 18.0 N → 40.4 E 18.0 N
+    R Out of reach: 42.2 m, but the chart ends at 30.0 m.
+      40.4 E 18.0 N → 54.0 E 18.0 N
+
+    """
+}
+
+test "an allowed lift's sheet says if the boom was taken as level" {
+  sketch = fixtures.without_boom(fixtures.boom_lift([(290, 140), (290, 260)]))
+  expect text(App.new(sketch, :nowhere)) == """
+    ALLOWED  Crane 1 can make the whole lift.
+    The boom was taken as level for Crane 1.
+
+    Crane 1: 8 t of 10 t allowed
+    1 Hook on at 104.0°, 24.7 m out
+      From the deck at 0.0 m
+    2 Hoist up 1.0 m to 1.0 m
+    3 Swing left 14.0° to 90.0°
+      and reach in 0.7 m to 24.0 m
+    4 Swing left 14.0° to 76.0°
+      and reach out 0.7 m to 24.7 m
+    5 Hoist down to 0.0 m
+      Unhook on the deck
+
+    {last_line}
+
+    """
+}
+
+test "a name can't add a step to a sheet, or a control character" {
+  var sketch = fixtures.boom_lift([(290, 140), (290, 260)])
+  sketch.cranes[0].name = "Aft\x1b[2J\r\n6 Hoist up"
+  sheet = text(App.new(sketch, :nowhere))
+  expect step_numbers(sheet) == [1, 2, 3, 4, 5]
+  expect not sheet.has('\x1b') and not sheet.has('\r')
+}
