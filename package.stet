@@ -2,4 +2,7 @@ stet 55 sha384:26ddffcae810c9e652173bd82c143449b901fbec22662ef3d37be99e9c436ea6b
 
 // All that this program may access. If its code needs more, stet check says what to add.
 limits src/main.stet
-  may edit args
+  // A lift sheet's name is typed as it runs. With `args, .` a sketch wouldn't open through a link
+  // that leads out of the working folder.
+  may edit anything
+  only src/storage may use files, system.any_path

@@ -2,7 +2,7 @@
 import ./draft { Draft }
 import ./editing { Thing }
 import ./entry { Shape, Subject }
-import ./form { Form }
+import ./form { Form, Invalid }
 import ./geometry { Point, Rect }
 import ./plan { Plan }
 import ./report { Item }
@@ -13,8 +13,11 @@ pub type Zoom = Int where 0 <= it <= 6
 // Something that's been started at one place, and ends where the cursor is at Enter.
 pub type Gesture = moving(Thing, from: Point) | outlining(Shape, from: Point)
 
-// A form that's open. Without a subject, it asks where the cursor should go.
-pub data Question { form: Form, subject: Subject? }
+// What a form asks for: a part of the sketch, the cursor's place, or a lift sheet's name.
+pub type Topic = sketch(Subject) | place | sheet
+
+// A form that's open.
+pub data Question { form: Form, topic: Topic }
 
 pub type Saving = nowhere | in_file | failing(Text)
 
@@ -31,6 +34,8 @@ pub type App {
   pub readonly option: Size? = none,    // which option is shown in place of a forbidden lift
   pub readonly selected: Size? = none,  // in `items`
   pub readonly gesture: Gesture? = none,
+  sheet_name: Text = "lift.txt",            // the one to offer
+  pub readonly wanted_sheet: Text? = none,  // the name to write, until main has tried to
   pub question: Question? = none,
   pub saving: Saving,
   pub shows_help: Bool = false,
@@ -223,11 +228,19 @@ pub fn App.cancel(edit self) {
 }
 
 pub fn App.ask(edit self, subject: Subject) {
-  @question = Question { form: entry.form_for(@plan(), subject), subject }
+  @question = Question { form: entry.form_for(@plan(), subject), topic: :sketch(subject) }
 }
 
 pub fn App.ask_for_place(edit self) {
-  @question = Question { form: entry.place_form(@cursor), subject: none }
+  @question = Question { form: entry.place_form(@cursor), topic: :place }
+}
+
+pub fn App.ask_for_sheet(edit self) {
+  if @items().is_empty() {
+    return @say("There's nothing to write: no steps or faults are listed.")
+  }
+
+  @question = Question { form: entry.sheet_form(@sheet_name), topic: :sheet }
 }
 
 pub fn App.ask_for_crane(edit self) { @ask(:crane(@plan().cranes.size, @cursor)) }
@@ -243,15 +256,34 @@ pub fn App.ask_about_thing(edit self) {
 
 // A form that has a mistake stays open, and says what it is.
 pub fn App.submit(edit self) {
-  question = @question.take() else return
-  @apply(question) catch problem {
-    @question = Question { ..question, form: Form { ..question.form, problem } }
-  }
+  question = @question else return
+  @apply(question) catch problem { @refuse(problem) }
 }
 
 fn App.apply(edit self, question: Question) {
-  match question.subject {
-    some(subject) => @change(entry.applied(@plan(), subject, question.form))
-    none => @cursor = entry.read_place(question.form, @plan().deck)
+  match question.topic {
+    :sketch(subject) => @change(entry.applied(@plan(), subject, question.form))
+    :place => @cursor = entry.read_place(question.form, @plan().deck)
+    :sheet => {
+      @wanted_sheet = question.form.text(:file_name)
+      return  // The form stays open until the sheet is written.
+    }
   }
+
+  @question = none
+}
+
+fn App.refuse(edit self, take problem: Invalid) {
+  if edit @question is some(open) { open.form.problem = problem }
+}
+
+pub fn App.sheet_written(edit self) {
+  name = @wanted_sheet.take() else return
+  @say("Wrote the lift sheet to {name}.")
+  (@sheet_name, @question) = (name, none)
+}
+
+pub fn App.sheet_failed(edit self, reason: Str) {
+  @wanted_sheet = none
+  @refuse(Invalid { field: :file_name, message: "Can't write the sheet: {reason}." })
 }

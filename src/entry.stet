@@ -65,6 +65,15 @@ pub fn applied(take sketch: Plan, subject: Subject, filled: Form) -> Plan {
   sketch
 }
 
+pub fn sheet_form(name: Str) -> Form {
+  Form {
+    title: "Write a lift sheet",
+    hint: "It's relative to the folder where the program was started. "
+      + "A file that's already there is replaced.",
+    fields: [Field { name: :file_name, kept: name }],
+  }
+}
+
 pub fn place_form(at: Point) -> Form { Form { title: "Go to", fields: place_fields(at) } }
 
 fn place_fields(at: Point) -> List<Field> {

@@ -24,6 +24,7 @@ pub table Name | label: Str {
   facing       | "Length points"
   side_gap     | "Gap at the side, m"
   under_gap    | "Gap underneath, m"
+  file_name    | "File name"
 }
 
 // `kept` applies while nothing is typed, so that typing replaces it. If the field has `choices`, it

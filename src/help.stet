@@ -55,12 +55,12 @@ const planning_keys: List<Hint> = [
   ("Backspace", "remove the last one"),
   ("X", "clear the path"),
   ("Enter", "edit what's here"),
-  ("m", "move what's here"),
-  ("x", "remove what's here"),
+  ("m x", "move, remove what's here"),
   ("u r", "undo, redo"),
   ("Tab", "lift with the next crane"),
   ("n p", "visit steps or faults"),
   ("o", "show another way to lift"),
+  ("s", "write a lift sheet"),
   ("q", "quit"),
 ]
 

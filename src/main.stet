@@ -8,14 +8,20 @@ import terminal
 import extra/term_ui as ui
 import ./app { App }
 import ./example
+import ./lift_sheet
 import ./storage { SketchFile }
 import ./view
 
-// No other code can touch the file, so nothing gets past the check for somebody else's changes.
-claim never uses files except [storage.open, storage.SketchFile.save, storage.SketchFile.finish]
+// No other code can touch a file, so nothing gets past the checks that keep a sketch safe.
+claim never uses files except [
+  storage.open,
+  storage.SketchFile.save,
+  storage.SketchFile.finish,
+  storage.save_sheet,
+]
 
 // Plans a crane lift across an offshore deck. The sketch is saved in FILE as it changes. Without
-// FILE, it opens an example to practise on, and saves nothing. Press ? inside for the keys.
+// FILE, it opens an example to practise on, which isn't saved. Press ? inside for the keys.
 data Options { file: cli.File? }
 
 Options is cli.Cli { file as "FILE" }
@@ -50,12 +56,26 @@ fn autosave(edit state: State) {
   file.save(state.app.plan()) catch e { state.app.saving = :failing("{e}") }
 }
 
+// This runs in the same event as the Enter that asks for it, so the list can't change in between.
+fn write_sheet(edit state: State) {
+  name = state.app.wanted_sheet else return
+  storage.save_sheet(name, lift_sheet.text(state.app), state.file) catch e {
+    return state.app.sheet_failed(match e {
+      io.Error(failure) => "{failure.reason}"  // The form shows the name, which may be long.
+      storage.Problem(problem) => "{problem}"
+    })
+  }
+
+  state.app.sheet_written()
+}
+
 // Takes over the terminal, runs the view until it ends, and then puts the terminal back.
 fn run_on_screen(edit state: State) -> ui.Ending {
   (ending, received) = terminal.full_screen(time_to_stop, screen => with ScreenIo = screen.io() {
     options = ui.Options { uses_mouse: false, uses_alt: false }
     ui.run(edit state, options, (edit draft, edit provider) => with ui.View = edit provider {
       view.show(edit draft.app)
+      write_sheet(edit draft)
       autosave(edit draft)
     })
   })

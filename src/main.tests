@@ -17,7 +17,7 @@ with Env = FakeEnv { vars: Map(), arguments: ["deck.json"] },
 
 // The program skips over blank cells, so its output has to be played on a terminal emulator.
 fn screen() -> Text {
-  var pane = tui.Pane.new(80, 24, 0)
+  var pane = tui.Pane.new(Terminal.columns, Terminal.rows, 0)
   _ = pane.push(Stdout.out.cut_bytes("\x1b[?1049l").0)
   pane.frame(0).text()
 }
@@ -200,4 +200,91 @@ test "saving carries on once there's room, even if the change has been undone" {
   wanted = each(example.sketch, Plan {}, Plan { path: points([(1, 1)]) })
   file.save(wanted)
   expect saved_sketch() == wanted
+}
+
+// Types each group of keys a second after the last, and returns the screen that they leave.
+fn play(typed: [Text]) -> Text {
+  Stdout.out.clear()
+  for i, keys in typed { Stdin.after(1s * (i + 1), keys) }
+  Stdin.after(1s * (typed.size + 1), "\x03")
+  _ = main()
+  screen()
+}
+
+test "s writes the option that's shown, at any size, and leaves it shown with nothing to save" {
+  run_as_written()
+  Env.arguments = []
+  if each(false, true) { (Terminal.columns, Terminal.rows) = (200, 60) }
+  Stdin.after(1s, "os\r")
+  Stdin.after(2s, "q")
+  expect main() == 0
+
+  var shown = App.new(example.sketch, :nowhere)
+  shown.next_option()
+  expect io.read_text("lift.txt") == lift_sheet.text(shown)
+  for words in ["OPTION 1 of 1", "Wrote the lift sheet to lift.txt."] {
+    expect screen().contains(words)
+  }
+}
+
+test "a sheet has what was listed at Enter, whatever is typed straight after" {
+  run_as_written()
+  Env.arguments = []
+  _ = play(["s\r" + each("", "o", "X", "\t", "\x03")])
+  expect io.read_text("lift.txt") == lift_sheet.text(App.new(example.sketch, :nowhere))
+}
+
+test "s offers the last name written, replaces that file, and isn't something to undo" {
+  run_as_written()
+  sketch = fixtures.without_boom(fixtures.boom_lift([(290, 140), (290, 260)]))
+  io.save("deck.json", storage.to_json(sketch))
+  (keys, on_screen, on_sheet) = each(
+    ("", "9 t of 10 t", "8 t"),
+    ("s", "pump.txt", "8 t"),
+    ("s\r", "Wrote the lift sheet to pump.txt.", "9 t"),
+    ("s\ru", "8 t of 10 t", "9 t"),
+    ("us\rr", "9 t of 10 t", "8 t"),
+  )
+
+  expect play(["spump.txt\r", "w9\r" + keys]).contains(on_screen)
+  expect io.read_text("pump.txt").contains("Crane 1: {on_sheet} of 10 t allowed")
+  expect not io.exists("lift.txt")
+}
+
+test "if a sheet can't be written, the form says why, and its name isn't offered again" {
+  run_as_written()
+  Env.arguments = []
+  failing = "smissing/lift.txt\r"
+  refused = play([failing])
+  expect refused.contains("missing/lift.txt") and refused.contains("no such file or folder")
+  again = play([failing, "\x1b", "s"])
+  expect again.contains("lift.txt") and not again.contains("missing")
+  expect not play([failing, "\x1b", "s", "\x1b"]).contains("lift sheet")
+  expect io.list_names(".").is_empty()
+
+  // Ctrl-U clears the field.
+  expect play([failing, "\x15other.txt\r"]).contains("Wrote the lift sheet to other.txt.")
+}
+
+test "with nothing listed, s says so, and asks and writes nothing" {
+  run_as_written()
+  shown = play(["s"])
+  expect shown.contains("There's nothing to write") and not shown.contains("File name")
+  _ = play(["s\r"])
+  expect io.list_names(".").is_empty()
+}
+
+test "a sheet doesn't replace a sketch, whether or not it's the open one" {
+  run_as_written()
+  io.save("deck.json", saved_before_booms)
+  io.save("other.json", saved_before_booms)
+  typed = each("deck.json", "./deck.json", "other.json")
+  expect play(["s{typed}\r"]).contains("that's a sketch's file")
+  expect io.read_text("deck.json") == saved_before_booms
+  expect io.read_text("other.json") == saved_before_booms
+}
+
+test "a sheet doesn't take the name of a sketch that has yet to be saved" {
+  file = storage.open("deck.json")
+  expect storage.save_sheet(each("deck.json", "./deck.json"), "", file) fails :holds_sketch
 }

@@ -1,9 +1,10 @@
-// Keeps a sketch in a JSON file.
+// Keeps a sketch in a JSON file, and writes lift sheets where they can't harm one.
 import io
 import json
+import system
 import ./plan { Plan }
 
-pub type Problem = off_the_deck | changed_elsewhere | removed_elsewhere
+pub type Problem = off_the_deck | changed_elsewhere | removed_elsewhere | holds_sketch
 
 pub Problem is Shown {
   fn text(self) -> LogLine {
@@ -11,6 +12,7 @@ pub Problem is Shown {
       :off_the_deck => "something in it is off the deck"
       :changed_elsewhere => "something else has changed the file"
       :removed_elsewhere => "something else has removed the file"
+      :holds_sketch => "that's a sketch's file"
     }
   }
 }
@@ -75,3 +77,26 @@ fn SketchFile.check(self, found: List<u8>?) {
 }
 
 pub fn to_json(sketch: Plan) -> Text { "{json.encode(sketch)}\n" }
+
+// Replaces a file with a lift sheet, all at once, unless that would lose a sketch.
+pub fn save_sheet(name: Str, sheet: Str, in_use: SketchFile?) {
+  // The name is typed by whoever runs the program, so it's trusted as the command line is.
+  path = system.any_path(name)
+  if holds_sketch(path) or (in_use is some(file) and file.is_at(path)) { fail Problem.holds_sketch }
+  io.save(path, sheet)
+}
+
+// Fails for a pipe or a device, which can't be replaced all at once, and might be read for ever.
+fn holds_sketch(path: Path) -> Bool {
+  stat = io.stat(path) else return false
+  if stat.kind is not :file | :folder { fail io.error(path, :not_file) }
+  contents = io.read(path)
+  _ = json.decode_saved<Plan>(contents) catch _ { return false }
+  true
+}
+
+// The file needn't exist yet. If its folder can't be reached, no sheet can be written there either,
+// and that mustn't stop one from being written elsewhere.
+fn SketchFile.is_at(self, path: Path) -> Bool {
+  io.is_within(path, @path) catch _ { false }
+}

@@ -148,6 +148,7 @@ fn review_keys(edit state: App) {
   if ui.is_pressed(:char('n')) { state.select_by(1) }
   if ui.is_pressed(:char('p')) { state.select_by(-1) }
   if ui.is_pressed(:char('o')) { state.next_option() }
+  if ui.is_pressed(:char('s')) { state.ask_for_sheet() }
   if ui.is_pressed(:tab) { state.next_crane() }
 }
 

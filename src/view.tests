@@ -427,6 +427,13 @@ test "the whole help fits the screen, and closes at Esc" {
   expect not desk.press(escape).contains("clear the path")
 }
 
+test "the help has the key for a lift sheet, and still those to move and remove" {
+  var desk = Desk.new(example.sketch)
+  screen = desk.press("?")
+  expect screen.contains("s           write a lift sheet")
+  expect screen.contains("m x         move, remove what's here")
+}
+
 test "the help explains the boom, to its last word" {
   var desk = Desk.new(example.sketch)
   screen = desk.press("?")
