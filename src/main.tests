@@ -288,3 +288,36 @@ test "a sheet doesn't take the name of a sketch that has yet to be saved" {
   file = storage.open("deck.json")
   expect storage.save_sheet(each("deck.json", "./deck.json"), "", file) fails :holds_sketch
 }
+
+test "a full disk leaves the earlier sheet, and nothing beside it" {
+  run_as_written()
+  Env.arguments = []
+  io.save("lift.txt", "an earlier sheet")
+  Fs.free_bytes = each(0, 100)
+  expect play(["s\r"]).contains("Can't write the sheet")
+  expect io.list_names(".") == ["lift.txt"] and io.read_text("lift.txt") == "an earlier sheet"
+}
+
+test "two runs that write one sheet at once leave one of them whole" {
+  sheets = ["west\n".repeat(100), "east\n".repeat(50)]
+  _ = tasks.map([0, 1], i => storage.save_sheet("lift.txt", sheets[i], none))
+  expect sheets.has(io.read_text("lift.txt"))
+}
+
+test "the cursor and the step being visited stay, if a sheet is written, refused or canceled" {
+  run_as_written()
+  Env.arguments = []
+  before = play(["onnnk"])
+
+  // b is no command, but clears the notice.
+  expect play(["onnnk" + each("s\r", "s.\r\x1b", "s\x1b"), "b"]) == before
+}
+
+test "the sheet's form fits the screen, even with a long name and a reason" {
+  run_as_written()
+  Env.arguments = []
+  shown = play(["s{"folder/".repeat(30)}lift.txt\r"])
+  for words in ["Write a lift sheet", "/lift.txt", "no such file or folder.", "Esc cancel"] {
+    expect shown.contains(words)
+  }
+}

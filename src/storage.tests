@@ -1,7 +1,9 @@
 // These tests run the whole program on a simulated machine, whose disk and power can fail.
 import server/scenarios { read_file, start_command, wait, write_file }
+import ./app { App }
 import ./example
 import ./fixtures { points }
+import ./lift_sheet
 import ./main
 
 const one_point = `"path":[{"x":300,"y":200}]`
@@ -169,5 +171,28 @@ test "a file that's replaced by something that isn't one is reported, and not re
     program.type_text("q")
     expect program.wait_for_exit(5s) == 1
     expect program.terminal_output().contains("something else has changed the file")
+  })
+}
+
+test "whatever fails, there's never part of a sheet, and one that's said to be written is kept"
+    with scenarios {
+  scenarios.run(main.main, autostart: false, () => {
+    earlier: Text? = each(none, "an earlier sheet")
+    if earlier is some(text) { write_file("lift.txt", text) }
+    program = simulate(() => {
+      started = start_command("", has_terminal: true)
+      for keys in ["s\r", "\x03"] {
+        started.type_text(keys)
+        wait(400ms)
+      }
+
+      started
+    })
+
+    _ = program.wait_for_exit(1m)
+    scenarios.power_loss()
+    (kept, whole) = (read_file("lift.txt"), lift_sheet.text(App.new(example.sketch, :nowhere)))
+    expect kept == earlier or kept == whole
+    if program.terminal_output().contains("Wrote") { expect kept == whole }
   })
 }

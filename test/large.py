@@ -4,6 +4,7 @@ import fcntl
 import json
 import os
 import pty
+import re
 import select
 import struct
 import subprocess
@@ -79,7 +80,12 @@ def play(contents, exchanges):
         return json.load(file)
 
 
-play(sketch(False), [("", "hands"), ("o", "OPTION"), ("p", "Unhook")])
+play(sketch(False), [("", "hands"), ("o", "OPTION"), ("p", "Unhook"), ("s\r", "Wrote")])
+with open("lift.txt", encoding="utf-8") as file:
+    sheet = file.read()
+numbers = [int(number) for number in re.findall(r"(?m)^ *(\d+) ", sheet)]
+assert len(numbers) > 100 and numbers == list(range(1, len(numbers) + 1))
+assert sheet.count("Unhook") == 2 and sheet.endswith("at steady rates.\n")
 
 # From a low foot, the booms have to be checked against every vessel.
 for length, foot in [(2_100, 100), (2_010, 0)]:
