@@ -44,6 +44,12 @@ pub type App {
 }
   claim @draft.plan.deck.rect().has(@cursor)
 
+// The sketch, its history and what's being looked at are all the same.
+pub spec fn is_undisturbed(was: App, now: App) -> Bool {
+  identical((was.draft, was.past, was.future), (now.draft, now.past, now.future))
+    and (was.cursor, was.option, was.selected) == (now.cursor, now.option, now.selected)
+}
+
 pub fn App.new(take sketch: Plan, take saving: Saving) -> App {
   proved require plan.is_on_deck(sketch)
 
@@ -236,6 +242,8 @@ pub fn App.ask_for_place(edit self) {
 }
 
 pub fn App.ask_for_sheet(edit self) {
+  claim is_undisturbed(old self, self)
+
   if @items().is_empty() {
     return @say("There's nothing to write: no steps or faults are listed.")
   }

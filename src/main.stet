@@ -58,6 +58,10 @@ fn autosave(edit state: State) {
 
 // This runs in the same event as the Enter that asks for it, so the list can't change in between.
 fn write_sheet(edit state: State) {
+  claim before storage.save_sheet(_, sheet, _) { sheet == lift_sheet.text(old state.app) }
+  claim before App.sheet_written(_) { storage.save_sheet returned _ }
+  claim app.is_undisturbed(old state.app, state.app)
+
   name = state.app.wanted_sheet else return
   storage.save_sheet(name, lift_sheet.text(state.app), state.file) catch e {
     return state.app.sheet_failed(match e {

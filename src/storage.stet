@@ -80,6 +80,11 @@ pub fn to_json(sketch: Plan) -> Text { "{json.encode(sketch)}\n" }
 
 // Replaces a file with a lift sheet, all at once, unless that would lose a sketch.
 pub fn save_sheet(name: Str, sheet: Str, in_use: SketchFile?) {
+  claim never uses files except [files.read, io.save]
+  claim before io.save(_, contents, durable) { contents == sheet.bytes and durable }
+  claim before io.save(target, _, _) { holds_sketch(target) returned false }
+  claim if succeeds { io.save returned _ }
+
   // The name is typed by whoever runs the program, so it's trusted as the command line is.
   path = system.any_path(name)
   if holds_sketch(path) or (in_use is some(file) and file.is_at(path)) { fail Problem.holds_sketch }
