@@ -264,6 +264,8 @@ pub fn App.ask_about_thing(edit self) {
 
 // A form that has a mistake stays open, and says what it is.
 pub fn App.submit(edit self) {
+  claim if (old @question)?.topic is some(:sheet) { is_undisturbed(old self, self) }
+
   question = @question else return
   @apply(question) catch problem { @refuse(problem) }
 }
