@@ -27,6 +27,14 @@ The map marks a forbidden stretch with `R` for reach, `W` for weight, `X` where 
 `B` where the boom is, and `H` where the hook can't hold the height that the leg is flown at. `S`
 marks a pick-up or a set-down where the load's base isn't supported. NOTES.md has the finer rules.
 
+## The lift sheet
+`s` writes what's listed beside the map to a plain text file for the crane operator: the verdict, and
+every step or every fault, with nothing wrapped. For an option's steps, press `o` first.
+
+It offers `lift.txt`, and then the last name that you wrote. A name is relative to the folder where
+you started the program. A file that's already there is replaced without a question, unless it's a
+sketch, which is refused. A sheet doesn't follow later changes, so press `s` again after one.
+
 ## The boom
 A crane's form takes the boom's length, the height of its foot above the deck, and the hook's least
 drop below the tip. To take the boom off again, type `none` as both its length and its foot.
@@ -82,7 +90,11 @@ and end at the set-down, and so keep within the chart and clear at the side. So 
 
 **The sketch.** No edit leaves anything off the deck, for which its file would be refused. If the
 cranes' names all differ, no form makes two the same. Only the functions that open, save and
-check the sketch's file use files.
+check the sketch's file use files, along with the one that writes a lift sheet.
+
+**A lift sheet** is only written by replacing the whole file at once, and is only said to be written
+once that has succeeded. Opening its form and writing it change neither the sketch, the cursor, the
+option shown nor what undo does. What a sheet says is only tested.
 
 The proofs cover calls that return. None says that the program can't panic.
 
@@ -107,6 +119,9 @@ a failure is a panic. It's proved that one which passes has all of these:
 - That a sketch isn't lost: `N` and `q` ask when they should, and saving goes through simulated
   crashes, power cuts, disk faults and changes by another program. However the program ends, it
   prints the sketch if the file no longer holds it.
+- That a lift sheet has the screen's words, that it never replaces a sketch, and that a crash, a
+  power cut or a full disk leaves the earlier file or the whole sheet. A crash can also leave a
+  hidden temporary file beside it, which the next write of that sheet removes.
 - That a value which is typed by a label is the one that the sketch gets.
 - Where on a leg a fault is marked, what the cursor picks, and all that's drawn or worded.
 
@@ -125,4 +140,5 @@ areas that give no handover. If all 40 are 50 by 50 m and none does, it can take
 | geometry_proofs, geometry_places, sweep_proofs | The algebra behind them |
 | app, editing, form, entry | What the user can do |
 | view, map, sheet, viewport, listing, report, dialogs, help | The screen and the keys |
+| lift_sheet | The listed steps or faults as plain text |
 | main, storage, example | Starting and saving. The file is JSON, in decimetres and kilograms |
