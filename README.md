@@ -33,7 +33,8 @@ every step or every fault, with nothing wrapped. For an option's steps, press `o
 
 It offers `lift.txt`, and then the last name that you wrote. A name is relative to the folder where
 you started the program. A file that's already there is replaced without a question, unless it's a
-sketch, which is refused. A sheet doesn't follow later changes, so press `s` again after one.
+sketch, which is refused. A damaged sketch may not be recognised, and is then replaced too. A sheet
+doesn't follow later changes, so press `s` again after one.
 
 ## The boom
 A crane's form takes the boom's length, the height of its foot above the deck, and the hook's least
@@ -54,49 +55,59 @@ give are a little low. With no boom entered, it's taken as level at Highest hook
 says so with the steps. A real boom is lower than that near its foot.
 
 ## What's proved
-**The lift.** If it's allowed, then at every place on its path, and not just at the drawn points:
+The proofs are about what the program works out. What each key does, and the words on the screen and
+on a sheet, are only tested. No proof says that the program can't panic.
+
+**The lift.** If it's allowed, then all along the straight lines between its drawn points:
 - The load and its slings are within the crane's chart. Between two entries they're within both.
-- The load's whole outline, with its side gap, keeps off every zone, and off each pedestal at its
-  full width. It clears all equipment by the gap underneath, at a height that the hook can reach.
-- The boom keeps off the other cranes' pedestals and closed zones. If none was entered, it also
-  keeps off anything as high as the hook can go. It isn't checked against the other cranes' booms.
+- The load's whole outline, with its side gap, keeps off every zone and every pedestal. It clears
+  all equipment by the gap underneath, at a height that the hook can reach.
+- The boom keeps off closed zones and the other cranes' pedestals. A boom that wasn't entered also
+  keeps off anything that's as high as Highest hook.
 
 At both ends, nothing within the load's outline is higher than what's under its centre. One thing
-of that height bears the whole base, but for 0.05 m at each edge. These proofs are about the drawn
-points and the straight lines between them.
+of that height bears the whole base, but for 0.05 m at each edge.
 
-**An entered boom** is proved for the load up to 0.3 m off those lines too, so long as it isn't past
-the end of the chart. At the height that each leg is flown at:
+Three things are left to the crew:
+- The steps can take the load up to 0.3 m off those lines, and that comes out of the side gap.
+- The load has to face the right way. If you said that tag lines hold it, they must. If it may spin,
+  its base may fit at an end only east-west, or only north-south. The steps don't mention either.
+- Neither the load nor the boom is checked against another crane's boom.
+
+**An entered boom** keeps these rules at the height that each leg is flown at, even with the load
+0.3 m off its line, so long as that isn't past the end of the chart:
 - The tip is above the hook by the least drop.
-- The boom is above equipment, landing areas and the load by the gap underneath, wherever it's
-  within the side gap of them. Only straying past 0.2 m comes out of that side gap, so both gaps are
-  kept in full if the load lands 0.2 m from a handover's spot.
+- Wherever the boom is within the side gap of equipment, a landing area or the load, it's above that
+  thing by the gap underneath. The side gap is kept in full with the load 0.2 m off its line or a
+  handover's spot. Farther off, it may be 0.1 m less.
 
 **The steps** are only ever worked out for a lift that keeps those rules.
-- They start and end at the height of what the load stands on. Each step between leaves the load
-  at a height that keeps the gap underneath all along its leg, and that the hook and the boom allow.
-  It's never hoisted while it swings or reaches.
+- They start and end at the height of what the load stands on. Each step between is at a height
+  that keeps the gap underneath all along its leg, and that the hook and the boom allow.
+- The load is never hoisted while it swings or reaches.
 - Each step's hoist, swing and reach add up to the height, bearing and radius that it ends at.
 
-Where the bearings and radii lead is only tested: that they start at the pick-up, follow every leg
-and end at the set-down, and so keep within the chart and clear at the side. So are the words.
+Where the bearings and radii lead is only tested: that they start at the pick-up, follow each leg in
+turn and end at the set-down. The steps keep within the chart and clear of everything only if they
+do.
 
-**The route** that's listed is for the sketch as it is now.
-- An allowed lift is the chosen crane on the drawn path. A forbidden one isn't among its options.
-- Each stage is such a lift for the crane that it names, with such steps. The capacity that it
-  gives covers the load and its slings, and is within that crane's chart all the way.
-- Its path starts at the drawn pick-up and ends at the drawn set-down. A second crane's starts where
-  the first's ends, at the same height. For a handover, all this rests on the check below.
+**The lift or option that's listed** is for the sketch as it is now.
+- An allowed lift is the chosen crane on the drawn path. A forbidden lift is never one of its own
+  options.
+- Each crane's part keeps all the rules above. The capacity in its heading covers the load and its
+  slings, and is within that crane's chart all the way.
+- The path starts at the drawn pick-up and ends at the drawn set-down. A second crane takes the load
+  from where the first left it, at the same height. For a handover, all this is checked as it runs
+  (see below).
 
 **The sketch.** No edit leaves anything off the deck, for which its file would be refused. If the
-cranes' names all differ, no form makes two the same. Only the functions that open, save and
-check the sketch's file use files, along with the one that writes a lift sheet.
+cranes' names all differ, no form makes two the same. The program uses files only to open, save and
+check the sketch, and to write a lift sheet.
 
-**A lift sheet** is only written by replacing the whole file at once, and is only said to be written
-once that has succeeded. Opening its form and writing it change neither the sketch, the cursor, the
-option shown nor what undo does. What a sheet says is only tested.
-
-The proofs cover calls that return. None says that the program can't panic.
+**A lift sheet** is only written by replacing the whole file at once. Opening its form and writing
+it don't change the sketch, the cursor, the option shown or what undo does. The code that writes a
+sheet reports success only once the write has succeeded. That the screen passes this on, that the
+sheet goes to the name you typed, and what it says are only tested.
 
 ## What's checked as it runs
 The search for a handover isn't proved. Each one that it finds is checked before it's offered, and
@@ -109,7 +120,8 @@ a failure is a panic. It's proved that one which passes has all of these:
 ## What's only tested
 - That following the steps' words is safe. On 3,000 random decks, with and without booms, a model
   crane reads every route's words and makes the moves. It has to keep to the chart, the hook's limit
-  and both gaps, stay within 0.3 m of the line, and visit the path's points in order.
+  and the gap underneath, stay within 0.3 m of the line, and visit the path's points in order. It
+  has to keep the side gap too, less however far it is off the line.
 - That a boom's checks refuse nothing that would pass with a boom 0.5 m shorter and both gaps 0.5 m
   wider, and that each fault gets the right letter.
 - That a safe lift isn't refused, that a handover is found, and the order of the options. On a
@@ -119,10 +131,10 @@ a failure is a panic. It's proved that one which passes has all of these:
 - That a sketch isn't lost: `N` and `q` ask when they should, and saving goes through simulated
   crashes, power cuts, disk faults and changes by another program. However the program ends, it
   prints the sketch if the file no longer holds it.
-- That a lift sheet has the screen's words, that it never replaces a sketch, and that a crash, a
-  power cut or a full disk leaves the earlier file or the whole sheet. A crash can also leave a
-  hidden temporary file beside it, which the next write of that sheet removes.
-- That a value which is typed by a label is the one that the sketch gets.
+- That a lift sheet has the screen's words, that it never replaces a sketch that would open, and
+  that a crash, a power cut or a full disk leaves the earlier file or the whole sheet. A crash can
+  also leave a hidden temporary file beside it, which the next write of that sheet removes.
+- What each key does, and that a value which is typed by a label is the one that the sketch gets.
 - Where on a leg a fault is marked, what the cursor picks, and all that's drawn or worded.
 
 An edit to a deck of 500 obstacles, 40 landing areas of 10 by 10 m, 8 cranes and 100 path points
