@@ -68,3 +68,71 @@ These look deliberate, and some are settled already, but each could hurt a user.
    25.6 and 24.8 m. A landing area from 10, 5 to 50, 35 gives a handover. With its west edge at 10.3
    it gives none, though the spot is 20 m from that edge.
 9. **A file in which two cranes share a name gives "A hands over to A"**, with both headings alike.
+
+## 2027-01-09, of 7aa494a
+A second review of the same code, in the places that the first left out. Three more bugs: two need a
+very large deck, and one a long name. I found no wrong verdict and no panic. The two above are still
+open.
+
+### What I tried
+All of it was in the built program, on a terminal.
+- 2,000 random decks with booms and 2,000 without, each against its mirror image with the areas in
+  the other order. One lost its handover, as a very narrow one can (point 8 above). With booms,
+  reversing the path never changed a verdict, and a lighter load or fewer zones never lost a lift.
+- Rule 12 in NOTES.md: 1,000 random decks with no booms had the same verdict, faults, options and
+  steps as in a build of 530ff5a. Rule 8: a sketch saved by each of four earlier builds opened.
+- 200 runs of 250 random keys, typed singly and in one burst. The screens and files were the same
+  both ways, and every file opened again.
+- Signals and a closed terminal, just after an edit and during a long review. A limit on file size,
+  a renamed folder, a lock on the file, and a pipe put in its place.
+- Files with a repeated key, a null, a fraction, a byte-order mark or escape codes in a name.
+- About 40 decks built to be slow, timing the opening and, on some, the keys after it. Those with up
+  to 200 obstacles, 10 landing areas and 20 path points took under a second.
+
+**The large deck** below is 160 by 80, with the load from the first review.
+- 8 cranes, at 70, 80, 90 and 100 east, by 1 and 79 north. Each has the chart `3:20 120:20`, a
+  Highest hook of 30, a 2 m pedestal and no boom.
+- 40 landing areas of 10 by 10 at height 0, in 8 columns and 5 rows, 11 m apart from 2, 12.
+- 499 pieces of equipment, 0.5 by 0.5 and 2 m high, in columns of 10, 1 m apart from 2, 0.
+- Equipment Wall, 1 by 80 and 26 m high, at 120, 0. No crane can lift the load over it.
+- 100 path points, 0.5 m apart, running east from 95, 40.
+
+### Bugs
+**3. A signal during a long review ends the program without saving or printing the sketch.**
+- Input: open the large deck, and remove its file from outside. Press Space at 150, 50, and wait for
+  "NOT SAVED". Press `l` and Space, and a second later send SIGTERM.
+- Right: the sketch is printed, as it is when the program is idle. NOTES.md says "However the
+  program ends, it checks the file", and that a sketch whose file was removed is printed.
+- Seen: about 5 s later, "stopped: the grace period after a signal ran out". There's no file and no
+  print, so the whole sketch is gone.
+- With the file in place, the file survives but lacks the edit that was being reviewed. Closing the
+  terminal does the same. Ctrl-C waits for the review, and saves.
+
+**4. An edit takes six times as long as README.md says.**
+- Input: open the large deck, and press Space at 150, 50.
+- Right: "under 2 seconds", for a deck of just this size, or 7 with booms. Those are the times that
+  the owner accepted.
+- Seen: 12 s to open and 12.6 s for the edit, with the screen frozen. With a 130 m boom on each
+  crane, its foot at 8 m, the edit took 15.6 s. Edits typed ahead each take as long again.
+- It isn't a slow machine: the decks in test/large.py that have a handover and 10 m areas opened in
+  0.1 to 1 s.
+
+**5. With a long name, the screen doesn't say that the second crane's boom was taken as level.**
+- Input: the handover in bug 1, without Hatch, at 80 by 24. Name the cranes "Port forward pedestal
+  crane (50 t Liebherr BOS)" and "Starboard aft pedestal crane". Neither has a boom. Press `o`.
+- Right: both are named. NOTES.md has "The screen says so whenever that crane's steps are listed."
+- Seen: both cranes' steps, over "The boom was taken as level for Port forward pedestal crane (50 t
+  Liebherr BOS)…".
+
+### For the owner to decide
+10. **A sheet can say `ALLOWED` for a sketch that a colleague has since made forbidden.** Open the
+    first review's sketch in two runs. In one, add a 2 by 1 zone at 28, 19, and quit. The other
+    still says `ALLOWED`, and `s` writes the five steps through the zone. Nothing warns that the
+    file has changed until that run edits or quits.
+11. **README.md's "over 20 s" can be minutes.** Make the large deck's landing areas 50 by 50, 1 m
+    apart from 2, 12. It took 158 s to open, with nothing on the screen meanwhile.
+12. **No room at an end gets no `X` on the map.** Add equipment Tank, 2 by 2 and 3 m high, at
+    31.2, 25, to the first review's sketch. The list has an `X`, but the map has only the point's
+    number, so without colour it shows no fault. No support at an end does get its `S`.
+13. **"NOT SAVED" can lose its reason.** With a file name of 70 characters or more, in a folder
+    that's missing, the line is cut off within the name. The reason is only given at the end.
