@@ -89,3 +89,17 @@ pub fn without_boom(take sketch: Plan, crane: Size = 0) -> Plan {
   sketch.cranes[crane].boom = none
   sketch
 }
+
+// Such a crane, with no boom entered, takes the load from 29 E 14 N to 29 E 26 N.
+pub fn short_lift(areas: [Area] = []) -> Plan {
+  without_boom(boom_lift([(290, 140), (290, 260)], areas))
+}
+
+// It takes a second one, at 55 E 20 N, to bring the load from 15 E 20 N to 45 E 20 N.
+pub fn two_crane_lift(areas: [Area]) -> Plan {
+  var sketch = Plan { ..short_lift(areas), path: points([(150, 200), (450, 200)]) }
+  sketch.cranes.push(boom_crane("Crane 2", 550))
+  without_boom(sketch, 1)
+}
+
+pub const laydown = Area { ..area((250, 150), (350, 250), :landing(0)), name: "Laydown" }

@@ -577,3 +577,28 @@ test "a lift sheet has the words of a screen that's tall enough for the whole li
 
   expect verdicts.keys().sorted() == ["ALLOWED", "FORBIDDEN", "OPTION"]
 }
+
+test "a load that only gets past a zone on tag lines has that said over its steps" {
+  pipe = Load { ..fixtures.held_crate, length: 120, width: 10, facing: :north_south }
+  zone = fixtures.area((300, 190), (320, 210), fixtures.closed_zone)
+  held = Plan { ..fixtures.short_lift([zone]), load: pipe }
+  lines = "Crane 1: 8 t of 10 t allowed\nKeep the load's length north-south with tag lines.\n1 Hook"
+  var desk = Desk.new(held)
+  expect lift_sheet.text(desk.state).contains(lines)
+  expect ["ALLOWED", "5 steps", lines].all(words => desk.review_words().contains(unwrapped(words)))
+
+  spinning = Plan { ..held, load: Load { ..pipe, facing: :any } }
+  (sketch, verdict, listed) = each(
+    (spinning, "FORBIDDEN", "X No-go zone"),
+    (Plan { ..spinning, areas: [] }, "ALLOWED", "5 Hoist down"),
+  )
+
+  var other = Desk.new(sketch)
+  for shown in [other.review_words(), lift_sheet.text(other.state)] {
+    expect shown.contains(verdict) and shown.contains(listed) and not shown.contains("tag lines")
+  }
+}
+
+fn unwrapped(text: Str) -> Text { text.words().list().join(" ") }
+
+fn Desk.review_words(edit self) -> Text { unwrapped(@review_text()) }
