@@ -5,7 +5,7 @@ import ./example
 import ./fixtures
 import ./geometry { Point }
 import ./lift_sheet
-import ./load { Load }
+import ./load { Facing, Load }
 import ./plan { Plan }
 import ./random_decks
 
@@ -602,3 +602,44 @@ test "a load that only gets past a zone on tag lines has that said over its step
 fn unwrapped(text: Str) -> Text { text.words().list().join(" ") }
 
 fn Desk.review_words(edit self) -> Text { unwrapped(@review_text()) }
+
+table tag_lines_for(facing: Facing) -> Str {
+  :any         => ""
+  :east_west   => "Keep the load's length east-west with tag lines."
+  :north_south => "Keep the load's length north-south with tag lines."
+}
+
+// Visits each step or fault. `sentence` has to be under every heading, in full, and nowhere else.
+fn Desk.check_tag_lines(edit self, sentence: Str) {
+  (items, sheet) = (@state.items(), lift_sheet.text(@state))
+  headings = items.filter_map(item => item.heading)
+  expect headings.size == (@state.route()?.stages.size else 0)
+  expect sheet.count("tag lines") == if sentence.is_empty() { 0 } else { headings.size }
+  for item in items {
+    _ = @press("n")
+    shown = @review_words()
+    if item.heading is some(heading) {
+      words = unwrapped("{heading} {sentence} {item.tag} Hook on")
+      expect shown.contains(words) and unwrapped(sheet).contains(words)
+    }
+
+    whole = if sentence.is_empty() or headings.is_empty() { 0 } else { shown.count(sentence) }
+    expect shown.count("Keep") == whole and shown.count("lines.") == whole
+  }
+}
+
+test "each crane's steps say how a held load has to lie, and no scrolling cuts that short" {
+  set_time_limit(120s)
+  var seen = Set<(Facing, Size)>()
+  for seed in 0..300 {
+    sketch = random_decks.random_sketch(seed)
+    facing = sketch.load?.facing else panic("it has a load")
+    var desk = Desk.new(sketch)
+    _ = desk.press("o")
+    desk.check_tag_lines(tag_lines_for(facing))
+    seen.add((facing, desk.state.route()?.stages.size else 0))
+  }
+
+  // Each facing has come up with faults, with one crane and with a handover.
+  expect seen.size == 9
+}
