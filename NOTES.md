@@ -24,6 +24,7 @@
     could be entered.
 13. A lift sheet has exactly the steps or faults that were listed when it was written.
 14. A write that fails never leaves part of a sheet.
+15. The steps say whenever tag lines must hold the load.
 
 ## Other rules
 - Lengths are typed to 0.1 m and weights to 1 kg. Anything finer is refused, and never rounded.
@@ -59,6 +60,9 @@
   the boom.
 - A load may spin, so its outline is the circle that its corners sweep, unless tag lines hold it
   east-west or north-south.
+- For a held load, "Keep the load's length north-south with tag lines." (or east-west) is under each
+  crane's heading, on the screen and on a sheet. It isn't a step. It's wrapped, and if the list is
+  scrolled so that only part of it would show, none of it does.
 - The path is straight lines, and the load's centre stays over the deck. In flight, its outline
   may overhang.
 - The load keeps a gap at its side (0.5 m by default) and underneath (1 m). Exactly that gap is

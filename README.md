@@ -70,8 +70,9 @@ of that height bears the whole base, but for 0.05 m at each edge.
 
 Three things are left to the crew:
 - The steps can take the load up to 0.3 m off those lines, and that comes out of the side gap.
-- The load has to face the right way. If you said that tag lines hold it, they must. If it may spin,
-  its base may fit at an end only east-west, or only north-south. The steps don't mention either.
+- The load has to face the right way. If you said that tag lines hold it, they must, and the steps
+  say so under each crane's heading. If it may spin, its base may fit at an end only east-west, or
+  only north-south, and the steps don't mention that.
 - Neither the load nor the boom is checked against another crane's boom.
 
 **An entered boom** keeps these rules at the height that each leg is flown at, even with the load

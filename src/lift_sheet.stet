@@ -28,6 +28,7 @@ fn item_lines(items: [Item]) -> List<Text> {
   for i, item in items {
     if i == 0 or item.heading is not none { lines.push("") }
     if item.heading is some(heading) { lines.push(heading) }
+    if item.caution is some(caution) { lines.push(caution) }
     for row, words in item.lines {
       tag = if row == 0 { item.tag[..] } else { "" }
       lines.push("{tag.pad_start(tag_width)} {words}")

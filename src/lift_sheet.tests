@@ -39,6 +39,7 @@ test "an allowed lift's sheet says if the boom was taken as level" {
     The boom was taken as level for Crane 1.
 
     Crane 1: 8 t of 10 t allowed
+    Keep the load's length east-west with tag lines.
     1 Hook on at 104.0°, 24.7 m out
       From the deck at 0.0 m
     2 Hoist up 1.0 m to 1.0 m

@@ -4,6 +4,8 @@ import ./app { App }
 import ./report { Item }
 
 const faint = Style { dim: true }
+const heading_style = Style { color: :yellow, bold: true }
+const caution_style = Style { color: :yellow }
 
 pub fn draw(edit frame: Frame, app: App) {
   items = app.items()
@@ -11,8 +13,18 @@ pub fn draw(edit frame: Frame, app: App) {
   is_steps = app.route() is not none
   tag_style = if is_steps { faint } else { Style { color: :red, bold: true } }
   tag_width = items[items.size - 1].tag.size
-  var rows = List<List<Run>>(), selected_end = 0
+  var rows = List<List<Run>>(), cautions = List<(Size, Size)>(), selected_end = 0
   for i, item in items {
+    if item.heading is some(heading) {
+      rows.append(tui.wrap([Run { text: heading, style: heading_style }], frame.columns))
+    }
+
+    if item.caution is some(caution) {
+      start = rows.size
+      rows.append(tui.wrap([Run { text: caution, style: caution_style }], frame.columns))
+      cautions.push((start, rows.size))
+    }
+
     rows.append(item_rows(item, frame.columns, tag_width, tag_style, app.selected == i))
     if app.selected == i { selected_end = rows.size }
   }
@@ -28,10 +40,18 @@ pub fn draw(edit frame: Frame, app: App) {
   // It scrolls to keep a few rows in view below the selected item.
   room = frame.rows - 1
   first = (selected_end - room * 2 / 3).clamp(0, max(rows.size - room, 0))
-  for i, row in rows[first..].first_items(room) { frame.put_row(0, i + 1, row) }
-  if first + room < rows.size {
-    frame.put(0, room, "… n for more".pad_end(frame.columns), faint)
+  has_more = first + room < rows.size
+  end = if has_more { first + room - 1 } else { rows.size }
+
+  // A caution is shown whole or not at all.
+  for (from, to) in cautions {
+    if from < first or to > end {
+      for edit row in rows[from..to] { row.clear() }
+    }
   }
+
+  for i, row in rows[first..end] { frame.put_row(0, i + 1, row) }
+  if has_more { frame.put(0, room, "… n for more", faint) }
 }
 
 fn item_rows(
@@ -42,10 +62,6 @@ fn item_rows(
   is_selected: Bool,
 ) -> List<List<Run>> {
   var rows = List<List<Run>>()
-  if item.heading is some(heading) {
-    rows = tui.wrap([Run { text: heading, style: Style { color: :yellow, bold: true } }], columns)
-  }
-
   var tag = item.tag
   for line in item.lines {
     text = Run { text: line, style: Style { reverse: is_selected } }

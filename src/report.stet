@@ -1,6 +1,7 @@
 // Puts a review into words.
 import ./geometry { Leg, Point }
 import ./lift { Fault, Job }
+import ./load { Facing }
 import ./plan { Plan }
 import ./review { Missing, Review, Route, Stage }
 import ./steps { Step }
@@ -9,7 +10,14 @@ import ./trouble { Trouble }
 import ./units { metres, tonnes }
 
 // An entry in the list beside the map, which is about `crane` with its load over `at`.
-pub data Item { heading: Text? = none, tag: Text, lines: List<Text>, crane: Size, at: Point }
+pub data Item {
+  heading: Text? = none,
+  caution: Text? = none,  // goes under the heading, and applies to all of that crane's steps
+  tag: Text,
+  lines: List<Text>,
+  crane: Size,
+  at: Point,
+}
 
 // Returns the verdict's word and its sentence. `option` is shown in place of a forbidden lift.
 pub fn verdict(sketch: Plan, outcome: Review, option: Size?) -> (Text, Text) {
@@ -115,6 +123,7 @@ pub fn step_items(job: Job, route: Route) -> List<Item> {
     for i, step in stage.steps {
       items.push(Item {
         heading: if i == 0 { stage_heading(job, stage) } else { none },
+        caution: if i == 0 { tag_line_caution(job.load.facing) } else { none },
         tag: "{items.size + 1}",
         lines: instructions(job, step),
         crane: stage.crane,
@@ -128,6 +137,11 @@ pub fn step_items(job: Job, route: Route) -> List<Item> {
 
 fn stage_heading(job: Job, stage: Stage) -> Text {
   "{job.cranes[stage.crane].name}: {tonnes(job.load.gross_weight())} t of {tonnes(stage.capacity)} t allowed"
+}
+
+// A held load was only checked as it lies, so the lift may not be safe if it turns.
+fn tag_line_caution(facing: Facing) -> Text? {
+  if facing is :any { none } else { "Keep the load's length {facing.title} with tag lines." }
 }
 
 fn instructions(job: Job, step: Step) -> List<Text> {
