@@ -1,5 +1,6 @@
 // These tests run the whole program on a simulated machine, whose disk and power can fail.
-import server/scenarios { read_file, start_command, wait, write_file }
+import extra/tui
+import server/scenarios { HostProcess, read_file, start_command, wait, write_file }
 import ./app { App }
 import ./example
 import ./fixtures { points }
@@ -194,5 +195,64 @@ test "whatever fails, there's never part of a sheet, and one that's said to be w
     (kept, whole) = (read_file("lift.txt"), lift_sheet.text(App.new(example.sketch, :nowhere)))
     expect kept == earlier or kept == whole
     if program.terminal_output().contains("Wrote") { expect kept == whole }
+  })
+}
+
+// Returns the words on a program's screen, without the frames and line breaks between them.
+fn screen_words(program: HostProcess) -> Text {
+  var pane = tui.Pane.new(80, 24, 0)
+  _ = pane.push(program.terminal_output().bytes)
+  rows = pane.frame(0).text().lines().map(row => "{row.split_text("│").get(1) else row}")
+  rows.join(" ").words().list().join(" ")
+}
+
+fn press(program: HostProcess, keys: Str) {
+  program.type_text(keys)
+  wait(1s)
+}
+
+const changed_reason = "the sketch's file has been changed by something else"
+
+test "once a second run has added a zone, the first writes no sheet, and a fresh one does"
+    with scenarios {
+  scenarios.run(main.main, autostart: false, () => {
+    write_file("deck.json", to_json(fixtures.short_lift()))
+    first = start_command("deck.json", has_terminal: true)
+    second = start_command("deck.json", has_terminal: true)
+    press(first, "s\r")
+    earlier = read_file("lift.txt") else panic("there's no sheet")
+    expect earlier.starts_with("ALLOWED")
+    press(second, "g28\t19\rzllk\r\rq")
+    expect second.wait_for_exit(5s) == 0
+
+    press(first, each("s\r", "snew.txt\r"))
+    expect screen_words(first).contains("File name: Can't write the sheet: {changed_reason}.")
+    expect read_file("lift.txt") == earlier and read_file("new.txt") is none
+
+    press(start_command("deck.json", has_terminal: true), "s\r")
+    expect read_file("lift.txt") is some(sheet) and sheet.starts_with("FORBIDDEN")
+  })
+}
+
+test "a sheet is still written straight after an edit, or if the file is the same or gone"
+    with scenarios {
+  scenarios.run(main.main, autostart: false, () => {
+    write_file("deck.json", to_json(fixtures.short_lift()))
+    program = start_command("deck.json", has_terminal: true)
+    wait(1s)
+    match each("edited", "rewritten", "removed") {
+      "edited" => program.type_text("w9\rs\r")
+      "rewritten" => {
+        write_file("deck.json", to_json(fixtures.short_lift()))
+        program.type_text("s\r")
+      }
+      else => {
+        remove_file()
+        program.type_text("s\r")
+      }
+    }
+
+    wait(1s)
+    expect read_file("lift.txt") is some(sheet) and sheet.starts_with("ALLOWED")
   })
 }
