@@ -256,3 +256,40 @@ test "a sheet is still written straight after an edit, or if the file is the sam
     expect read_file("lift.txt") is some(sheet) and sheet.starts_with("ALLOWED")
   })
 }
+
+type Move = edit_load | pause | remove | restore | overwrite | damage | empty | write_sheet
+
+test "a sheet is written just when the sketch's file holds nothing that something else put there" (
+  moves: List<Move>,
+) with scenarios {
+  scenarios.run(main.main, autostart: false, () => {
+    var ours = to_json(fixtures.short_lift()), is_touched = false, is_theirs = false
+    write_file("deck.json", ours)
+    program = start_command("deck.json", has_terminal: true)
+    wait(1s)
+    for i, move in moves.first_items(7) + [Move.write_sheet] {
+      if not is_touched { ours = read_file("deck.json") else panic("the file is gone") }
+      match move {
+        :edit_load => program.type_text("w{i + 1}\r")
+        :pause => wait(1s)
+        :remove => remove_file()
+        :restore => write_file("deck.json", ours)
+        :overwrite => write_file("deck.json", to_json(example.sketch))
+        :damage => write_file("deck.json", ours.trim().trim_suffix("}"))
+        :empty => write_file("deck.json", "")
+        :write_sheet => {
+          press(program, "s{i}.txt\r")
+          expect (read_file("{i}.txt") is none) == is_theirs
+          expect screen_words(program).contains(changed_reason) == is_theirs
+          press(program, "\x1b")
+        }
+      }
+
+      if move is not :edit_load | :pause | :write_sheet {
+        (is_touched, is_theirs) = (move is not :restore, move is :overwrite | :damage | :empty)
+      }
+
+      wait(70ms)
+    }
+  })
+}
