@@ -25,6 +25,7 @@
 13. A lift sheet has exactly the steps or faults that were listed when it was written.
 14. A write that fails never leaves part of a sheet.
 15. The steps say whenever tag lines must hold the load.
+16. No sheet is written once the sketch's file is found to have been changed by something else.
 
 ## Other rules
 - Lengths are typed to 0.1 m and weights to 1 kg. Anything finer is refused, and never rounded.
@@ -111,5 +112,8 @@
 - A sheet replaces a file without a question. It's refused for the open sketch's file, any other
   file that holds a sketch or can't be read, and a folder, a pipe or a device. If it can't be
   written, the form stays open with the reason.
+- Every sheet is refused if, at Enter, the sketch's file holds anything but what this run last
+  opened or saved there. That's looked at afresh each time. A sketch's file that's missing or can't
+  be read doesn't stop a sheet, and nor does a folder, a pipe or a device in its place.
 - Writing a sheet isn't an edit: the cursor, the option, undo and whether `q` asks all stay the same.
 - A sheet is UTF-8. A control character in a name is written as U+FFFD, so it can't start a line.

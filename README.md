@@ -36,6 +36,10 @@ you started the program. A file that's already there is replaced without a quest
 sketch, which is refused. A damaged sketch may not be recognised, and is then replaced too. A sheet
 doesn't follow later changes, so press `s` again after one.
 
+The screen doesn't follow the sketch's file either. If something else changes that, such as a
+colleague's run, the screen still shows your sketch and its verdict, but no sheet is written. Quit
+and open the file again. A sketch's file that's missing or can't be read doesn't stop a sheet.
+
 ## The boom
 A crane's form takes the boom's length, the height of its foot above the deck, and the hook's least
 drop below the tip. To take the boom off again, type `none` as both its length and its foot.

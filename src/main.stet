@@ -59,6 +59,7 @@ fn autosave(edit state: State) {
 // This runs in the same event as the Enter that asks for it, so the list can't change in between.
 fn write_sheet(edit state: State) {
   claim before storage.save_sheet(_, sheet, _) { sheet == lift_sheet.text(old state.app) }
+  claim before storage.save_sheet(_, _, in_use) { identical(in_use, old state.file) }
   claim before App.sheet_written(_) { storage.save_sheet returned _ }
   claim app.is_undisturbed(old state.app, state.app)
 

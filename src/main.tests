@@ -321,3 +321,12 @@ test "the sheet's form fits the screen, even with a long name and a reason" {
     expect shown.contains(words)
   }
 }
+
+test "a sketch's file that can't be read doesn't stop a sheet" {
+  io.save("deck.json", saved_before_booms)
+  file = storage.open("deck.json")
+  io.save("deck.json", "their text")
+  Fs.denied = ["deck.json"]
+  storage.save_sheet("lift.txt", "a sheet", file)
+  expect io.read_text("lift.txt") == "a sheet"
+}

@@ -4,7 +4,7 @@ import json
 import system
 import ./plan { Plan }
 
-pub type Problem = off_the_deck | changed_elsewhere | removed_elsewhere | holds_sketch
+pub type Problem = off_the_deck | changed_elsewhere | removed_elsewhere | out_of_date | holds_sketch
 
 pub Problem is Shown {
   fn text(self) -> LogLine {
@@ -12,6 +12,7 @@ pub Problem is Shown {
       :off_the_deck => "something in it is off the deck"
       :changed_elsewhere => "something else has changed the file"
       :removed_elsewhere => "something else has removed the file"
+      :out_of_date => "the sketch's file has been changed by something else"
       :holds_sketch => "that's a sketch's file"
     }
   }
@@ -78,17 +79,31 @@ fn SketchFile.check(self, found: List<u8>?) {
 
 pub fn to_json(sketch: Plan) -> Text { "{json.encode(sketch)}\n" }
 
-// Replaces a file with a lift sheet, all at once, unless that would lose a sketch.
+// Replaces a file with a lift sheet, all at once, unless the sheet may be out of date or that would
+// lose a sketch.
 pub fn save_sheet(name: Str, sheet: Str, in_use: SketchFile?) {
   claim never uses files except [files.read, io.save]
   claim before io.save(_, contents, durable) { contents == sheet.bytes and durable }
   claim before io.save(target, _, _) { holds_sketch(target) returned false }
+  claim before io.save(_, _, _) { in_use is none or last SketchFile.is_changed returned false }
   claim if succeeds { io.save returned _ }
+
+  if in_use is some(file) and file.is_changed() { fail Problem.out_of_date }
 
   // The name is typed by whoever runs the program, so it's trusted as the command line is.
   path = system.any_path(name)
   if holds_sketch(path) or (in_use is some(file) and file.is_at(path)) { fail Problem.holds_sketch }
   io.save(path, sheet)
+}
+
+// Whether the file holds something else's change. One that's missing or can't be read doesn't, and
+// nor does a pipe or a device, which might be read for ever.
+fn SketchFile.is_changed(self) -> Bool {
+  claim every io.read(_, _) returned found { result == not @ours.has(found) }
+
+  (io.stat(@path)?.kind == :file and not @ours.has(io.read(@path))) catch e {
+    e.reason is :changed  // It kept changing while it was read.
+  }
 }
 
 // Fails for a pipe or a device, which can't be replaced all at once, and might be read for ever.

@@ -28,7 +28,7 @@ def wait_for(terminal, word):
         output += os.read(terminal, 65_536)
 
 
-def write_sheet(name, answer):
+def write_sheet(name, answer, meanwhile=lambda: None):
     terminal, inner = pty.openpty()
     fcntl.ioctl(inner, termios.TIOCSWINSZ, struct.pack("HHHH", 24, 80, 0, 0))
     program = subprocess.Popen(
@@ -37,6 +37,7 @@ def write_sheet(name, answer):
         start_new_session=True, env={**os.environ, "TERM": "xterm"})
     try:
         wait_for(terminal, "ALLOWED")
+        meanwhile()
         os.write(terminal, f"s{name}\r".encode())
         wait_for(terminal, answer)
     finally:
@@ -67,3 +68,9 @@ assert Path("start/deck.json").read_text() == Path("drive/deck.json").read_text(
 
 for name in ["pipe", "/dev/null"]:
     write_sheet(name, "device")
+
+# A change behind the link stops a sheet. A pipe in the file's place isn't read, and doesn't.
+shared = Path("drive/deck.json")
+write_sheet("late.txt", "changed", lambda: shared.write_text(SKETCH + "\n"))
+assert not Path("start/late.txt").exists()
+write_sheet("late.txt", "Wrote", lambda: os.replace("start/pipe", shared))
