@@ -1,5 +1,6 @@
 import ./example
-import ./fixtures
+import ./fixtures { area }
+import ./plan { Area, Plan }
 
 const last_line = "Bearings run clockwise from north. Heights are of the load's underside, above the deck. In a step, swing and reach together, at steady rates."
 
@@ -61,4 +62,38 @@ test "a name can't add a step to a sheet, or a control character" {
   sheet = text(App.new(sketch, :nowhere))
   expect step_numbers(sheet) == [1, 2, 3, 4, 5]
   expect not sheet.has('\x1b') and not sheet.has('\r')
+}
+
+const tank = Area { ..area((285, 255), (295, 265), :equipment(30)), name: "Tank" }
+const platform = Area { ..area((250, 220), (330, 300), :landing(30)), name: "Platform" }
+const hatch = Area { ..area((295, 195), (305, 205), :landing(0)), name: "Hatch" }
+const big = Area { ..area((200, 100), (400, 300), :landing(0)), name: "Big" }
+
+// Returns the sheet after o has been pressed this many times.
+fn sheet_for(take sketch: Plan, option: Size = 0) -> Text {
+  var state = App.new(sketch, :nowhere)
+  for _ in 0..option { state.next_option() }
+  text(state)
+}
+
+test "the steps name the platform that bears the load, and not a tank of the same height" {
+  sketch = fixtures.short_lift(each([tank, platform], [platform, tank]))
+  expect sheet_for(sketch).contains("5 Hoist down to 3.0 m\n  Unhook on Platform\n")
+  expect sheet_for(Plan { ..sketch, path: sketch.path.reversed() })
+    .contains("m out\n  From Platform at 3.0 m\n2 ")
+}
+
+test "at a handover, both cranes' steps name the landing area that the verdict names" {
+  (other, option, name) = each((hatch, 1, "Laydown"), (big, 1, "Big"), (big, 2, "Laydown"))
+  sheet = sheet_for(fixtures.two_crane_lift([other, fixtures.laydown]), option)
+  expect sheet.lines()[0].ends_with("Crane 1 hands over to Crane 2 at {name}.")
+  expect sheet.contains("4 Hoist down to 0.0 m\n  Unhook on {name}\n")
+  expect sheet.contains("m out\n  From {name} at 0.0 m\n6 ")
+  expect sheet.count("allowed\nKeep the load's length east-west with tag lines.\n") == 2
+}
+
+test "the steps name the first area that bears the load, or else the deck" {
+  (areas, name) = each(([hatch][..], "the deck"), ([hatch, big, fixtures.laydown][..], "Big"))
+  sketch = Plan { ..fixtures.short_lift(areas), path: fixtures.points([(290, 140), (300, 200)]) }
+  expect sheet_for(sketch).contains("Unhook on {name}\n")
 }
