@@ -65,6 +65,29 @@ pub fn with_an_end_in_landing(seed: Int) -> Plan {
   sketch
 }
 
+// Adds things of 0.2 m to 10 m a side, anywhere in the list, at the path's ends and in the middle
+// of each landing area. Each is level with what's there, so only some of them can bear the load.
+pub fn with_overlaps(take sketch: Plan, seed: Int) -> Plan {
+  var rng = random.new(u64(seed + 2_000_000))
+  landings = sketch.areas.filter(area => area.kind is :landing(_)).map(area => area.rect.middle())
+  for at in landings + [sketch.path[0], sketch.path[sketch.path.size - 1]] {
+    top = sketch.areas.filter(area => area.rect.has(at)).filter_map(area => area.top()).max() else 0
+    for _ in 0..rng.below(3) {
+      (across, along) = (1 + rng.below(50), 1 + rng.below(50))
+      rect = Rect.between(
+        sketch.deck.nearest_point(at.x - across, at.y - along),
+        sketch.deck.nearest_point(at.x + across, at.y + along),
+      )
+
+      kind: Kind = if rng.below(2) == 0 { :landing(top) } else { :equipment(top) }
+      overlap = Area { name: "Overlap{sketch.areas.size}", rect, kind }
+      sketch.areas.insert(rng.below(sketch.areas.size + 1), overlap)
+    }
+  }
+
+  sketch
+}
+
 // Gives one of the cranes a boom, or both.
 pub fn with_booms(take sketch: Plan, seed: Int) -> Plan {
   var rng = random.new(u64(seed + 1_000_000))

@@ -9,7 +9,7 @@ import ./lift
 import ./load { Load }
 import ./order_reader { heading_in, order_in }
 import ./plan { Area, Crane, Plan }
-import ./random_decks { random_sketch, with_an_end_in_landing, with_booms }
+import ./random_decks { random_sketch, with_an_end_in_landing, with_booms, with_overlaps }
 import ./report { Item }
 import ./review { Stage }
 import ./trouble { Trouble }
@@ -143,10 +143,12 @@ fn is_surface(sketch: Plan, point: Point, name: Str, height: Int) -> Bool {
   under.has((name, height)) and under.all(((_, top)) => top <= height)
 }
 
-// Whether one thing of this height is under all four corners of the base, give or take 0.05 m.
-fn stands_firm(sketch: Plan, load: Load, point: Point, height: Int) -> Bool {
-  var tops = sketch.areas.filter(area => area.top() == height).map(area => footprint(area.rect))
-  if height == 0 { tops.push(footprint(sketch.deck.rect())) }
+// Names each thing of this height that's under all four corners of the base, give or take 0.05 m.
+// The areas come in the order that they were added, and then the deck.
+fn bearers(sketch: Plan, load: Load, point: Point, height: Int) -> List<Text> {
+  level = sketch.areas.filter(area => area.top() == height)
+  var tops = level.map(area => (area.name, footprint(area.rect)))
+  if height == 0 { tops.push(("deck", footprint(sketch.deck.rect()))) }
   (length, width) = (F64(load.length), F64(load.width))
   bases: List<(F64, F64)> = match load.facing {
     :any => [(length, width), (width, length)]
@@ -154,10 +156,33 @@ fn stands_firm(sketch: Plan, load: Load, point: Point, height: Int) -> Bool {
     :north_south => [(width, length)]
   }
 
-  tops.any(top => bases.any(((across, along)) => {
+  tops.retain(((_, top)) => bases.any(((across, along)) => {
     [-0.5, 0.5].all(side => (F64(point.x) + side * across - top.x).abs() <= top.half_width + 0.5)
       and [-0.5, 0.5].all(end => (F64(point.y) + end * along - top.y).abs() <= top.half_depth + 0.5)
   }))
+
+  tops.map(((name, _)) => name)
+}
+
+fn stands_firm(sketch: Plan, load: Load, point: Point, height: Int) -> Bool {
+  not bearers(sketch, load, point, height).is_empty()
+}
+
+// Every place that the steps name bears the load. At a handover it's the one in the verdict, and at
+// the path's ends it's the first that does.
+fn check_places(state: App, load: Load) {
+  (sketch, items) = (state.plan(), state.items())
+  (_, sentence) = report.verdict(sketch, state.review(), state.option)
+  for i, item in items {
+    :hook_on(_, _, height, name) | :set_down(height, name) = order_in(item) else continue
+    names = bearers(sketch, load, item.at, height)
+    if i == 0 or i == items.size - 1 {
+      expect names.first() == name
+    } else {
+      expect names.has(name)
+      expect sentence.ends_with(" at {name}.") or sentence.contains(" at {name}, leaving")
+    }
+  }
 }
 
 // The model crane's dials.
@@ -262,6 +287,7 @@ fn rehearse_route(state: App, load: Load) {
   }
 
   expect first == items.size
+  check_places(state, load)
   if route.handover is some(offer) {
     expect forgives_a_miss(state.plan(), load, state.plan().areas[offer.landing].rect, offer.spot)
     (giver, taker) = (route.stages[0], route.stages[1])
@@ -355,6 +381,25 @@ test "no route that's shown does harm, and each fault that's shown is real" {
 
   // The decks have to be varied enough to try everything.
   expect allowed > 50 and handovers > 50 and faults > 1_000
+}
+
+test "where things of one height overlap, the steps name the one that bears the load" {
+  set_time_limit(120s)
+  var routes = 0, handovers = 0
+  for seed in 0..1_500 {
+    sketch = with_overlaps(with_an_end_in_landing(seed), seed)
+    var state = App.new(sketch, :nowhere)
+    state.next_option()
+    while state.route() is some(route) {
+      routes += 1
+      if route.handover is not none { handovers += 1 }
+      check_places(state, sketch.load else panic("it has one"))
+      if state.option is none { break }
+      state.next_option()
+    }
+  }
+
+  expect routes > 100 and handovers > 50
 }
 
 // Tries every way by the spot, and returns the fewest drawn points that a handover there leaves
