@@ -26,6 +26,7 @@
 14. A write that fails never leaves part of a sheet.
 15. The steps say whenever tag lines must hold the load.
 16. No sheet is written once the sketch's file is found to have been changed by something else.
+17. The steps name only a place that supports the load.
 
 ## Other rules
 - Lengths are typed to 0.1 m and weights to 1 kg. Anything finer is refused, and never rounded.
@@ -82,6 +83,9 @@
 - There its base (length by width, with no gap) has to lie on one thing of that height: a piece of
   equipment, a landing area or, at height 0, the deck. Two side by side don't add up. It may overhang
   each edge by 0.05 m. It lies as tag lines hold it, or else either east-west or north-south.
+- At the pick-up and the set-down, the steps name the area that bears the base: the one added first,
+  if several do, and "the deck" if none does. At a handover, both cranes' steps name the landing area
+  that the verdict names.
 - An end with no such support forbids the lift, and leaves no options. The map shows `S` there in
   place of the point's number.
 - No load passes over a crane's pedestal, and no boom over another crane's.

@@ -101,6 +101,9 @@ do.
   options.
 - Each crane's part keeps all the rules above. The capacity in its heading covers the load and its
   slings, and is within that crane's chart all the way.
+- The place that's worked out for each hook-on and unhook bears the load's base. At the pick-up and
+  the set-down it's the first area that does, or else the deck. At a handover it's that landing area
+  for both cranes. Putting the place's name in the step is only tested.
 - The path starts at the drawn pick-up and ends at the drawn set-down. A second crane takes the load
   from where the first left it, at the same height. For a handover, all this is checked as it runs
   (see below).

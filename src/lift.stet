@@ -175,6 +175,14 @@ fn Job.is_supported(self, point: Point) -> Bool {
     or @areas.any(area => area.top() == height and @base_fits(area.rect, point))
 }
 
+// Returns the first area that bears the load's base at a point, or none if no area does.
+pub fn Job.support(self, point: Point) -> Size? {
+  claim if has_support(self, point) { is_first_support(self, point, result) }
+
+  height = resting_height(@areas, point)
+  @areas.find_where(area => area.top() == height and @base_fits(area.rect, point))
+}
+
 fn Job.base_fits(self, rect: Rect, point: Point) -> Bool {
   claim result == bears(rect, point, @load)
 

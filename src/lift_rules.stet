@@ -135,6 +135,20 @@ pub spec fn has_support(job: Job, point: Point) -> Bool {
     or any area in job.areas { area.top() == height and bears(area.rect, point, job.load) }
 }
 
+// This area, or else the deck, is as high as where the load stands and bears all of its base.
+pub spec fn is_support(job: Job, point: Point, place: Size?) -> Bool {
+  height = resting_height(job.areas, point)
+  deck = Rect { west: 0, south: 0, east: job.deck.width, north: job.deck.depth }
+  index = place else return height == 0 and bears(deck, point, job.load)
+  job.areas.get(index) is some(area) and area.top() == height and bears(area.rect, point, job.load)
+}
+
+// No earlier area would do, and it's only the deck if no area would.
+pub spec fn is_first_support(job: Job, point: Point, place: Size?) -> Bool {
+  is_support(job, point, place)
+    and every i in 0..(place else job.areas.size) { not is_support(job, point, i) }
+}
+
 pub spec fn can_stand(job: Job, point: Point) -> Bool {
   has_room(job, point) and has_support(job, point)
 }

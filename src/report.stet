@@ -72,8 +72,7 @@ fn explanation(job: Job, found: Trouble) -> Text {
       "Too heavy: {tonnes(job.load.gross_weight())} t with slings, but the chart allows {tonnes(capacity)} t."
     }
     :too_high(over) => {
-      obstacle = over.map(i => job.areas[i].name) else "the deck"
-      shortfall = hook_shortfall(job, found.stretch, obstacle, job.height_over(over))
+      shortfall = hook_shortfall(job, found.stretch, place_name(job, over), job.height_over(over))
       can_fly_lower = job.height_over(none) <= job.ceiling(found.stretch)
       if can_fly_lower {
         "{shortfall} Add another path point, to fly this part lower."
@@ -125,7 +124,7 @@ pub fn step_items(job: Job, route: Route) -> List<Item> {
         heading: if i == 0 { stage_heading(job, stage) } else { none },
         caution: if i == 0 { tag_line_caution(job.load.facing) } else { none },
         tag: "{items.size + 1}",
-        lines: instructions(job, step),
+        lines: instructions(job, stage, step),
         crane: stage.crane,
         at: step.at,
       })
@@ -144,13 +143,13 @@ fn tag_line_caution(facing: Facing) -> Text? {
   if facing is :any { none } else { "Keep the load's length {facing.title} with tag lines." }
 }
 
-fn instructions(job: Job, step: Step) -> List<Text> {
+fn instructions(job: Job, stage: Stage, step: Step) -> List<Text> {
   (bearing, radius, height) =
     (degrees(step.pose.bearing), metres(step.pose.radius), metres(step.height))
   match step.motion {
     :hook_on => [
       "Hook on at {bearing}, {radius} m out",
-      "From {surface(job, step.at)} at {height} m",
+      "From {place_name(job, stage.from)} at {height} m",
     ]
     :hoist(rise) => [
       "Hoist {if rise > 0 { "up" } else { "down" }} {metres(rise.abs())} m to {height} m",
@@ -172,12 +171,15 @@ fn instructions(job: Job, step: Step) -> List<Text> {
 
       lines
     }
-    :set_down => ["Hoist down to {height} m", "Unhook on {surface(job, step.at)}"]
+    :set_down => ["Hoist down to {height} m", "Unhook on {place_name(job, stage.onto)}"]
   }
 }
 
 fn degrees(tenths: Int) -> Text { "{tenths / 10}.{tenths % 10}°" }
 
+fn place_name(job: Job, area: Size?) -> Text { area.map(i => job.areas[i].name) else "the deck" }
+
+// Names the highest thing under a point, which needn't bear the load.
 fn surface(job: Job, at: Point) -> Text { lift.surface_under(job.areas, at)?.name else "the deck" }
 
 pub fn summary(sketch: Plan, route: Route) -> Text {

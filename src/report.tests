@@ -12,7 +12,9 @@ fn words_for(motion: Motion) -> List<Text> {
   (areas, cranes) = ([area((390, 90), (410, 110), :landing(25))], [crane_at(300, 100)])
   job = Job { deck, areas, cranes, crane_index: 0, load: crate }
   pose = Pose { bearing: 905, radius: 100 }
-  instructions(job, Step { motion, leg: 0, at: Point { x: 400, y: 100 }, pose, height: 25 })
+  step = Step { motion, leg: 0, at: Point { x: 400, y: 100 }, pose, height: 25 }
+  stage = Stage { crane: 0, path: [step.at], steps: [step], capacity: 8_000, from: 0, onto: 0 }
+  instructions(job, stage, step)
 }
 
 test words_for {

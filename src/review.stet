@@ -12,7 +12,14 @@ import ./trouble { Trouble }
 pub type Missing = crane | load | path
 
 // One crane's part of a lift. `capacity` is the least that its chart allows on the way.
-pub data Stage { crane: Size, path: List<Point>, steps: List<Step>, capacity: Int }
+pub data Stage {
+  crane: Size,
+  path: List<Point>,
+  steps: List<Step>,
+  capacity: Int,
+  from: Size?,  // the area that the load is lifted from, or none for the deck
+  onto: Size?,  // and the one that it's set down on
+}
 
 // A safe way to make the lift. It has one stage, or two if there's a handover.
 pub data Route { stages: List<Stage>, handover: Offer? = none }
@@ -106,18 +113,26 @@ fn route_by(first: Job, path: [Point], offer: Offer) -> Route {
   claim is_route(first, path, result) and result.handover is not none
 
   second = first.with_crane(offer.second_crane)
-  Route { stages: [stage(first, offer.way_in), stage(second, offer.way_out)], handover: offer }
+
+  // Other areas may bear the load at the spot too, but the offer is of this one.
+  bringing = Stage { ..stage(first, offer.way_in), onto: offer.landing }
+  taking = Stage { ..stage(second, offer.way_out), from: offer.landing }
+  Route { stages: [bringing, taking], handover: offer }
 }
 
 fn stage(job: Job, path: [Point]) -> Stage {
   proved require lift.is_safe_lift(job, path)
   claim result.path == path and is_stage_for(job, result)
+  claim lift.is_first_support(job, path[0], result.from)
+    and lift.is_first_support(job, path[path.size - 1], result.onto)
 
   Stage {
     crane: job.crane_index,
     path,
     steps: steps.for_lift(job, path),
     capacity: least_capacity(job, path),
+    from: job.support(path[0]),
+    onto: job.support(path[path.size - 1]),
   }
 }
 

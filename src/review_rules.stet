@@ -37,7 +37,7 @@ spec fn is_route(job: Job, path: [Point], route: Route) -> Bool {
   stages = route.stages
   if stages.is_empty() or stages[0].crane >= job.cranes.size { return false }
   first = Job { ..job, crane_index: stages[0].crane }
-  is_stage_for(first, stages[0]) and match route.handover {
+  is_stage_for(first, stages[0]) and names_supports(first, path, route) and match route.handover {
     none => stages.size == 1 and stages[0].path == path
     some(offer) => stages.size == 2
       and handover.is_sound(first, path, offer)
@@ -47,6 +47,20 @@ spec fn is_route(job: Job, path: [Point], route: Route) -> Bool {
       and offer.second_crane < job.cranes.size
       and is_stage_for(Job { ..job, crane_index: offer.second_crane }, stages[1])
   }
+}
+
+// Each place that the route names bears the load. At a handover, both cranes name its landing area.
+spec fn names_supports(job: Job, path: [Point], route: Route) -> Bool {
+  first = route.stages.first() else return false
+  last = route.stages.last() else return false
+  path.size >= 2
+    and lift.is_first_support(job, path[0], first.from)
+    and lift.is_first_support(job, path[path.size - 1], last.onto)
+    and if route.handover is some(offer) {
+      first.onto == offer.landing
+        and last.from == offer.landing
+        and lift.is_support(job, offer.spot, offer.landing)
+    }
 }
 
 // This reads the sketch itself, so that a slip in `job_of` can't change it too.
