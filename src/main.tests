@@ -330,3 +330,23 @@ test "a sketch's file that can't be read doesn't stop a sheet" {
   storage.save_sheet("lift.txt", "a sheet", file)
   expect io.read_text("lift.txt") == "a sheet"
 }
+
+test "a sheet doesn't replace a sketch that has a slip in it, and the form says why" {
+  run_as_written()
+  io.save("deck.json", saved_before_booms)
+  unclosed = saved_before_booms.trim_suffix("}")
+  damaged = each("{unclosed}", "{unclosed},}", "{unclosed},\"wind\": 3}", "\u{feff}\n{unclosed}")
+
+  io.save("copy.json", damaged)
+  shown = play(["scopy.json\r"])
+  expect io.read_text("copy.json") == damaged
+  expect shown.contains("Can't write the sheet: that file starts with \{")
+}
+
+test "a sheet replaces other files without a question" {
+  run_as_written()
+  io.save("deck.json", saved_before_booms)
+  io.save("lift.txt", each("", "hello", lift_sheet.text(App.new(example.sketch, :nowhere))))
+  expect play(["s\r"]).contains("Wrote the lift sheet to lift.txt.")
+  expect io.read_text("lift.txt").starts_with("ALLOWED")
+}
