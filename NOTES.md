@@ -1,8 +1,7 @@
 # Notes
 
 ## Open questions
-- Should a lift sheet ever replace a saved sketch? Its ticket says that a file is replaced without a
-  question, but that would break rule 7. So the name of a sketch is refused.
+None.
 
 ## Rules that must always hold
 1. A crane is never asked to lift more than its chart allows, anywhere along the path. Between two
@@ -13,7 +12,7 @@
    halves of the lift keep the rules above.
 5. The steps take the load along the path that was checked, and a forbidden lift gets no steps.
 6. What the screen says is about the sketch as it is now, never an earlier one.
-7. A sketch isn't lost without warning, even if it's never edited.
+7. A sketch isn't lost without warning, even if it's never edited. A sheet never replaces one.
 8. A sketch that an earlier version saved still opens.
 9. A load is never hooked on or unhooked where its base isn't supported.
 10. A load that lands up to 0.2 m from a handover's spot is still wholly in the landing area, and
@@ -113,9 +112,10 @@
 - `s` offers `lift.txt`, and then the last name that was written in this run. A name is relative to
   the folder where the program was started, and may lead out of it, or be a full path. No folder is
   created. With nothing listed, `s` says so and asks nothing.
-- A sheet replaces a file without a question. It's refused for the open sketch's file, any other
-  file that holds a sketch or can't be read, and a folder, a pipe or a device. If it can't be
-  written, the form stays open with the reason.
+- A sheet replaces a file without a question. It's refused for the open sketch's file, a file that
+  can't be read, and a folder, a pipe or a device. It's also refused for any file whose first
+  character is `{`, after any byte-order mark (UTF-8, UTF-16 or UTF-32) and Unicode white space. If
+  it can't be written, the form stays open with the reason.
 - Every sheet is refused if, at Enter, the sketch's file holds anything but what this run last
   opened or saved there. That's looked at afresh each time. A sketch's file that's missing or can't
   be read doesn't stop a sheet, and nor does a folder, a pipe or a device in its place.

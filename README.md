@@ -32,9 +32,10 @@ marks a pick-up or a set-down where the load's base isn't supported. NOTES.md ha
 every step or every fault, with nothing wrapped. For an option's steps, press `o` first.
 
 It offers `lift.txt`, and then the last name that you wrote. A name is relative to the folder where
-you started the program. A file that's already there is replaced without a question, unless it's a
-sketch, which is refused. A damaged sketch may not be recognised, and is then replaced too. A sheet
-doesn't follow later changes, so press `s` again after one.
+you started the program. A file that's already there is replaced without a question, unless it may
+be a sketch. That's any file whose first character, after any byte-order mark and white space, is
+`{`, and it's refused. So a sketch with a slip in it is kept, but one that no longer starts with `{`
+is replaced like other text. A sheet doesn't follow later changes, so press `s` again after one.
 
 The screen doesn't follow the sketch's file either. If something else changes that, such as a
 colleague's run, the screen still shows your sketch and its verdict, but no sheet is written. Quit

@@ -4,7 +4,13 @@ import json
 import system
 import ./plan { Plan }
 
-pub type Problem = off_the_deck | changed_elsewhere | removed_elsewhere | out_of_date | holds_sketch
+pub type Problem =
+  | off_the_deck
+  | changed_elsewhere
+  | removed_elsewhere
+  | out_of_date
+  | holds_sketch
+  | may_hold_sketch
 
 pub Problem is Shown {
   fn text(self) -> LogLine {
@@ -14,6 +20,7 @@ pub Problem is Shown {
       :removed_elsewhere => "something else has removed the file"
       :out_of_date => "the sketch's file has been changed by something else"
       :holds_sketch => "that's a sketch's file"
+      :may_hold_sketch => "that file starts with \{, so it may be a sketch"
     }
   }
 }
@@ -84,7 +91,7 @@ pub fn to_json(sketch: Plan) -> Text { "{json.encode(sketch)}\n" }
 pub fn save_sheet(name: Str, sheet: Str, in_use: SketchFile?) {
   claim never uses files except [files.read, io.save]
   claim before io.save(_, contents, durable) { contents == sheet.bytes and durable }
-  claim before io.save(target, _, _) { holds_sketch(target) returned false }
+  claim before io.save(target, _, _) { check_for_sketch(target) returned _ }
   claim before io.save(_, _, _) { in_use is none or last SketchFile.is_changed returned false }
   claim if succeeds { io.save returned _ }
 
@@ -92,7 +99,8 @@ pub fn save_sheet(name: Str, sheet: Str, in_use: SketchFile?) {
 
   // The name is typed by whoever runs the program, so it's trusted as the command line is.
   path = system.any_path(name)
-  if holds_sketch(path) or (in_use is some(file) and file.is_at(path)) { fail Problem.holds_sketch }
+  check_for_sketch(path)
+  if in_use is some(file) and file.is_at(path) { fail Problem.holds_sketch }
   io.save(path, sheet)
 }
 
@@ -106,13 +114,38 @@ fn SketchFile.is_changed(self) -> Bool {
   }
 }
 
-// Fails for a pipe or a device, which can't be replaced all at once, and might be read for ever.
-fn holds_sketch(path: Path) -> Bool {
-  stat = io.stat(path) else return false
+// Fails if the file may hold a sketch, even one that won't open. Also fails for a pipe or a device,
+// which can't be replaced all at once, and might be read for ever.
+fn check_for_sketch(path: Path) {
+  claim every io.read(_, _) returned contents { fails == (first_character(contents) == '{') }
+
+  stat = io.stat(path) else return
   if stat.kind is not :file | :folder { fail io.error(path, :not_file) }
   contents = io.read(path)
-  _ = json.decode_saved<Plan>(contents) catch _ { return false }
-  true
+  if first_character(contents) != '{' { return }
+  _ = json.decode_saved<Plan>(contents) catch _ { fail Problem.may_hold_sketch }
+  fail Problem.holds_sketch
+}
+
+// Skips any byte-order mark and white space. What follows the character needn't be text.
+fn first_character(contents: [u8]) -> Char? {
+  var at = 0
+  loop {
+    (character, size) = try character_at(contents, at)
+    if character != '\u{feff}' and not character.is_space() { return character }
+    at += size
+  }
+}
+
+// Also returns its size. An editor may have saved the file in UTF-16 or UTF-32, as its mark says.
+fn character_at(contents: [u8], at: Int) -> (Char, Size)? {
+  match contents {
+    [0xff, 0xfe, 0, 0, ..] => (try Char.of(try contents.le32(at)), 4)
+    [0, 0, 0xfe, 0xff, ..] => (try Char.of(try contents.be32(at)), 4)
+    [0xff, 0xfe, ..] => (try Char.of(try contents.le16(at)), 2)
+    [0xfe, 0xff, ..] => (try Char.of(try contents.be16(at)), 2)
+    else => contents.decode_char(at)
+  }
 }
 
 // The file needn't exist yet. If its folder can't be reached, no sheet can be written there either,
