@@ -151,6 +151,36 @@ test "however it ends, the sketch is in its file, or else it's printed and the f
   })
 }
 
+type Stop = term | hup
+
+// A disk that's stalled stands in for a long review, which takes no time in a scene.
+test "however slow it is to end, and however often it's told to, the last edit is saved or printed" (
+  quits_first: Bool,
+  is_removed: Bool,
+  is_saving: Bool,
+  stops: List<(Stop, u8)>,
+) with scenarios {
+  scenarios.run(main.main, autostart: false, () => {
+    write_file("deck.json", to_json(Plan {}))
+    program = start_command("deck.json", has_terminal: true)
+    wait(1s)
+    if is_removed { remove_file() }
+    scenarios.main_host().edit_disk(disk => expect disk.stall("."))
+    program.type_text(if quits_first { " q" } else { " " })
+    wait(if is_saving { 1s } else { 10ms })
+    for (stop, seconds) in stops.first_items(3) + [(Stop.term, u8(1))] {
+      program.signal(if stop is :term { :term } else { :hup })
+      wait(1s * Int(seconds))
+    }
+
+    scenarios.main_host().edit_disk(disk => { _ = disk.stall(none) })
+    expect program.wait_for_exit(10s) is not none
+    edited = to_json(Plan { path: points([(300, 200)]) })
+    expect read_file("deck.json") == if is_removed { none } else { edited }
+    expect program.terminal_output().contains(edited.trim()) == is_removed
+  })
+}
+
 test "a new name that was never written ends quietly, even if something else has taken it"
     with scenarios {
   scenarios.run(main.main, autostart: false, () => {

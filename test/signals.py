@@ -114,7 +114,14 @@ def terminated_with_no_file(run):
     assert run.printed_path() == EDITED_PATH
 
 
-cases = [terminated, hung_up, terminated_with_no_file]
+def terminated_while_opening(run):
+    time.sleep(2)
+    run.file.unlink()
+    run.terminate()
+    assert run.printed_path() == SKETCH["path"]
+
+
+cases = [terminated, hung_up, terminated_with_no_file, terminated_while_opening]
 runs = [Run(f"{case.__name__}.json") for case in cases]
 try:
     with ThreadPoolExecutor() as pool:
