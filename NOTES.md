@@ -12,7 +12,7 @@ None.
    halves of the lift keep the rules above.
 5. The steps take the load along the path that was checked, and a forbidden lift gets no steps.
 6. What the screen says is about the sketch as it is now, never an earlier one.
-7. A sketch isn't lost without warning, even if it's never edited. A sheet never replaces one.
+7. A sketch isn't lost without warning, even if it's never edited, whether to a sheet or to SIGTERM.
 8. A sketch that an earlier version saved still opens.
 9. A load is never hooked on or unhooked where its base isn't supported.
 10. A load that lands up to 0.2 m from a handover's spot is still wholly in the landing area, and
@@ -106,6 +106,9 @@ None.
 - However the program ends, it checks the file, even if nothing was edited. If that's been removed or
   changed, or can't be read, it's left alone, the sketch is printed with the reason, and the exit
   code is 1, unless a signal ended it. A new name that was never written ends quietly.
+- SIGTERM and a closed terminal wait for that check, with no time limit. So they wait for a review
+  that's under way, even the first, for edits that were typed ahead and already read, and for a disk
+  or a terminal that has stalled. Ctrl-C before the screen is up still ends it at once, unchecked.
 - With a file, `N` asks before it erases the sketch, and only `y` agrees. Clearing the path or
   removing a thing doesn't ask, but says how to undo it. Undo lasts until the program ends.
 - Without a file, `q` asks before it drops changes. Ctrl-C doesn't.

@@ -139,7 +139,8 @@ a failure is a panic. It's proved that one which passes has all of these:
   strip can be missed, and so can that square on a larger area.
 - That a sketch isn't lost: `N` and `q` ask when they should, and saving goes through simulated
   crashes, power cuts, disk faults and changes by another program. However the program ends, it
-  prints the sketch if the file no longer holds it.
+  prints the sketch if the file no longer holds it. That includes SIGTERM during a long review, but
+  not `kill -9`, or Ctrl-C before the screen is up.
 - That a lift sheet has the screen's words, that it never replaces a sketch that would open, and
   that a crash, a power cut or a full disk leaves the earlier file or the whole sheet. A crash can
   also leave a hidden temporary file beside it, which the next write of that sheet removes.
@@ -150,6 +151,7 @@ An edit to a deck of 500 obstacles, 40 landing areas of 10 by 10 m, 8 cranes and
 takes under 2 seconds to review, with or without booms. If something leaves every area without a
 handover, booms can take that to 7 seconds. The time grows with the number and size of the landing
 areas that give no handover. If all 40 are 50 by 50 m and none does, it can take over 20 s.
+Ctrl-C, SIGTERM and a closed terminal all wait for an edit's review, and then the edit is saved.
 
 ## The code
 | In src/ | What's there |

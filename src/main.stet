@@ -4,6 +4,8 @@
 import cli
 import io
 import screen_io { ScreenIo }
+import sockets
+import tasks
 import terminal
 import extra/term_ui as ui
 import ./app { App }
@@ -26,8 +28,9 @@ data Options { file: cli.File? }
 
 Options is cli.Cli { file as "FILE" }
 
-// How long the program has to finish after a signal such as SIGTERM.
-const time_to_stop = 5s
+// How long the program has to finish after a signal such as SIGTERM. A review can take minutes and
+// can't be interrupted, so any limit could end the program before the sketch is saved or printed.
+const time_to_stop = forever
 const save_interval = 250ms
 
 type State { app: App, file: SketchFile? }
@@ -90,12 +93,8 @@ fn run_on_screen(edit state: State) -> ui.Ending {
   ending
 }
 
-// It's public so that storage.tests can run it on a simulated machine.
-pub fn main() -> u8 {
-  options = cli.read<Options>("liftplan") catch e { return cli.report(e) }
-  var state = start(options.file?.path()) catch e {
-    return io.report(1, "liftplan: can't open the sketch: {e}")
-  }
+fn run(path: Path?) -> u8 {
+  var state = start(path) catch e { return io.report(1, "liftplan: can't open the sketch: {e}") }
 
   code: u8 = (if run_on_screen(edit state) is :quit { 0 } else { 130 }) catch e {
     io.report(1, "liftplan: can't use the terminal: {e}")
@@ -103,10 +102,21 @@ pub fn main() -> u8 {
 
   // The work is saved, and the file checked, however the screen ended.
   edit file = state.file else return code
-  file.finish(state.app.plan()) catch e {
+  tasks.uncanceled(forever, () => file.finish(state.app.plan())) catch e {
     Console.print(storage.to_json(state.app.plan()))
     return io.report(1, "liftplan: can't save the sketch, so it's printed above: {e}")
   }
 
+  code
+}
+
+// It's public so that storage.tests can run it on a simulated machine.
+pub fn main() -> u8 {
+  options = cli.read<Options>("liftplan") catch e { return cli.report(e) }
+
+  // The screen catches signals too, but the first review comes before it and the last save after.
+  (code, received) =
+    sockets.until_signal([:term, :hup], time_to_stop, () => run(options.file?.path()))
+  if received is some(signal) { Signals.exit_with_signal(signal) }
   code
 }
