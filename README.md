@@ -118,6 +118,10 @@ it don't change the sketch, the cursor, the option shown or what undo does. The 
 sheet reports success only once the write has succeeded. That the screen passes this on, that the
 sheet goes to the name you typed, and what it says are only tested.
 
+Before each write, two checks have passed. If the sketch's file was read, it held what this run had
+noted as its own, and if the file to be replaced was read, its first character wasn't `{`. When each
+is read, what's noted as this run's own, and finding the first character are only tested.
+
 ## What's checked as it runs
 The search for a handover isn't proved. Each one that it finds is checked before it's offered, and
 a failure is a panic. It's proved that one which passes has all of these:
@@ -141,8 +145,10 @@ a failure is a panic. It's proved that one which passes has all of these:
   crashes, power cuts, disk faults and changes by another program. However the program ends, it
   prints the sketch if the file no longer holds it. That includes SIGTERM during a long review, but
   not `kill -9`, or Ctrl-C before the screen is up.
-- That a lift sheet has the screen's words, that it never replaces a sketch that would open, and
-  that a crash, a power cut or a full disk leaves the earlier file or the whole sheet. A crash can
+- That each crane's steps say when tag lines must hold the load, on the screen and on a sheet.
+- That a lift sheet has the screen's words, that it never replaces a file that starts with `{`, and
+  that it's refused when something else has changed the sketch's file.
+- That a crash, a power cut or a full disk leaves the earlier file or the whole sheet. A crash can
   also leave a hidden temporary file beside it, which the next write of that sheet removes.
 - What each key does, and that a value which is typed by a label is the one that the sketch gets.
 - Where on a leg a fault is marked, what the cursor picks, and all that's drawn or worded.
