@@ -12,7 +12,7 @@ None.
    halves of the lift keep the rules above.
 5. The steps take the load along the path that was checked, and a forbidden lift gets no steps.
 6. What the screen says is about the sketch as it is now, never an earlier one.
-7. A sketch isn't lost without warning, even if it's never edited, whether to a sheet or to SIGTERM.
+7. A sketch isn't lost without warning, even if it's never edited. That covers sheets and SIGTERM.
 8. A sketch that an earlier version saved still opens.
 9. A load is never hooked on or unhooked where its base isn't supported.
 10. A load that lands up to 0.2 m from a handover's spot is still wholly in the landing area, and
@@ -83,8 +83,8 @@ None.
   equipment, a landing area or, at height 0, the deck. Two side by side don't add up. It may overhang
   each edge by 0.05 m. It lies as tag lines hold it, or else either east-west or north-south.
 - At the pick-up and the set-down, the steps name the area that bears the base: the one added first,
-  if several do, and "the deck" if none does. At a handover, both cranes' steps name the landing area
-  that the verdict names.
+  if several do, and "the deck" if none does. At a handover, both cranes' steps name the landing
+  area that the verdict names.
 - An end with no such support forbids the lift, and leaves no options. The map shows `S` there in
   place of the point's number.
 - No load passes over a crane's pedestal, and no boom over another crane's.

@@ -126,8 +126,8 @@ runs = [Run(f"{case.__name__}.json") for case in cases]
 try:
     with ThreadPoolExecutor() as pool:
         jobs = [pool.submit(case, run) for case, run in zip(cases, runs)]
-    failures = [(case.__name__, job.exception()) for case, job in zip(cases, jobs) if job.exception()]
-    assert not failures, failures
+    for job in jobs:
+        job.result()
 finally:
     for run in runs:
         run.program.kill()
