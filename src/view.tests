@@ -14,6 +14,8 @@ const backspace = "\x7f"
 const escape = "\x1b"
 const down = "\x1b[B"
 const right = "\x1b[C"
+const shift_right = "\x1b[1;2C"
+const delete = "\x1b[3~"
 
 // The program on a terminal of 80 by 24.
 type Desk { state: App, session: ui.Session }
@@ -642,4 +644,94 @@ test "each crane's steps say how a held load has to lie, and no scrolling cuts t
 
   // Each facing has come up with faults, with one crane and with a handover.
   expect seen.size == 9
+}
+
+test "+ zooms in six times, and - comes back out as far as the whole deck" {
+  var desk = Desk.new(example.sketch)
+  whole_deck = desk.press("l")
+  expect desk.press("-") == whole_deck
+
+  var screens: List<Text> = [whole_deck]
+  for _ in 0..7 { screens.push(desk.press("+")) }
+  for i in 1..=6 { expect screens[i] != screens[i - 1] }
+  expect screens[7] == screens[6]
+  expect desk.press("------") == whole_deck
+  for i in 1..=7 { expect desk.press("=") == screens[i] }
+}
+
+test "a key that has nothing to work on says so, and leaves nothing to undo" {
+  var desk = Desk.new(example.sketch)
+  _ = desk.press(go(30, 3))
+  expect desk.press("m").contains("There's nothing here to move.")
+  expect desk.press("x").contains("There's nothing here to remove.")
+  expect desk.press("\r").contains("There's nothing here to edit.")
+  expect desk.press("X").contains("Cleared the path. Press u to undo.")
+  expect desk.press("i").contains("The path has no leg to bend yet.")
+  expect desk.press("X").contains("There's no path.")
+  expect desk.press(backspace).contains("There's no path.")
+  expect desk.press("u").contains("── 2 faults") and desk.state.plan() == example.sketch
+}
+
+test "Shift with an arrow moves five times as far" {
+  (keys, place) = each(("", "35.0 E 20.0 N"), (".", "30.5 E 20.0 N"))
+  var desk = Desk.new(example.sketch)
+  expect desk.press(keys + shift_right).contains(place)
+}
+
+test "Delete removes what's at the cursor, and Enter moves a path point" {
+  var desk = Desk.new(example.sketch)
+  expect desk.press(go(30, 12) + delete).contains("Removed Mid laydown. Press u to undo.")
+  expect desk.press(go(18, 18) + "\r").contains("Moving path point 2.")
+}
+
+test "a move that would leave the deck is refused, and can still be finished" {
+  var desk = Desk.new(example.sketch)
+  expect desk.press(go(55, 21) + "m" + go(58, 21) + "\r").contains("It wouldn't be on the deck.")
+  expect desk.press("h").contains("Moving Workshop.")
+  expect not desk.press("\r").contains("Moving")
+  expect unwrapped(desk.press("\r")).contains("East, m 51.0")
+}
+
+test "the cursor stays on a deck that shrinks" {
+  var desk = Desk.new(example.sketch)
+  expect desk.press(go(60, 40) + "d58\t38\r").contains("58.0 E 38.0 N")
+}
+
+test "a chart that won't do is refused with the reason" {
+  (typed, reason) = each(
+    ("5:20 5:8", "5.0 m is there twice."),
+    ("5:20", "A chart needs at least its nearest and farthest entries."),
+    ("5:20 20", "Can't read 20. Type 12.5:8 for 8 t at 12.5 m, up to 200.0 m."),
+  )
+
+  var desk = Desk.new(example.sketch)
+  expect dialog_words(desk.press("c\t{typed}\r")).contains(reason)
+  expect desk.state.plan() == example.sketch
+}
+
+// Returns the words in the box that's open, without the frames and line breaks between them.
+fn dialog_words(screen: Str) -> Text {
+  unwrapped(screen.lines().map(row => "{row.split_text("│").get(1) else row}").join(" "))
+}
+
+test "a list that runs off the screen says so in its last row, until its end is shown" {
+  var desk = Desk.new(example.sketch)
+  _ = desk.press("o")
+  rows = desk.review_text().lines().map(row => "{row}")
+  expect rows[2].starts_with("── 22 steps") and rows.last() == "… n for more"
+  screen = desk.press("p")
+  expect screen.contains("22 Hoist down") and not screen.contains("… n for more")
+}
+
+test "no room at an end has an X in the list, but only the point's number on the map" {
+  tank = plan.Area { ..fixtures.area((312, 250), (332, 270), :equipment(30)), name: "Tank" }
+  var desk = Desk.new(fixtures.short_lift([tank]))
+  for words in [
+    "── 1 fault:",
+    "X No room for the load to stand: Tank is in the way. At 29.0 E 26.0 N",
+  ] {
+    expect desk.review_words().contains(words)
+  }
+
+  expect marks_on_map(desk.press("")) == "2C11"
 }
