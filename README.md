@@ -169,5 +169,5 @@ Ctrl-C, SIGTERM and a closed terminal all wait for an edit's review, and then th
 | geometry_proofs, geometry_places, sweep_proofs | The algebra behind them |
 | app, editing, form, entry | What the user can do |
 | view, map, sheet, viewport, listing, report, dialogs, help | The screen and the keys |
-| lift_sheet | The listed steps or faults as plain text |
+| lift_sheet, sheet_file, encoding | The listed steps or faults as plain text, and writing that where it harms no sketch |
 | main, storage, example | Starting and saving. The file is JSON, in decimetres and kilograms |

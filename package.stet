@@ -5,4 +5,5 @@ limits src/main.stet
   // A lift sheet's name is typed as it runs. With `args, .` a sketch wouldn't open through a link
   // that leads out of the working folder.
   may edit anything
-  only src/storage may use files, system.any_path
+  only src/storage, src/sheet_file may use files
+  only src/sheet_file may use system.any_path

@@ -11,6 +11,7 @@ import extra/term_ui as ui
 import ./app { App }
 import ./example
 import ./lift_sheet
+import ./sheet_file
 import ./storage { SketchFile }
 import ./view
 
@@ -19,7 +20,7 @@ claim never uses files except [
   storage.open,
   storage.SketchFile.save,
   storage.SketchFile.finish,
-  storage.save_sheet,
+  sheet_file.save,
 ]
 
 // Plans a crane lift across an offshore deck. The sketch is saved in FILE as it changes. Without
@@ -61,16 +62,16 @@ fn autosave(edit state: State) {
 
 // This runs in the same event as the Enter that asks for it, so the list can't change in between.
 fn write_sheet(edit state: State) {
-  claim before storage.save_sheet(_, sheet, _) { sheet == lift_sheet.text(old state.app) }
-  claim before storage.save_sheet(_, _, in_use) { identical(in_use, old state.file) }
-  claim before App.sheet_written(_) { storage.save_sheet returned _ }
+  claim before sheet_file.save(_, sheet, _) { sheet == lift_sheet.text(old state.app) }
+  claim before sheet_file.save(_, _, in_use) { identical(in_use, old state.file) }
+  claim before App.sheet_written(_) { sheet_file.save returned _ }
   claim app.is_undisturbed(old state.app, state.app)
 
   name = state.app.wanted_sheet else return
-  storage.save_sheet(name, lift_sheet.text(state.app), state.file) catch e {
+  sheet_file.save(name, lift_sheet.text(state.app), state.file) catch e {
     return state.app.sheet_failed(match e {
       io.Error(failure) => "{failure.reason}"  // The form shows the name, which may be long.
-      storage.Problem(problem) => "{problem}"
+      sheet_file.Refusal(refusal) => "{refusal}"
     })
   }
 

@@ -286,7 +286,7 @@ test "a sheet doesn't replace a sketch, whether or not it's the open one" {
 
 test "a sheet doesn't take the name of a sketch that has yet to be saved" {
   file = storage.open("deck.json")
-  expect storage.save_sheet(each("deck.json", "./deck.json"), "", file) fails :holds_sketch
+  expect sheet_file.save(each("deck.json", "./deck.json"), "", file) fails :target_is_sketch
 }
 
 test "a full disk leaves the earlier sheet, and nothing beside it" {
@@ -300,7 +300,7 @@ test "a full disk leaves the earlier sheet, and nothing beside it" {
 
 test "two runs that write one sheet at once leave one of them whole" {
   sheets = ["west\n".repeat(100), "east\n".repeat(50)]
-  _ = tasks.map([0, 1], i => storage.save_sheet("lift.txt", sheets[i], none))
+  _ = tasks.map([0, 1], i => sheet_file.save("lift.txt", sheets[i], none))
   expect sheets.has(io.read_text("lift.txt"))
 }
 
@@ -327,7 +327,7 @@ test "a sketch's file that can't be read doesn't stop a sheet" {
   file = storage.open("deck.json")
   io.save("deck.json", "their text")
   Fs.denied = ["deck.json"]
-  storage.save_sheet("lift.txt", "a sheet", file)
+  sheet_file.save("lift.txt", "a sheet", file)
   expect io.read_text("lift.txt") == "a sheet"
 }
 
@@ -354,7 +354,7 @@ test "a sheet replaces other files without a question" {
 // Returns whether a sheet was refused for a file that holds this. If so, that has to be unchanged.
 fn is_kept(contents: [u8]) -> Bool {
   Fs.files["other"] = contents
-  storage.save_sheet("other", "a sheet", none) catch storage.Problem(_) {
+  sheet_file.save("other", "a sheet", none) catch sheet_file.Refusal(_) {
     expect io.read("other") == contents
     return true
   }

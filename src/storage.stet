@@ -1,16 +1,9 @@
-// Keeps a sketch in a JSON file, and writes lift sheets where they can't harm one.
+// Keeps a sketch in a JSON file, and notices if something else has been at that file.
 import io
 import json
-import system
 import ./plan { Plan }
 
-pub type Problem =
-  | off_the_deck
-  | changed_elsewhere
-  | removed_elsewhere
-  | out_of_date
-  | holds_sketch
-  | may_hold_sketch
+pub type Problem = off_the_deck | changed_elsewhere | removed_elsewhere
 
 pub Problem is Shown {
   fn text(self) -> LogLine {
@@ -18,11 +11,17 @@ pub Problem is Shown {
       :off_the_deck => "something in it is off the deck"
       :changed_elsewhere => "something else has changed the file"
       :removed_elsewhere => "something else has removed the file"
-      :out_of_date => "the sketch's file has been changed by something else"
-      :holds_sketch => "that's a sketch's file"
-      :may_hold_sketch => "that file starts with \{, so it may be a sketch"
     }
   }
+}
+
+// What has become of the file. The columns differ on purpose. The sketch is only saved if the file
+// is untouched, but a lift sheet is only stale if the file holds somebody else's version.
+table Condition | save_problem: Problem? | stops_sheet: Bool {
+  untouched     | none                   | false
+  rewritten     | :changed_elsewhere     | true
+  missing       | :removed_elsewhere     | false
+  not_a_file    | :changed_elsewhere     | false
 }
 
 // `ours` is what the file may hold if nobody else has touched it. That's more than one thing until
@@ -57,7 +56,7 @@ pub fn SketchFile.save(edit self, sketch: Plan) {
   if @ours.size == 1 { return }
   contents = copy to_json(sketch).bytes
   io.update(@path, wait: 1s, found => {
-    @check(found.map(bytes => copy bytes))
+    @condition_if_holding(found.map(bytes => copy bytes)).check_for_saving()
     contents
   })
 
@@ -71,85 +70,39 @@ pub fn SketchFile.finish(edit self, sketch: Plan) {
 
   @save(sketch)
   if @ours == [none] { return }
-  stat = io.stat(@path) else fail Problem.removed_elsewhere
-
-  // Reading a pipe or a device in its place might never end.
-  if stat.kind is not :file { fail Problem.changed_elsewhere }
-  @check(io.read(@path))
+  @condition().check_for_saving()
 }
 
-// Fails if something else has been at the file.
-fn SketchFile.check(self, found: List<u8>?) {
-  if @ours.has(found) { return }
-  fail if found is none { Problem.removed_elsewhere } else { Problem.changed_elsewhere }
+fn Condition.check_for_saving(self) {
+  if @save_problem is some(problem) { fail problem }
 }
 
-pub fn to_json(sketch: Plan) -> Text { "{json.encode(sketch)}\n" }
-
-// Replaces a file with a lift sheet, all at once, unless the sheet may be out of date or that would
-// lose a sketch.
-pub fn save_sheet(name: Str, sheet: Str, in_use: SketchFile?) {
-  claim never uses files except [files.read, io.save]
-  claim before io.save(_, contents, durable) { contents == sheet.bytes and durable }
-  claim before io.save(target, _, _) { check_for_sketch(target) returned _ }
-  claim before io.save(_, _, _) { in_use is none or last SketchFile.is_changed returned false }
-  claim if succeeds { io.save returned _ }
-
-  if in_use is some(file) and file.is_changed() { fail Problem.out_of_date }
-
-  // The name is typed by whoever runs the program, so it's trusted as the command line is.
-  path = system.any_path(name)
-  check_for_sketch(path)
-  if in_use is some(file) and file.is_at(path) { fail Problem.holds_sketch }
-  io.save(path, sheet)
-}
-
-// Whether the file holds something else's change. One that's missing or can't be read doesn't, and
-// nor does a pipe or a device, which might be read for ever.
-fn SketchFile.is_changed(self) -> Bool {
+// Whether a lift sheet would be stale. A file that can't be read isn't known to make it so.
+pub fn SketchFile.stops_sheet(self) -> Bool {
   claim every io.read(_, _) returned found { result == not @ours.has(found) }
 
-  (io.stat(@path)?.kind == :file and not @ours.has(io.read(@path))) catch e {
+  @condition().stops_sheet catch e {
     e.reason is :changed  // It kept changing while it was read.
   }
 }
 
-// Fails if the file may hold a sketch, even one that won't open. Also fails for a pipe or a device,
-// which can't be replaced all at once, and might be read for ever.
-fn check_for_sketch(path: Path) {
-  claim every io.read(_, _) returned contents { fails == (first_character(contents) == '{') }
+// Looks at the file as it is now.
+fn SketchFile.condition(self) -> Condition {
+  stat = io.stat(@path) else return @condition_if_holding(none)
 
-  stat = io.stat(path) else return
-  if stat.kind is not :file | :folder { fail io.error(path, :not_file) }
-  contents = io.read(path)
-  if first_character(contents) != '{' { return }
-  _ = json.decode_saved<Plan>(contents) catch _ { fail Problem.may_hold_sketch }
-  fail Problem.holds_sketch
+  // Reading a pipe or a device might never end.
+  if stat.kind is not :file { return :not_a_file }
+  @condition_if_holding(io.read(@path))
 }
 
-// Skips any byte-order mark and white space. What follows the character needn't be text.
-fn first_character(contents: [u8]) -> Char? {
-  var at = 0
-  loop {
-    (character, size) = try character_at(contents, at)
-    if character != '\u{feff}' and not character.is_space() { return character }
-    at += size
-  }
-}
-
-// Also returns its size. An editor may have saved the file in UTF-16 or UTF-32, as its mark says.
-fn character_at(contents: [u8], at: Int) -> (Char, Size)? {
-  match contents {
-    [0xff, 0xfe, 0, 0, ..] => (try Char.of(try contents.le32(at)), 4)
-    [0, 0, 0xfe, 0xff, ..] => (try Char.of(try contents.be32(at)), 4)
-    [0xff, 0xfe, ..] => (try Char.of(try contents.le16(at)), 2)
-    [0xfe, 0xff, ..] => (try Char.of(try contents.be16(at)), 2)
-    else => contents.decode_char(at)
-  }
+fn SketchFile.condition_if_holding(self, found: List<u8>?) -> Condition {
+  if @ours.has(found) { :untouched } else if found is none { :missing } else { :rewritten }
 }
 
 // The file needn't exist yet. If its folder can't be reached, no sheet can be written there either,
 // and that mustn't stop one from being written elsewhere.
-fn SketchFile.is_at(self, path: Path) -> Bool {
+pub fn SketchFile.is_at(self, path: Path) -> Bool {
   io.is_within(path, @path) catch _ { false }
 }
+
+pub fn to_json(sketch: Plan) -> Text { "{json.encode(sketch)}\n" }
