@@ -16,18 +16,22 @@ pub table End | title: Str {
   set_down    | "set-down"
 }
 
+// What a load stands on, or is flown over: the bare deck, or the area at this position in the
+// sketch.
+pub type Surface = deck | area(Size)
+
 // Areas and cranes are named by their positions in the sketch.
 pub type Fault =
   | too_near
   | too_far
   | too_heavy
-  | too_high(over: Size?)  // the hook can't hold the height that clears this area, or the bare deck
+  | too_high(over: Surface)  // the hook can't hold the height that clears this
   | hits_area(Size)
   | hits_crane(Size)
   | boom_hits_area(Size)
   | boom_hits_crane(Size)
-  | load_hits_boom(over: Size?)  // at the height that clears this area, or the bare deck
-  | no_room(Size)                // an area is in the way of picking up or setting down
+  | load_hits_boom(over: Surface)  // at the height that clears this
+  | no_room(Size)                  // an area is in the way of picking up or setting down
   | no_support(End)
 
 // Where on the path a fault is. A fault at an end has a leg of no length.
@@ -39,14 +43,14 @@ pub fn Job.with_crane(self, crane_index: Size) -> Job { Job { ..self, crane_inde
 
 pub fn Job.span(self, leg: Leg) -> Span { leg.span_from(@crane().at) }
 
-// Returns the height at which the load's underside clears an area, or else the bare deck.
-pub fn Job.height_over(self, over: Size?) -> Int {
-  index = over else return @load.under_gap
+// Returns the height at which the load's underside clears a surface.
+pub fn Job.height_over(self, over: Surface) -> Int {
+  :area(index) = over else return @load.under_gap
   (@areas[index].top() else panic("no load is flown over a zone")) + @load.under_gap
 }
 
 // Returns how high the boom has to be over a load that's flown at that height.
-pub fn Job.needed_over_load(self, over: Size?) -> Int {
+pub fn Job.needed_over_load(self, over: Surface) -> Int {
   @height_over(over) + @load.height + @load.under_gap
 }
 
@@ -157,34 +161,53 @@ pub fn resting_height(areas: [Area], point: Point) -> Int {
     if area.rect.has(point) and area.top() is some(top) { top <= result }
   }
 
-  surface_under(areas, point)?.top() else 0
+  :area(index) = surface_under(areas, point) else return 0
+  areas[index].top() else panic("a load doesn't stand on a zone")
 }
 
-pub fn surface_under(areas: [Area], point: Point) -> Area? {
-  areas
-    .filter(area => area.rect.has(point) and area.top() is not none)
-    .max_by(area => area.top() else 0)
+// Returns the highest thing under a point, which needn't bear the load. It's the first of any that
+// tie, and only the deck if there's no area but a zone.
+pub fn surface_under(areas: [Area], point: Point) -> Surface {
+  claim if result is :area(i) {
+    i < areas.size and areas[i].rect.has(point) and areas[i].top() is not none
+  }
+
+  claim every area in areas {
+    if area.rect.has(point) and area.top() is some(top) {
+      result is :area(i) and areas.get(i)?.top() is some(highest) and top <= highest
+    }
+  }
+
+  var found: Surface = :deck, highest = -1
+  for i, area in areas {
+    invariant if found is :area(at) {
+      at < i and areas[at].top() == highest and areas[at].rect.has(point)
+    } else {
+      highest == -1
+    }
+
+    if area.rect.has(point) and area.top() is some(top) and top > highest {
+      (found, highest) = (:area(i), top)
+    }
+  }
+
+  found
 }
 
-// Two things side by side don't add up, but any one of those that tie for the highest will do.
-fn Job.is_supported(self, point: Point) -> Bool {
-  claim result == has_support(self, point)
+// Returns the first area that bears the load's base at a point, or else the deck if that does.
+// Returns none if nothing does. Two things side by side don't add up.
+pub fn Job.support(self, point: Point) -> Surface? {
+  claim (result is not none) == can_be_borne(self, point)
+  claim if result is some(surface) { is_first_to_bear(self, surface, point) }
 
   height = resting_height(@areas, point)
-  (height == 0 and @base_fits(@deck.rect(), point))
-    or @areas.any(area => area.top() == height and @base_fits(area.rect, point))
-}
-
-// Returns the first area that bears the load's base at a point, or none if no area does.
-pub fn Job.support(self, point: Point) -> Size? {
-  claim if has_support(self, point) { is_first_support(self, point, result) }
-
-  height = resting_height(@areas, point)
-  @areas.find_where(area => area.top() == height and @base_fits(area.rect, point))
+  first = @areas.find_where(area => area.top() == height and @base_fits(area.rect, point))
+  if first is some(index) { return :area(index) }
+  if height == 0 and @base_fits(@deck.rect(), point) { :deck } else { none }
 }
 
 fn Job.base_fits(self, rect: Rect, point: Point) -> Bool {
-  claim result == bears(rect, point, @load)
+  claim result == can_lie_on(rect, point, @load)
 
   // Either way round, the base lies on the rectangle just when two opposite corners do.
   proof corners_decide(rect, point, @load.length, @load.width)
@@ -217,14 +240,14 @@ pub fn Job.has_fault(self, leg: Leg, fault: Fault) -> Bool {
     :no_room(i) => @areas[i].top() is some(top)
       and @passes_over(leg, @areas[i].rect)
       and top > resting_height(@areas, leg.from)
-    :no_support(_) => not @is_supported(leg.from)
+    :no_support(_) => @support(leg.from) is none
   }
 }
 
 // Whether a fault that was found on another leg forbids this one too. It takes more than
 // `has_fault`, which supposes that the load is flown at the other leg's height.
 pub fn Job.repeats(self, leg: Leg, fault: Fault) -> Bool {
-  if fault is :too_high(some(i)) | :load_hits_boom(some(i))
+  if fault is :too_high(:area(i)) | :load_hits_boom(:area(i))
       and not @passes_over(leg, @areas[i].rect) {
     return false
   }
@@ -252,7 +275,7 @@ fn Job.height_faults(self, leg: Leg, in_the_way: [Fault]) -> List<Fault> {
 
   // Under a level boom, a height that the hook can reach anywhere is one that it can hold.
   if @crane().boom is none {
-    return if @has_fault(leg, :too_high(none)) { [:too_high(none)] } else { [] }
+    return if @has_fault(leg, :too_high(:deck)) { [:too_high(:deck)] } else { [] }
   }
 
   over = @highest_under(leg)
@@ -372,9 +395,9 @@ pub fn Job.travel_height(self, leg: Leg) -> Int {
   @height_over(@highest_under(leg))
 }
 
-// Returns the highest area that the load passes over, if any is above the deck.
-fn Job.highest_under(self, leg: Leg) -> Size? {
-  claim if result is some(i) {
+// Returns the highest area that the load passes over, or the deck if none is above that.
+fn Job.highest_under(self, leg: Leg) -> Surface {
+  claim if result is :area(i) {
     i < @areas.size and @areas[i].top() is not none and @passes_over(leg, @areas[i].rect)
   }
 
@@ -382,16 +405,16 @@ fn Job.highest_under(self, leg: Leg) -> Size? {
     if area.top() is some(top) and @passes_over(leg, area.rect) { top <= top_of(self, result) }
   }
 
-  var found: Size? = none, highest = 0
+  var found: Surface = :deck, highest = 0
   for i, area in @areas {
-    invariant if found is some(at) {
+    invariant if found is :area(at) {
       at < i and @areas[at].top() == highest and @passes_over(leg, @areas[at].rect)
     } else {
       highest == 0
     }
 
     if area.top() is some(top) and top > highest and @passes_over(leg, area.rect) {
-      (found, highest) = (i, top)
+      (found, highest) = (:area(i), top)
     }
   }
 

@@ -58,7 +58,7 @@ test "equipment is cleared only if the gap, the load and the slings fit under th
 
 test "a load can be too tall for a bare deck" {
   expect faults(across, load: Load { ..crate, height: 160 }) == []
-  expect faults(across, load: Load { ..crate, height: 161 }) == [:too_high(none)]
+  expect faults(across, load: Load { ..crate, height: 161 }) == [:too_high(:deck)]
 }
 
 test "the boom may not pass over a zone, or through what's as high as the hook" {

@@ -121,36 +121,37 @@ proof fn corners_decide(rect: Rect, point: Point, across: Int, along: Int) {
 }
 
 // The load's base lies on the rectangle, in some way that it may be turned.
-spec fn bears(rect: Rect, point: Point, load: Load) -> Bool {
+spec fn can_lie_on(rect: Rect, point: Point, load: Load) -> Bool {
   (load.facing != :north_south and lies_on(rect, point, load.length, load.width))
     or (load.facing != :east_west and lies_on(rect, point, load.width, load.length))
 }
 
-// One thing that's as high as where the load stands bears all of its base.
-pub spec fn has_support(job: Job, point: Point) -> Bool {
-  opaque
+// The surface is as high as where the load stands, and all of its base lies on it.
+pub spec fn bears(job: Job, surface: Surface, point: Point) -> Bool {
   height = resting_height(job.areas, point)
   deck = Rect { west: 0, south: 0, east: job.deck.width, north: job.deck.depth }
-  (height == 0 and bears(deck, point, job.load))
-    or any area in job.areas { area.top() == height and bears(area.rect, point, job.load) }
+  match surface {
+    :deck => height == 0 and can_lie_on(deck, point, job.load)
+    :area(i) => job.areas.get(i) is some(area)
+      and area.top() == height
+      and can_lie_on(area.rect, point, job.load)
+  }
 }
 
-// This area, or else the deck, is as high as where the load stands and bears all of its base.
-pub spec fn is_support(job: Job, point: Point, place: Size?) -> Bool {
-  height = resting_height(job.areas, point)
-  deck = Rect { west: 0, south: 0, east: job.deck.width, north: job.deck.depth }
-  index = place else return height == 0 and bears(deck, point, job.load)
-  job.areas.get(index) is some(area) and area.top() == height and bears(area.rect, point, job.load)
+// Some one surface bears the load.
+pub spec fn can_be_borne(job: Job, point: Point) -> Bool {
+  opaque
+  bears(job, :deck, point) or any i in 0..job.areas.size { bears(job, :area(i), point) }
 }
 
 // No earlier area would do, and it's only the deck if no area would.
-pub spec fn is_first_support(job: Job, point: Point, place: Size?) -> Bool {
-  is_support(job, point, place)
-    and every i in 0..(place else job.areas.size) { not is_support(job, point, i) }
+pub spec fn is_first_to_bear(job: Job, surface: Surface, point: Point) -> Bool {
+  earlier = if surface is :area(index) { index } else { job.areas.size }
+  bears(job, surface, point) and every i in 0..earlier { not bears(job, :area(i), point) }
 }
 
 pub spec fn can_stand(job: Job, point: Point) -> Bool {
-  has_room(job, point) and has_support(job, point)
+  has_room(job, point) and can_be_borne(job, point)
 }
 
 pub spec fn is_safe_lift(job: Job, path: [Point]) -> Bool {
@@ -160,7 +161,6 @@ pub spec fn is_safe_lift(job: Job, path: [Point]) -> Bool {
     and every i in 1..path.size { is_safe_leg(job, Leg { from: path[i - 1], to: path[i] }) }
 }
 
-// The height of an area, or else of the deck.
-spec fn top_of(job: Job, over: Size?) -> Int {
-  if over is some(i) { job.areas.get(i)?.top() else 0 } else { 0 }
+spec fn top_of(job: Job, surface: Surface) -> Int {
+  if surface is :area(i) { job.areas.get(i)?.top() else 0 } else { 0 }
 }

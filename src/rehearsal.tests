@@ -320,8 +320,9 @@ fn is_real(sketch: Plan, load: Load, trouble: Trouble) -> Bool {
   limit = stance(crane, x, y, 5)?.hook_limit else F64(crane.hook_height)
   height = match trouble.fault {
     :no_room(_) => load.under_gap
-    :too_high(some(i)) | :load_hits_boom(some(i)) => (sketch.areas[i].top() else 0) + load.under_gap
-    :load_hits_boom(none) => load.under_gap
+    :too_high(:area(i)) | :load_hits_boom(:area(i)) =>
+      (sketch.areas[i].top() else 0) + load.under_gap
+    :load_hits_boom(:deck) => load.under_gap
     else => limit.floor().to_int_clamped(-100, 2_000) - load.height - load.sling_height
   }
 

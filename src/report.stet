@@ -1,6 +1,6 @@
 // Puts a review into words.
 import ./geometry { Leg, Point }
-import ./lift { Fault, Job }
+import ./lift { Fault, Job, Surface }
 import ./load { Facing }
 import ./plan { Plan }
 import ./review { Missing, Review, Route, Stage }
@@ -72,8 +72,8 @@ fn explanation(job: Job, found: Trouble) -> Text {
       "Too heavy: {tonnes(job.load.gross_weight())} t with slings, but the chart allows {tonnes(capacity)} t."
     }
     :too_high(over) => {
-      shortfall = hook_shortfall(job, found.stretch, place_name(job, over), job.height_over(over))
-      can_fly_lower = job.height_over(none) <= job.ceiling(found.stretch)
+      shortfall = hook_shortfall(job, found.stretch, surface_name(job, over), job.height_over(over))
+      can_fly_lower = job.height_over(:deck) <= job.ceiling(found.stretch)
       if can_fly_lower {
         "{shortfall} Add another path point, to fly this part lower."
       } else {
@@ -81,7 +81,7 @@ fn explanation(job: Job, found: Trouble) -> Text {
       }
     }
     :hits_area(i) => match job.areas[i].top() {
-      some(_) => hook_shortfall(job, found.stretch, job.areas[i].name, job.height_over(i))
+      some(_) => hook_shortfall(job, found.stretch, job.areas[i].name, job.height_over(:area(i)))
       none => "No-go zone: the load passes over {job.areas[i].name}."
     }
     :hits_crane(i) => "The load hits the pedestal of {job.cranes[i].name}."
@@ -90,7 +90,7 @@ fn explanation(job: Job, found: Trouble) -> Text {
     :boom_hits_area(i) if crane.boom is none => "The boom hits {job.areas[i].name}."
     :boom_hits_area(i) => {
       hazard: Hazard = :boom_over(job.areas[i].rect, job.load.side_gap)
-      shortfall = boom_shortfall(job, found.stretch, hazard, job.height_over(i))
+      shortfall = boom_shortfall(job, found.stretch, hazard, job.height_over(:area(i)))
       "The boom hits {job.areas[i].name}: it {shortfall}."
     }
     :load_hits_boom(over) => {
@@ -100,8 +100,10 @@ fn explanation(job: Job, found: Trouble) -> Text {
     }
     :boom_hits_crane(i) => "The boom hits {job.cranes[i].name}."
     :no_room(i) => "No room for the load to stand: {job.areas[i].name} is in the way."
-    :no_support(end) =>
-      "No support at the {end.title}: the load would overhang {surface(job, found.stretch.from)}."
+    :no_support(end) => {
+      under = lift.surface_under(job.areas, found.stretch.from)
+      "No support at the {end.title}: the load would overhang {surface_name(job, under)}."
+    }
   }
 }
 
@@ -149,7 +151,7 @@ fn instructions(job: Job, stage: Stage, step: Step) -> List<Text> {
   match step.motion {
     :hook_on => [
       "Hook on at {bearing}, {radius} m out",
-      "From {place_name(job, stage.from)} at {height} m",
+      "From {surface_name(job, stage.from)} at {height} m",
     ]
     :hoist(rise) => [
       "Hoist {if rise > 0 { "up" } else { "down" }} {metres(rise.abs())} m to {height} m",
@@ -171,16 +173,18 @@ fn instructions(job: Job, stage: Stage, step: Step) -> List<Text> {
 
       lines
     }
-    :set_down => ["Hoist down to {height} m", "Unhook on {place_name(job, stage.onto)}"]
+    :set_down => ["Hoist down to {height} m", "Unhook on {surface_name(job, stage.onto)}"]
   }
 }
 
 fn degrees(tenths: Int) -> Text { "{tenths / 10}.{tenths % 10}°" }
 
-fn place_name(job: Job, area: Size?) -> Text { area.map(i => job.areas[i].name) else "the deck" }
-
-// Names the highest thing under a point, which needn't bear the load.
-fn surface(job: Job, at: Point) -> Text { lift.surface_under(job.areas, at)?.name else "the deck" }
+fn surface_name(job: Job, surface: Surface) -> Text {
+  match surface {
+    :deck => "the deck"
+    :area(i) => job.areas[i].name
+  }
+}
 
 pub fn summary(sketch: Plan, route: Route) -> Text {
   first = sketch.cranes[route.stages[0].crane].name

@@ -13,7 +13,15 @@ fn words_for(motion: Motion) -> List<Text> {
   job = Job { deck, areas, cranes, crane_index: 0, load: crate }
   pose = Pose { bearing: 905, radius: 100 }
   step = Step { motion, leg: 0, at: Point { x: 400, y: 100 }, pose, height: 25 }
-  stage = Stage { crane: 0, path: [step.at], steps: [step], capacity: 8_000, from: 0, onto: 0 }
+  stage = Stage {
+    crane: 0,
+    path: [step.at],
+    steps: [step],
+    capacity: 8_000,
+    from: :area(0),
+    onto: :area(0),
+  }
+
   instructions(job, stage, step)
 }
 

@@ -4,7 +4,7 @@ part review_rules
 import ./chart
 import ./geometry { Leg, Point }
 import ./handover { Offer }
-import ./lift { Job }
+import ./lift { Job, Surface }
 import ./plan { Plan }
 import ./steps { Step }
 import ./trouble { Trouble }
@@ -17,8 +17,8 @@ pub data Stage {
   path: List<Point>,
   steps: List<Step>,
   capacity: Int,
-  from: Size?,  // the area that the load is lifted from, or none for the deck
-  onto: Size?,  // and the one that it's set down on
+  from: Surface,  // what the load is lifted from
+  onto: Surface,  // and what it's set down on
 }
 
 // A safe way to make the lift. It has one stage, or two if there's a handover.
@@ -115,24 +115,24 @@ fn route_by(first: Job, path: [Point], offer: Offer) -> Route {
   second = first.with_crane(offer.second_crane)
 
   // Other areas may bear the load at the spot too, but the offer is of this one.
-  bringing = Stage { ..stage(first, offer.way_in), onto: offer.landing }
-  taking = Stage { ..stage(second, offer.way_out), from: offer.landing }
+  bringing = Stage { ..stage(first, offer.way_in), onto: :area(offer.landing) }
+  taking = Stage { ..stage(second, offer.way_out), from: :area(offer.landing) }
   Route { stages: [bringing, taking], handover: offer }
 }
 
 fn stage(job: Job, path: [Point]) -> Stage {
   proved require lift.is_safe_lift(job, path)
   claim result.path == path and is_stage_for(job, result)
-  claim lift.is_first_support(job, path[0], result.from)
-    and lift.is_first_support(job, path[path.size - 1], result.onto)
+  claim lift.is_first_to_bear(job, result.from, path[0])
+    and lift.is_first_to_bear(job, result.onto, path[path.size - 1])
 
   Stage {
     crane: job.crane_index,
     path,
     steps: steps.for_lift(job, path),
     capacity: least_capacity(job, path),
-    from: job.support(path[0]),
-    onto: job.support(path[path.size - 1]),
+    from: job.support(path[0]) else panic("a safe lift starts on a support"),
+    onto: job.support(path[path.size - 1]) else panic("a safe lift ends on a support"),
   }
 }
 

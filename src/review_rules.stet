@@ -54,12 +54,12 @@ spec fn names_supports(job: Job, path: [Point], route: Route) -> Bool {
   first = route.stages.first() else return false
   last = route.stages.last() else return false
   path.size >= 2
-    and lift.is_first_support(job, path[0], first.from)
-    and lift.is_first_support(job, path[path.size - 1], last.onto)
+    and lift.is_first_to_bear(job, first.from, path[0])
+    and lift.is_first_to_bear(job, last.onto, path[path.size - 1])
     and if route.handover is some(offer) {
-      first.onto == offer.landing
-        and last.from == offer.landing
-        and lift.is_support(job, offer.spot, offer.landing)
+      first.onto == :area(offer.landing)
+        and last.from == :area(offer.landing)
+        and lift.bears(job, :area(offer.landing), offer.spot)
     }
 }
 
