@@ -5,7 +5,7 @@ import ./editing { Thing }
 import ./geometry { Leg, Outline, Rect }
 import ./plan { Area, Crane, Deck, Kind, Plan }
 import ./report
-import ./sheet { Sheet }
+import ./picture { Picture }
 import ./units { metres }
 import ./viewport { Viewport }
 
@@ -25,59 +25,59 @@ pub fn draw(edit frame: Frame, app: App) {
   if frame.columns <= gutter or frame.rows <= 1 { return }
   (columns, rows) = (frame.columns - gutter, frame.rows - 1)
   viewport = Viewport.new(app.plan().deck, columns, rows, app.zoom, app.cursor)
-  var sheet = Sheet.new(columns, rows, viewport)
-  draw_deck_edge(edit sheet, app.plan().deck)
-  draw_reach(edit sheet, app)
-  draw_areas(edit sheet, app.plan().areas)
-  draw_hook(edit sheet, app)
-  draw_path(edit sheet, app)
-  draw_cranes(edit sheet, app)
-  draw_gesture(edit sheet, app)
-  sheet.mark(app.cursor, "+", Style { reverse: true, bold: true })
+  var picture = Picture.new(columns, rows, viewport)
+  draw_deck_edge(edit picture, app.plan().deck)
+  draw_reach(edit picture, app)
+  draw_areas(edit picture, app.plan().areas)
+  draw_hook(edit picture, app)
+  draw_path(edit picture, app)
+  draw_cranes(edit picture, app)
+  draw_gesture(edit picture, app)
+  picture.mark(app.cursor, "+", Style { reverse: true, bold: true })
 
-  frame.put_frame(gutter, 0, sheet.frame)
+  frame.put_frame(gutter, 0, picture.frame)
   draw_scales(edit frame, viewport, app.plan().deck)
 }
 
 // Smaller areas go on top, so that none is hidden.
-fn draw_areas(edit sheet: Sheet, areas: [Area]) {
+fn draw_areas(edit picture: Picture, areas: [Area]) {
   for area in areas.sorted_by(each_area => -each_area.rect.size()) {
     (glyph, style) = fill(area.kind)
-    sheet.fill(area.rect, glyph, style)
-    sheet.caption(area.rect, area.name, Style { ..style, bold: true })
+    picture.fill(area.rect, glyph, style)
+    picture.caption(area.rect, area.name, Style { ..style, bold: true })
     if area.top() is some(top) and top > 0 {
-      sheet.caption(area.rect, "{metres(top)}m", style, is_at_bottom: true)
+      picture.caption(area.rect, "{metres(top)}m", style, is_at_bottom: true)
     }
   }
 }
 
 // A faint ring is the end of the chart. Between the yellow ones, the crane can carry this load.
-fn draw_reach(edit sheet: Sheet, app: App) {
+fn draw_reach(edit picture: Picture, app: App) {
   crane = app.plan().cranes.get(app.shown_crane()) else return
   deck = app.plan().deck.rect()
-  sheet.outline(crane.at, Outline { radius: crane.chart.max_radius() }, deck, faint)
+  picture.outline(crane.at, Outline { radius: crane.chart.max_radius() }, deck, faint)
   for radius in crane.chart.limits_for(app.plan().load?.gross_weight() else 0) {
-    sheet.outline(crane.at, Outline { radius }, deck, Style { color: :yellow, dim: true })
+    picture.outline(crane.at, Outline { radius }, deck, Style { color: :yellow, dim: true })
   }
 }
 
 // Shows the boom and the load's outline at the selected step or fault.
-fn draw_hook(edit sheet: Sheet, app: App) {
+fn draw_hook(edit picture: Picture, app: App) {
   item = app.items()[app.selected else return]
   load = app.plan().load else return
-  sheet.lines([Leg { from: app.plan().cranes[item.crane].at, to: item.at }], Style {
+  picture.lines([Leg { from: app.plan().cranes[item.crane].at, to: item.at }], Style {
     color: :yellow,
   })
 
-  sheet.outline(item.at, load.outline(), app.plan().deck.rect(), Style { bold: true })
+  picture.outline(item.at, load.outline(), app.plan().deck.rect(), Style { bold: true })
 }
 
-fn draw_path(edit sheet: Sheet, app: App) {
+fn draw_path(edit picture: Picture, app: App) {
   path = app.plan().path
-  sheet.lines(geometry.legs(path), if app.route() is none { Style { bold: true } } else { faint })
+  picture.lines(geometry.legs(path), if app.route() is none { Style { bold: true } } else { faint })
   if app.route() is some(route) {
     for i, stage in route.stages {
-      sheet.lines(geometry.legs(stage.path), Style {
+      picture.lines(geometry.legs(stage.path), Style {
         color: if i == 0 { :green } else { :cyan },
         bold: true,
       })
@@ -85,7 +85,7 @@ fn draw_path(edit sheet: Sheet, app: App) {
   } else if app.review() is :forbidden(troubles, _) {
     // A long stretch goes underneath, so that it doesn't hide a short one.
     for trouble in troubles.sorted_by(each_trouble => -each_trouble.stretch.length()) {
-      sheet.letter_line(trouble.stretch, report.letter(trouble.fault), Style {
+      picture.letter_line(trouble.stretch, report.letter(trouble.fault), Style {
         color: :red,
         bold: true,
       })
@@ -96,7 +96,7 @@ fn draw_path(edit sheet: Sheet, app: App) {
     is_at_fault = app.route() is none
       and app.review() is :forbidden(troubles, _)
       and troubles.any(trouble => trouble.stretch.from == point or trouble.stretch.to == point)
-    sheet.mark(point, "{i + 1}", Style {
+    picture.mark(point, "{i + 1}", Style {
       color: if is_at_fault { :red } else { :usual },
       reverse: true,
     })
@@ -105,7 +105,7 @@ fn draw_path(edit sheet: Sheet, app: App) {
   // This fault is at just one place, so a point's number would hide it.
   if app.review() is :forbidden(troubles, _) {
     for trouble in troubles.filter(each_trouble => each_trouble.fault is :no_support(_)) {
-      sheet.mark(trouble.stretch.from, report.letter(trouble.fault), Style {
+      picture.mark(trouble.stretch.from, report.letter(trouble.fault), Style {
         color: :red,
         reverse: true,
       })
@@ -113,38 +113,38 @@ fn draw_path(edit sheet: Sheet, app: App) {
   }
 
   if app.route()?.handover is some(offer) {
-    sheet.mark(offer.spot, "◆", Style { color: :cyan, bold: true })
+    picture.mark(offer.spot, "◆", Style { color: :cyan, bold: true })
   }
 }
 
 // Shows what Enter would do.
-fn draw_gesture(edit sheet: Sheet, app: App) {
+fn draw_gesture(edit picture: Picture, app: App) {
   style = Style { color: :cyan }
   match app.gesture {
-    some(:outlining(_, from)) => sheet.fill(Rect.between(from, app.cursor), "▒", style)
+    some(:outlining(_, from)) => picture.fill(Rect.between(from, app.cursor), "▒", style)
     some(:moving(thing, from)) => {
       sketch = editing.moved(app.plan(), thing, from, app.cursor) else return
-      draw_moved(edit sheet, sketch, thing, style)
+      draw_moved(edit picture, sketch, thing, style)
     }
     none => {}
   }
 }
 
-fn draw_moved(edit sheet: Sheet, sketch: Plan, thing: Thing, style: Style) {
+fn draw_moved(edit picture: Picture, sketch: Plan, thing: Thing, style: Style) {
   match thing {
     :point(i) =>
-      sheet.lines(geometry.legs(sketch.path[max(i - 1, 0)..min(i + 2, sketch.path.size)]), style)
-    :crane(i) => sheet.fill(sketch.cranes[i].pedestal(), "▒", style)
-    :area(i) => sheet.fill(sketch.areas[i].rect, "▒", style)
+      picture.lines(geometry.legs(sketch.path[max(i - 1, 0)..min(i + 2, sketch.path.size)]), style)
+    :crane(i) => picture.fill(sketch.cranes[i].pedestal(), "▒", style)
+    :area(i) => picture.fill(sketch.areas[i].rect, "▒", style)
   }
 }
 
-fn draw_cranes(edit sheet: Sheet, app: App) {
+fn draw_cranes(edit picture: Picture, app: App) {
   numbers = crane_numbers(app.plan().cranes)
   for i, crane in app.plan().cranes {
     style = Style { color: :yellow, bold: true, reverse: i == app.shown_crane() }
-    sheet.fill(crane.pedestal(), "▓", Style { color: :yellow })
-    sheet.mark(crane.at, "C{numbers[i]}", style)
+    picture.fill(crane.pedestal(), "▓", Style { color: :yellow })
+    picture.mark(crane.at, "C{numbers[i]}", style)
   }
 }
 
@@ -174,17 +174,17 @@ fn grid_spacing(viewport: Viewport) -> Int {
     else 2_000
 }
 
-fn draw_deck_edge(edit sheet: Sheet, deck: Deck) {
-  (left, top) = sheet.viewport.cell(0, deck.depth)
-  (right, bottom) = sheet.viewport.cell(deck.width, 0)
-  for column in max(left, 0)..=min(right, sheet.frame.columns) {
-    for row in [top, bottom] { sheet.put(column, row, "─", faint) }
+fn draw_deck_edge(edit picture: Picture, deck: Deck) {
+  (left, top) = picture.viewport.cell(0, deck.depth)
+  (right, bottom) = picture.viewport.cell(deck.width, 0)
+  for column in max(left, 0)..=min(right, picture.frame.columns) {
+    for row in [top, bottom] { picture.put(column, row, "─", faint) }
   }
 
-  for row in max(top, 0)..=min(bottom, sheet.frame.rows) {
+  for row in max(top, 0)..=min(bottom, picture.frame.rows) {
     sides = if row == top { ("┌", "┐") } else if row == bottom { ("└", "┘") } else { ("│", "│") }
-    sheet.put(left, row, sides.0, faint)
-    sheet.put(right, row, sides.1, faint)
+    picture.put(left, row, sides.0, faint)
+    picture.put(right, row, sides.1, faint)
   }
 }
 

@@ -3,44 +3,44 @@ import extra/tui { Frame, Style }
 import ./geometry { Leg, Outline, Point, Rect }
 import ./viewport { Viewport }
 
-pub type Sheet { pub readonly frame: Frame, pub readonly viewport: Viewport }
+pub type Picture { pub readonly frame: Frame, pub readonly viewport: Viewport }
 
-pub fn Sheet.new(columns: Size, rows: Size, viewport: Viewport) -> Sheet {
-  Sheet { frame: Frame.new((columns, rows)), viewport }
+pub fn Picture.new(columns: Size, rows: Size, viewport: Viewport) -> Picture {
+  Picture { frame: Frame.new((columns, rows)), viewport }
 }
 
-pub fn Sheet.put(edit self, column: Int, row: Int, text: Str, style: Style) {
+pub fn Picture.put(edit self, column: Int, row: Int, text: Str, style: Style) {
   @frame.put(column, row, text, style)
 }
 
 // Centres the text on a place.
-pub fn Sheet.mark(edit self, at: Point, text: Str, style: Style) {
+pub fn Picture.mark(edit self, at: Point, text: Str, style: Style) {
   (column, row) = @viewport.cell(at.x, at.y)
   @put(column - (tui.display_width(text) - 1) / 2, row, text, style)
 }
 
 // Returns the left, top, right and bottom cells of the part of a rectangle that's in view.
-fn Sheet.cells(self, rect: Rect) -> (Int, Int, Int, Int) {
+fn Picture.cells(self, rect: Rect) -> (Int, Int, Int, Int) {
   (left, top) = @viewport.cell(rect.west, rect.north)
   (right, bottom) = @viewport.cell(rect.east, rect.south)
   (max(left, 0), max(top, 0), min(right, @frame.columns - 1), min(bottom, @frame.rows - 1))
 }
 
-pub fn Sheet.fill(edit self, rect: Rect, glyph: Str, style: Style) {
+pub fn Picture.fill(edit self, rect: Rect, glyph: Str, style: Style) {
   (left, top, right, bottom) = @cells(rect)
   if left > right { return }
   for row in top..=bottom { @put(left, row, glyph.repeat(right - left + 1), style) }
 }
 
 // Writes as much as fits in a rectangle's top row, or in its bottom row.
-pub fn Sheet.caption(edit self, rect: Rect, text: Str, style: Style, is_at_bottom: Bool = false) {
+pub fn Picture.caption(edit self, rect: Rect, text: Str, style: Style, is_at_bottom: Bool = false) {
   (left, top, right, bottom) = @cells(rect)
   if right - left < 2 or top > bottom or (is_at_bottom and top == bottom) { return }
   @put(left, if is_at_bottom { bottom } else { top }, tui.truncate(text, right - left + 1), style)
 }
 
 // Returns the dots of a straight line, whether or not they're in view.
-fn Sheet.dots_along(self, leg: Leg) -> List<(Int, Int)> {
+fn Picture.dots_along(self, leg: Leg) -> List<(Int, Int)> {
   from = @viewport.dot(F64(leg.from.x), F64(leg.from.y))
   to = @viewport.dot(F64(leg.to.x), F64(leg.to.y))
   count = max(max((to.0 - from.0).abs(), (to.1 - from.1).abs()), 1)
@@ -52,19 +52,19 @@ fn Sheet.dots_along(self, leg: Leg) -> List<(Int, Int)> {
   })
 }
 
-pub fn Sheet.lines(edit self, legs: [Leg], style: Style) {
+pub fn Picture.lines(edit self, legs: [Leg], style: Style) {
   @plot(legs.flat_map(leg => @dots_along(leg)), style)
 }
 
 // Writes a letter in each cell that the leg crosses.
-pub fn Sheet.letter_line(edit self, leg: Leg, letter: Str, style: Style) {
+pub fn Picture.letter_line(edit self, leg: Leg, letter: Str, style: Style) {
   for (across, down) in @dots_along(leg) {
     @put(across.floor_div(2), down.floor_div(4), letter, style)
   }
 }
 
 // Draws the part of an outline's edge that's within `bounds`.
-pub fn Sheet.outline(edit self, centre: Point, outline: Outline, bounds: Rect, style: Style) {
+pub fn Picture.outline(edit self, centre: Point, outline: Outline, bounds: Rect, style: Style) {
   (left, top) = @viewport.dot(F64(bounds.west), F64(bounds.north))
   (right, bottom) = @viewport.dot(F64(bounds.east), F64(bounds.south))
   var dots = List<(Int, Int)>()
@@ -89,7 +89,7 @@ pub fn Sheet.outline(edit self, centre: Point, outline: Outline, bounds: Rect, s
 const braille_bits: [[u32; 4]; 2] = [[0x01, 0x02, 0x04, 0x40], [0x08, 0x10, 0x20, 0x80]]
 const blank_braille: u32 = 0x2800
 
-fn Sheet.plot(edit self, dots: [(Int, Int)], style: Style) {
+fn Picture.plot(edit self, dots: [(Int, Int)], style: Style) {
   var patterns = Map<(Int, Int), u32>()
   for (across, down) in dots {
     if not (0 <= across < 2 * @frame.columns and 0 <= down < 4 * @frame.rows) { continue }
