@@ -13,16 +13,17 @@ pub data Boom {
 
 // The checks take the boom as this much shorter, and the gap at its side as this much wider. That
 // allows for wherever the steps stray to.
-pub const caution = load.max_drift
+pub const drift_allowance = load.max_drift
 
 // Returns how far the tip is above the foot, as the checks take it.
 pub fn Boom.rise(self, squared_radius: Int) -> Int {
   claim result >= 0
   claim if result > 0 and squared_radius >= 0 {
-    @length >= caution
-      and result * result + squared_radius <= (@length - caution) * (@length - caution)
+    @length >= drift_allowance
+      and result * result + squared_radius
+        <= (@length - drift_allowance) * (@length - drift_allowance)
   }
 
-  shorter = max(@length - caution, 0)
+  shorter = max(@length - drift_allowance, 0)
   max(shorter * shorter - squared_radius, 0).isqrt()
 }

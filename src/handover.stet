@@ -204,7 +204,7 @@ fn Scout.can_go_alone(edit self, path: [Point], offer: Offer) -> Bool {
 
 // A spot in a landing area where the first crane can set the load down, and the last drawn point
 // that it can come from.
-type Drop { landing: Size, spot: Point, last_exit: Size }
+type Stopover { landing: Size, spot: Point, last_exit: Size }
 
 fn proposals(first: Job, path: [Point]) -> List<Offer> {
   var takers = takers_for(first, path)
@@ -247,12 +247,12 @@ fn offers_in(edit giver: Scout, edit takers: [Scout], path: [Point], landing: Si
       if best[i]?.skipped != 0 and taker.may_serve(spot) { seekers.push(i) }
     }
 
-    // Trying the drop is the slow part, so it's done once, and only if it could be of use.
+    // Trying the stopover is the slow part, so it's done once, and only if it could be of use.
     if seekers.is_empty() { continue }
-    drop = drop_at(edit giver, path, landing, spot) else continue
+    stopover = stopover_at(edit giver, path, landing, spot) else continue
     for i in seekers {
       to_beat = best[i]?.skipped else path.size
-      offer = offer_at(edit giver, edit takers[i], path, drop, to_beat) else continue
+      offer = offer_at(edit giver, edit takers[i], path, stopover, to_beat) else continue
       if not gains_nothing(edit giver, edit takers[i], path, offer) { best[i] = offer }
     }
   }
@@ -260,13 +260,17 @@ fn offers_in(edit giver: Scout, edit takers: [Scout], path: [Point], landing: Si
   best.filter_map(offer => offer)
 }
 
-fn drop_at(edit giver: Scout, path: [Point], landing: Size, spot: Point) -> Drop? {
+fn stopover_at(edit giver: Scout, path: [Point], landing: Size, spot: Point) -> Stopover? {
   job = giver.job
   if not giver.may_serve(spot) { return none }
   exits = path[..min(giver.reached + 1, path.size - 1)]
   last_exit = try exits.find_last_where(exit => giver.is_free(exit, spot))
   if job.areas[landing].top() != lift.resting_height(job.areas, spot) { return none }
-  if job.end_faults(spot, :set_down).is_empty() { Drop { landing, spot, last_exit } } else { none }
+  if job.end_faults(spot, :set_down).is_empty() {
+    Stopover { landing, spot, last_exit }
+  } else {
+    none
+  }
 }
 
 // There's no point in moving the load within the area where it starts or ends, if one crane could
@@ -278,23 +282,23 @@ fn gains_nothing(edit giver: Scout, edit taker: Scout, path: [Point], offer: Off
   giver.can_go_alone(path, offer) or taker.can_go_alone(path, offer)
 }
 
-// Returns the way by one drop that leaves out the fewest drawn points, if that's under `to_beat`.
-// If several legs could bend to it, chooses the shortest way.
+// Returns the way by one stopover that leaves out the fewest drawn points, if that's under
+// `to_beat`. If several legs could bend to it, chooses the shortest way.
 fn offer_at(
   edit giver: Scout,
   edit taker: Scout,
   path: [Point],
-  drop: Drop,
+  stopover: Stopover,
   to_beat: Int,
 ) -> Offer? {
-  spot = drop.spot
+  spot = stopover.spot
   var best: Offer? = none
-  for entry in max(taker.first_entry, 1)..min(drop.last_exit + 1 + to_beat, path.size) {
+  for entry in max(taker.first_entry, 1)..min(stopover.last_exit + 1 + to_beat, path.size) {
     if not taker.is_free(spot, path[entry]) { continue }
-    exits = path[..min(entry, drop.last_exit + 1)]
+    exits = path[..min(entry, stopover.last_exit + 1)]
     exit = exits.find_last_where(point => giver.is_free(point, spot)) else continue
     offer = Offer {
-      landing: drop.landing,
+      landing: stopover.landing,
       second_crane: taker.job.crane_index,
       spot,
       way_in: path[..exit + 1] + [spot],
@@ -306,7 +310,7 @@ fn offer_at(
     if offer.skipped < to_beat and not is_beaten { best = offer }
 
     // A later entry would only leave out more.
-    if entry > drop.last_exit { break }
+    if entry > stopover.last_exit { break }
   }
 
   best

@@ -55,7 +55,7 @@ pub fn Job.needed_over_load(self, over: Surface) -> Int {
 }
 
 // The highest that the load's underside can be held all along a leg.
-pub fn Job.ceiling(self, leg: Leg) -> Int { @crane().hook_limit(leg) - @load.drop() }
+pub fn Job.ceiling(self, leg: Leg) -> Int { @crane().hook_limit(leg) - @load.hanging_height() }
 
 fn Job.passes_over(self, leg: Leg, rect: Rect) -> Bool {
   claim result or load_keeps_off(self, leg, rect)
@@ -124,7 +124,7 @@ pub fn Job.capacity(self, leg: Leg) -> Int? {
 
 // Whether Highest hook is enough to lift the load over the area. A boom may still be too low.
 pub fn Job.can_clear(self, area: Area) -> Bool {
-  area.top() is some(top) and top + @load.under_gap + @load.drop() <= @crane().hook_height
+  area.top() is some(top) and top + @load.under_gap + @load.hanging_height() <= @crane().hook_height
 }
 
 fn Job.hits(self, leg: Leg, area: Area) -> Bool {
@@ -137,7 +137,7 @@ fn Job.hits(self, leg: Leg, area: Area) -> Bool {
     and @crane().sweep(leg) is some(sloping)
     and sloping.is_too_low(
       :hook_over(area.rect, @load.outline()),
-      top + @load.under_gap + @load.drop(),
+      top + @load.under_gap + @load.hanging_height(),
     )
 }
 
@@ -266,7 +266,7 @@ pub fn Job.leg_faults(self, leg: Leg) -> List<Fault> {
 // Returns what forbids flying the whole leg at one height, apart from what's `in_the_way` already.
 fn Job.height_faults(self, leg: Leg, in_the_way: [Fault]) -> List<Fault> {
   claim if result.is_empty() and in_the_way.is_empty() {
-    @load.under_gap + @load.drop() <= @crane().hook_height
+    @load.under_gap + @load.hanging_height() <= @crane().hook_height
   }
 
   claim if result.is_empty() and in_the_way.is_empty() and is_within_chart(self, leg) {
@@ -303,7 +303,7 @@ fn Job.chart_faults(self, leg: Leg) -> List<Fault> {
 // The boom is only mentioned where the load itself gets by.
 fn Job.area_faults(self, leg: Leg) -> List<Fault> {
   claim if result.is_empty() { is_clear_at_height(self, leg, @travel_height(leg)) }
-  claim if result.is_empty() and @load.under_gap + @load.drop() <= @crane().hook_height {
+  claim if result.is_empty() and @load.under_gap + @load.hanging_height() <= @crane().hook_height {
     is_within_hook(self, @travel_height(leg))
   }
 

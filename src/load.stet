@@ -28,8 +28,8 @@ pub data Load {
 
 pub fn Load.gross_weight(self) -> Int { @weight + @sling_weight }
 
-// How far the load's underside is below the hook.
-pub fn Load.drop(self) -> Int { @height + @sling_height }
+// The height of the load and its slings, which is how far its underside is below the hook.
+pub fn Load.hanging_height(self) -> Int { @height + @sling_height }
 
 // Returns the load's outline with the gap at its side. Half a side is rounded up.
 pub fn Load.outline(self) -> Outline {

@@ -312,7 +312,7 @@ fn lift_off_the_spot(sketch: Plan, load: Load, stage: Stage, height: Int, spot: 
   }
 }
 
-// Whether there's harm where a fault is shown, with the caution that the checks are allowed.
+// Whether there's harm where a fault is shown, with the margins that the checks are allowed.
 fn is_real(sketch: Plan, load: Load, trouble: Trouble) -> Bool {
   (x, y) = (F64(trouble.stretch.from.x), F64(trouble.stretch.from.y))
   index = sketch.lifting_crane

@@ -108,7 +108,7 @@ fn explanation(job: Job, found: Trouble) -> Text {
 }
 
 fn hook_shortfall(job: Job, stretch: Leg, obstacle: Str, height: Int) -> Text {
-  (needed, limit) = (height + job.load.drop(), job.crane().hook_limit(stretch))
+  (needed, limit) = (height + job.load.hanging_height(), job.crane().hook_limit(stretch))
   "Too high: clearing {obstacle} needs the hook at {metres(needed)} m, but it stops at {metres(limit)} m."
 }
 

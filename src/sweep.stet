@@ -4,7 +4,7 @@
 // that low all the way. A piece that fails is halved, until it's too short for that to matter.
 part sweep_rules, sweep_proofs
 
-import ./boom { Boom, caution }
+import ./boom { Boom, drift_allowance }
 import ./chart { Chart }
 import ./geometry { Leg, Outline, Place, Point, Rect, Span }
 import ./units { Length }
@@ -112,7 +112,7 @@ fn Sweep.passes_above(self, piece: Piece, rise: Int, needed: Int, rect: Rect, ga
   }
 
   low = @shrunk(piece, needed, max(rise, needed))
-  outline = Outline { radius: gap + caution }
+  outline = Outline { radius: gap + drift_allowance }
   if not geometry.clears(@pivot, low.from, low.to, outline, rect) { return false }
   proof low_part_decides(self, piece, rise, needed, low, outline, rect, gap)
   true
@@ -127,7 +127,7 @@ fn Sweep.passes_above_load(self, piece: Piece, rise: Int, needed: Int, outline: 
   }
 
   if rise <= needed { return false }
-  (high, wider) = (@shrunk(piece, rise - needed, rise), outline.widened(caution))
+  (high, wider) = (@shrunk(piece, rise - needed, rise), outline.widened(drift_allowance))
   if not geometry.clears(high.from, high.to, high.to, wider, Rect.between(@pivot, @pivot)) {
     return false
   }

@@ -106,7 +106,7 @@ proof fn halves_cover(
 
 // The shorter boom rises this far at both ends of the piece, or else at the end of the chart.
 spec fn is_least_rise(sweep: Sweep, piece: Piece, rise: Int) -> Bool {
-  (shorter, last) = (sweep.boom.length - caution, sweep.chart.max_radius())
+  (shorter, last) = (sweep.boom.length - drift_allowance, sweep.chart.max_radius())
   room = shorter * shorter - rise * rise
   (from, to, scale) = (piece.from, piece.to, piece.scale)
   rise == 0
@@ -122,7 +122,7 @@ proof fn tip_rises(sweep: Sweep, piece: Piece, rise: Int, position: Position) {
   require is_least_rise(sweep, piece, rise), rise > 0, is_by(sweep, piece, position)
   claim geometry.is_within_sphere(position.place, rise, sweep.boom.length)
 
-  (shorter, last) = (sweep.boom.length - caution, sweep.chart.max_radius())
+  (shorter, last) = (sweep.boom.length - drift_allowance, sweep.chart.max_radius())
   (room, place) = (shorter * shorter - rise * rise, position.place)
 
   // If it rises that far at the end of the chart, there's nothing more to show.
@@ -273,7 +273,7 @@ proof fn low_part_decides(
   spec height = sweep.boom.foot + needed
 
   require piece.scale > 0, needed > 0, is_shrunk(sweep, piece, needed, whole, low)
-  require wider.half_width == 0, wider.half_depth == 0, wider.radius == gap + caution
+  require wider.half_width == 0, wider.half_depth == 0, wider.radius == gap + drift_allowance
   require geometry.is_clear_all_over(sweep.pivot, low.from, low.to, wider, rect)
 
   claim if is_least_rise(sweep, piece, rise) {
@@ -315,7 +315,7 @@ proof fn low_share_is_off(
   require is_on_boom(share), part > 0, whole > 0, inner <= outer, position.place.whole > 0
   require position.j >= 0, position.k >= 0, 0 <= position.stray <= 3
   require geometry.is_near(end, rounded, position.stray + 1)
-  require wider.half_width == 0, wider.half_depth == 0, wider.radius == gap + caution
+  require wider.half_width == 0, wider.half_depth == 0, wider.radius == gap + drift_allowance
   require geometry.is_clear_all_over(sweep.pivot, low.from, low.to, wider, rect)
 
   claim is_off(sweep, position, share, rect, gap)
@@ -353,7 +353,7 @@ proof fn high_part_decides(
 
   require piece.scale > 0, 0 < needed < rise, is_shrunk(sweep, piece, rise - needed, rise, high)
   require wider.half_width == outline.half_width, wider.half_depth == outline.half_depth
-  require wider.radius == outline.radius + caution
+  require wider.radius == outline.radius + drift_allowance
   require geometry.is_clear_all_over(high.from, high.to, high.to, wider, point)
 
   claim if is_least_rise(sweep, piece, rise) {
