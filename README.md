@@ -164,7 +164,7 @@ Ctrl-C, SIGTERM and a closed terminal all wait for an edit's review, and then th
 |-|-|
 | units, geometry, chart, boom, load, plan | The sketch, and exact arithmetic on it |
 | lift, sweep | What forbids a lift, and where a sloping boom is too low |
-| steps, trouble, handover, review, draft | The steps, where the faults are, and other ways to lift |
+| steps, blame, handover, review, draft | The steps, where the faults are, and other ways to lift |
 | lift_rules, sweep_rules, step_rules, review_rules | The rules that the claims are stated in |
 | geometry_proofs, geometry_places, sweep_proofs | The algebra behind them |
 | app, editing, form, entry | What the user can do |

@@ -152,7 +152,7 @@ fn can_hold(job: Job, spot: Point) -> Bool {
 }
 
 fn can_carry(job: Job, way: [Point], start: Point?, end: Point?) -> Bool {
-  way.size >= 2 and way.first() == start and way.last() == end and job.findings(way).is_empty()
+  way.size >= 2 and way.first() == start and way.last() == end and job.faulty_legs(way).is_empty()
 }
 
 // Tries legs for one crane. Nearby legs tend to fail for the same reason, so it tests the faults
@@ -230,7 +230,7 @@ fn takers_for(first: Job, path: [Point]) -> List<Scout> {
   var takers = List<Scout>()
   for crane in 0..first.cranes.size {
     job = first.with_crane(crane)
-    if crane != first.crane_index and job.findings([end, end]).is_empty() {
+    if crane != first.crane_index and job.faulty_legs([end, end]).is_empty() {
       takers.push(Scout.new(job, path))
     }
   }

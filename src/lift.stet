@@ -34,8 +34,8 @@ pub type Fault =
   | no_room(Size)                  // an area is in the way of picking up or setting down
   | no_support(End)
 
-// Where on the path a fault is. A fault at an end has a leg of no length.
-pub data Finding { leg: Leg, fault: Fault }
+// A fault, and the whole leg that it forbids. A fault at an end has a leg of no length.
+pub data FaultyLeg { leg: Leg, fault: Fault }
 
 pub fn Job.crane(self) -> read Crane { @cranes[@crane_index] }
 
@@ -361,12 +361,12 @@ pub fn Job.end_faults(self, point: Point, end: End) -> List<Fault> {
 }
 
 // Returns all that forbids the lift, leg by leg.
-pub fn Job.findings(self, path: [Point]) -> List<Finding> {
+pub fn Job.faulty_legs(self, path: [Point]) -> List<FaultyLeg> {
   require path.size >= 2
   claim if result.is_empty() { is_safe_lift(self, path) }
 
   (start, end) = (path[0], path[path.size - 1])
-  var found = @end_faults(start, :pick_up).map(fault => Finding { leg: Leg.at(start), fault })
+  var found = @end_faults(start, :pick_up).map(fault => FaultyLeg { leg: Leg.at(start), fault })
   for i in 1..path.size {
     invariant if found.is_empty() {
       can_stand(self, start) and every done in 1..i {
@@ -375,10 +375,10 @@ pub fn Job.findings(self, path: [Point]) -> List<Finding> {
     }
 
     leg = Leg { from: path[i - 1], to: path[i] }
-    found.append(@leg_faults(leg).map(fault => Finding { leg, fault }))
+    found.append(@leg_faults(leg).map(fault => FaultyLeg { leg, fault }))
   }
 
-  found + @end_faults(end, :set_down).map(fault => Finding { leg: Leg.at(end), fault })
+  found + @end_faults(end, :set_down).map(fault => FaultyLeg { leg: Leg.at(end), fault })
 }
 
 // Returns the lowest height at which the load's underside clears everything along a leg.

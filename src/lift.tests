@@ -6,8 +6,8 @@ const across: List<(Distance, Distance)> = [(180, 220), (420, 220)]
 
 fn faults(path: [(Distance, Distance)], areas: [Area] = [], load: Load = crate) -> List<Fault> {
   cranes = [crane_at(300, 100)]
-  Job { deck, areas, cranes, crane_index: 0, load }.findings(points(path))
-    .map(finding => finding.fault)
+  Job { deck, areas, cranes, crane_index: 0, load }.faulty_legs(points(path))
+    .map(faulty => faulty.fault)
 }
 
 test "a load that equals the capacity may go right out to that entry" {
@@ -78,15 +78,15 @@ test "the boom keeps the side gap, and exactly that is enough" {
 
 test "another crane is in the way of the load and of the boom" {
   cranes = [crane_at(300, 100), crane_at(300, 240), crane_at(300, 160)]
-  found = Job { deck, areas: [], cranes, crane_index: 0, load: crate }.findings(points(across))
-  expect found.map(finding => finding.fault) == [:hits_crane(1), :boom_hits_crane(2)]
+  found = Job { deck, areas: [], cranes, crane_index: 0, load: crate }.faulty_legs(points(across))
+  expect found.map(faulty => faulty.fault) == [:hits_crane(1), :boom_hits_crane(2)]
 }
 
 test "half of a pedestal's width is rounded up" {
   for (pedestal_width, expected) in [(20, 0), (21, 1)] {
     cranes = [crane_at(300, 100), Crane { ..crane_at(300, 260), pedestal_width }]
-    found = Job { deck, areas: [], cranes, crane_index: 0, load: crate }.findings(points(across))
-    expect found.count(finding => finding.fault == :hits_crane(1)) == expected
+    found = Job { deck, areas: [], cranes, crane_index: 0, load: crate }.faulty_legs(points(across))
+    expect found.count(faulty => faulty.fault == :hits_crane(1)) == expected
   }
 }
 

@@ -82,10 +82,10 @@ fn draw_path(edit picture: Picture, app: App) {
         bold: true,
       })
     }
-  } else if app.review() is :forbidden(troubles, _) {
+  } else if app.review() is :forbidden(stretches, _) {
     // A long stretch goes underneath, so that it doesn't hide a short one.
-    for trouble in troubles.sorted_by(each_trouble => -each_trouble.stretch.length()) {
-      picture.letter_line(trouble.stretch, report.letter(trouble.fault), Style {
+    for faulty in stretches.sorted_by(faulty => -faulty.stretch.length()) {
+      picture.letter_line(faulty.stretch, report.letter(faulty.fault), Style {
         color: :red,
         bold: true,
       })
@@ -94,8 +94,8 @@ fn draw_path(edit picture: Picture, app: App) {
 
   for i, point in path {
     is_at_fault = app.route() is none
-      and app.review() is :forbidden(troubles, _)
-      and troubles.any(trouble => trouble.stretch.from == point or trouble.stretch.to == point)
+      and app.review() is :forbidden(stretches, _)
+      and stretches.any(faulty => faulty.stretch.from == point or faulty.stretch.to == point)
     picture.mark(point, "{i + 1}", Style {
       color: if is_at_fault { :red } else { :usual },
       reverse: true,
@@ -103,9 +103,9 @@ fn draw_path(edit picture: Picture, app: App) {
   }
 
   // This fault is at just one place, so a point's number would hide it.
-  if app.review() is :forbidden(troubles, _) {
-    for trouble in troubles.filter(each_trouble => each_trouble.fault is :no_support(_)) {
-      picture.mark(trouble.stretch.from, report.letter(trouble.fault), Style {
+  if app.review() is :forbidden(stretches, _) {
+    for faulty in stretches.filter(faulty => faulty.fault is :no_support(_)) {
+      picture.mark(faulty.stretch.from, report.letter(faulty.fault), Style {
         color: :red,
         reverse: true,
       })

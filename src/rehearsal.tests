@@ -12,7 +12,7 @@ import ./plan { Area, Crane, Plan }
 import ./random_decks { random_sketch, with_an_end_in_landing, with_booms, with_overlaps }
 import ./report { Item }
 import ./review { Stage }
-import ./trouble { Trouble }
+import ./blame { FaultyStretch }
 
 fn chart_allows(crane: Crane, radius: F64) -> Int {
   inner = crane.chart.entries.last_where(entry => F64(entry.radius) <= radius + 1e-6) else return 0
@@ -313,12 +313,12 @@ fn lift_off_the_spot(sketch: Plan, load: Load, stage: Stage, height: Int, spot: 
 }
 
 // Whether there's harm where a fault is shown, with the margins that the checks are allowed.
-fn is_real(sketch: Plan, load: Load, trouble: Trouble) -> Bool {
-  (x, y) = (F64(trouble.stretch.from.x), F64(trouble.stretch.from.y))
+fn is_real(sketch: Plan, load: Load, faulty: FaultyStretch) -> Bool {
+  (x, y) = (F64(faulty.stretch.from.x), F64(faulty.stretch.from.y))
   index = sketch.lifting_crane
   crane = sketch.cranes[index]
   limit = stance(crane, x, y, 5)?.hook_limit else F64(crane.hook_height)
-  height = match trouble.fault {
+  height = match faulty.fault {
     :no_room(_) => load.under_gap
     :too_high(:area(i)) | :load_hits_boom(:area(i)) =>
       (sketch.areas[i].top() else 0) + load.under_gap
@@ -353,20 +353,20 @@ test "no route that's shown does harm, and each fault that's shown is real" {
         allowed += 1
         rehearse_route(state, load)
       }
-      :forbidden(troubles, options) => {
-        expect state.route() is none and not troubles.is_empty()
-        for trouble in troubles {
+      :forbidden(stretches, options) => {
+        expect state.route() is none and not stretches.is_empty()
+        for faulty in stretches {
           faults += 1
-          expect trouble.fault is :no_support(_) or is_real(sketch, load, trouble)
+          expect faulty.fault is :no_support(_) or is_real(sketch, load, faulty)
         }
 
         for end in lift.End.all {
           at = sketch.path[if end is :pick_up { 0 } else { sketch.path.size - 1 }]
-          marked = troubles.filter(trouble => trouble.fault == :no_support(end))
+          marked = stretches.filter(faulty => faulty.fault == :no_support(end))
           if stands_firm(sketch, load, at, lift.resting_height(sketch.areas, at)) {
             expect marked.is_empty()
           } else {
-            expect marked.map(trouble => trouble.stretch.from) == [at] and options.is_empty()
+            expect marked.map(faulty => faulty.stretch.from) == [at] and options.is_empty()
           }
         }
 
@@ -410,14 +410,14 @@ fn fewest_left_out(sketch: Plan, area: Area, spot: Point) -> Int? {
   (second, path) = (first.with_crane(1 - first.crane_index), sketch.path)
   if not forgives_a_miss(sketch, first.load, area.rect, spot) { return none }
   if area.top() != lift.resting_height(sketch.areas, spot) { return none }
-  if area.rect.has(path[0]) and second.findings(path).is_empty() { return none }
+  if area.rect.has(path[0]) and second.faulty_legs(path).is_empty() { return none }
   is_at_an_end = area.rect.has(path[0]) or area.rect.has(path[path.size - 1])
   for skipped in 0..path.size - 1 {
     var has_way = false
     for entry in skipped + 1..path.size {
       (way_in, way_out) = (path[..entry - skipped] + [spot], [spot] + path[entry..])
-      if not (first.findings(way_in) + second.findings(way_out)).is_empty() { continue }
-      takes_one = [first, second].any(job => job.findings(way_in + way_out).is_empty())
+      if not (first.faulty_legs(way_in) + second.faulty_legs(way_out)).is_empty() { continue }
+      takes_one = [first, second].any(job => job.faulty_legs(way_in + way_out).is_empty())
       if is_at_an_end and takes_one { return none }
       has_way = true
     }

@@ -6,7 +6,7 @@ import ./plan { Plan }
 import ./review { Missing, Review, Route, Stage }
 import ./steps { Step }
 import ./sweep { Hazard }
-import ./trouble { Trouble }
+import ./blame { FaultyStretch }
 import ./units { metres, tonnes }
 
 // An entry in the list beside the map, which is about `crane` with its load over `at`.
@@ -48,12 +48,12 @@ pub table letter(fault: Fault) -> Str {
   :no_support(_)                                 => "S"
 }
 
-pub fn trouble_items(job: Job, troubles: [Trouble]) -> List<Item> {
-  troubles.map(each_trouble => Item {
-    tag: letter(each_trouble.fault),
-    lines: [explanation(job, each_trouble), extent(each_trouble.stretch)],
+pub fn fault_items(job: Job, stretches: [FaultyStretch]) -> List<Item> {
+  stretches.map(faulty => Item {
+    tag: letter(faulty.fault),
+    lines: [explanation(job, faulty), extent(faulty.stretch)],
     crane: job.crane_index,
-    at: each_trouble.stretch.from,
+    at: faulty.stretch.from,
   })
 }
 
@@ -62,7 +62,7 @@ fn extent(stretch: Leg) -> Text {
   "{stretch.from.label()} → {stretch.to.label()}"
 }
 
-fn explanation(job: Job, found: Trouble) -> Text {
+fn explanation(job: Job, found: FaultyStretch) -> Text {
   (crane, span) = (job.crane(), job.span(found.stretch))
   match found.fault {
     :too_near => "Too near: {metres(span.near)} m, but the chart starts at {metres(crane.chart.min_radius())} m."

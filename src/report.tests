@@ -49,8 +49,8 @@ const lift_past = Plan {
 // Returns each fault's letter and its first line.
 fn faults_in(sketch: Plan) -> List<Text> {
   job = review.job_of(sketch) else panic("it's complete")
-  :forbidden(troubles, _) = review.of(sketch) else return []
-  trouble_items(job, troubles).map(item => "{item.tag} {item.lines[0]}")
+  :forbidden(stretches, _) = review.of(sketch) else return []
+  fault_items(job, stretches).map(item => "{item.tag} {item.lines[0]}")
 }
 
 fn faults_with(obstacle: Area) -> List<Text> { faults_in(Plan { ..lift_past, areas: [obstacle] }) }

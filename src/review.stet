@@ -7,7 +7,7 @@ import ./handover { Offer }
 import ./lift { Job, Surface }
 import ./plan { Plan }
 import ./steps { Step }
-import ./trouble { Trouble }
+import ./blame { FaultyStretch }
 
 pub type Missing = crane | load | path
 
@@ -27,7 +27,7 @@ pub data Route { stages: List<Stage>, handover: Offer? = none }
 pub type Review =
   | incomplete(Missing)
   | allowed(Route)
-  | forbidden(troubles: List<Trouble>, options: List<Route>)
+  | forbidden(stretches: List<FaultyStretch>, options: List<Route>)
 
 // Returns the lifting crane's job, once the sketch has a crane and a load.
 pub fn job_of(sketch: Plan) -> Job? {
@@ -49,8 +49,8 @@ pub fn of(sketch: Plan) -> Review {
   if sketch.cranes.is_empty() { return :incomplete(:crane) }
   job = job_of(sketch) else return :incomplete(:load)
   if sketch.path.size < 2 { return :incomplete(:path) }
-  findings = job.findings(sketch.path)
-  if findings.is_empty() {
+  faulty_legs = job.faulty_legs(sketch.path)
+  if faulty_legs.is_empty() {
     route = Route { stages: [stage(job, sketch.path)] }
     proof route_delivers(sketch, route)
     return :allowed(route)
@@ -60,7 +60,7 @@ pub fn of(sketch: Plan) -> Review {
 
   // Whichever cranes a route uses, its rules make it deliver the load.
   prove every route in options { delivers(sketch, route) }
-  :forbidden(trouble.locate(job, findings), options)
+  :forbidden(blame.locate(job, faulty_legs), options)
 }
 
 // A lift with no handover comes first. Handovers that begin with another crane are a last resort.
@@ -78,7 +78,7 @@ fn other_routes(job: Job, path: [Point]) -> List<Route> {
 
     if index == job.crane_index { continue }
     other = job.with_crane(index)
-    if other.findings(path).is_empty() { routes.push(Route { stages: [stage(other, path)] }) }
+    if other.faulty_legs(path).is_empty() { routes.push(Route { stages: [stage(other, path)] }) }
   }
 
   routes.append(handovers(job, path))

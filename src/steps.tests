@@ -6,7 +6,7 @@ import ./plan { Area, Crane }
 fn steps_of(crane: Crane, path: [Point], areas: [Area] = []) -> List<Step> {
   cranes = [crane]
   job = Job { deck, areas, cranes, crane_index: 0, load: crate }
-  expect job.findings(path).is_empty()
+  expect job.faulty_legs(path).is_empty()
   for_lift(job, path)
 }
 
@@ -64,7 +64,7 @@ test "the motions keep the load on its line, and end where it does" (from: (u8, 
   cranes = [Crane { ..crane_at(centre, centre), chart: Chart { entries } }]
   path = [from, to].map(((x, y)) => Point { x: edge + x * scale, y: edge + y * scale })
   job = Job { deck, areas: [], cranes, crane_index: 0, load: crate }
-  if from == to or not job.findings(path).is_empty() { return }
+  if from == to or not job.faulty_legs(path).is_empty() { return }
 
   steps = for_lift(job, path)
   (a, b) = (path[0], path[1])

@@ -11,8 +11,8 @@ fn located(
 ) -> List<(Fault, Int, Int)> {
   cranes = [crane_at(400, 100)]
   job = Job { deck, areas, cranes, crane_index: 0, load }
-  locate(job, job.findings(points(path))).map(trouble => {
-    (trouble.fault, Int(trouble.stretch.from.x), Int(trouble.stretch.to.x))
+  locate(job, job.faulty_legs(points(path))).map(faulty => {
+    (faulty.fault, Int(faulty.stretch.from.x), Int(faulty.stretch.to.x))
   })
 }
 
@@ -34,11 +34,11 @@ test "a graze that falls between the points that are tried is put down to its wh
   expect located([(390, 210), (440, 260)], [post], load) == [(:hits_area(0), 390, 440)]
 }
 
-test "no finding is dropped" (from: (u8, u8), to: (u8, u8), corner: (u8, u8)) {
+test "no leg's fault is left without a stretch" (from: (u8, u8), to: (u8, u8), corner: (u8, u8)) {
   cranes = [crane_at(128, 128)]
   areas = [area((corner.0, corner.1), (corner.0, 300), :equipment(150))]
   job = Job { deck, areas, cranes, crane_index: 0, load: crate }
-  findings = job.findings(points([(from.0, from.1), (to.0, to.1)]))
-  troubles = locate(job, findings)
-  expect findings.all(finding => troubles.any(trouble => trouble.fault == finding.fault))
+  faulty_legs = job.faulty_legs(points([(from.0, from.1), (to.0, to.1)]))
+  stretches = locate(job, faulty_legs)
+  expect faulty_legs.all(leg => stretches.any(stretch => stretch.fault == leg.fault))
 }
