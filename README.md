@@ -168,6 +168,6 @@ Ctrl-C, SIGTERM and a closed terminal all wait for an edit's review, and then th
 | lift_rules, sweep_rules, step_rules, review_rules | The rules that the claims are stated in |
 | geometry_proofs, geometry_places, sweep_proofs | The algebra behind them |
 | app, editing, form, entry | What the user can do |
-| view, map, picture, viewport, listing, report, dialogs, help | The screen and the keys |
+| view, map, picture, viewport, listing, report, dialogs, help, styles | The screen and the keys |
 | lift_sheet, sheet_file, encoding | The listed steps or faults as plain text, and writing that where it harms no sketch |
 | main, storage, example | Starting and saving. The file is JSON, in decimetres and kilograms |

@@ -127,7 +127,7 @@ pub fn App.route(self) -> read Route? {
 pub fn App.items(self) -> List<Item> {
   job = review.job_of(@plan()) else return []
   if @route() is some(route) { return report.step_items(job, route) }
-  if @review() is :forbidden(stretches, _) { report.fault_items(job, stretches) } else { [] }
+  report.fault_items(job, @review().faulty_stretches())
 }
 
 // Returns the crane that the map and the status line are about.

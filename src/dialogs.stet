@@ -3,9 +3,9 @@ import extra/term_ui as ui
 import extra/tui { Style }
 import ./app { App }
 import ./form { Field, Form }
+import ./styles { faint }
 
 const width: ui.Length = :fixed(66)
-const faint = Style { dim: true }
 
 pub fn question(edit state: App) {
   title = state.question?.form.title else return

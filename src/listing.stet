@@ -2,8 +2,8 @@
 import extra/tui { Frame, Run, Style }
 import ./app { App }
 import ./report { Item }
+import ./styles { faint }
 
-const faint = Style { dim: true }
 const heading_style = Style { color: :yellow, bold: true }
 const caution_style = Style { color: :yellow }
 

@@ -1,18 +1,19 @@
 // Draws the deck from above, with north at the top.
 import extra/tui { Frame, Style }
 import ./app { App }
+import ./blame { FaultyStretch }
 import ./editing { Thing }
-import ./geometry { Leg, Outline, Rect }
+import ./geometry { Leg, Outline, Point, Rect }
 import ./plan { Area, Crane, Deck, Kind, Plan }
 import ./report
 import ./picture { Picture }
+import ./review { Route }
+import ./styles { faint }
 import ./units { metres }
 import ./viewport { Viewport }
 
 // The columns on the left that are kept for the scale.
 const gutter = 4
-
-const faint = Style { dim: true }
 
 // Each kind has its own glyph, so the map can be read without colour.
 table fill(kind: Kind) -> (Str, Style) {
@@ -73,47 +74,63 @@ fn draw_hook(edit picture: Picture, app: App) {
 }
 
 fn draw_path(edit picture: Picture, app: App) {
-  path = app.plan().path
-  picture.lines(geometry.legs(path), if app.route() is none { Style { bold: true } } else { faint })
-  if app.route() is some(route) {
-    for i, stage in route.stages {
-      picture.lines(geometry.legs(stage.path), Style {
-        color: if i == 0 { :green } else { :cyan },
-        bold: true,
-      })
-    }
-  } else if app.review() is :forbidden(stretches, _) {
-    // A long stretch goes underneath, so that it doesn't hide a short one.
-    for faulty in stretches.sorted_by(faulty => -faulty.stretch.length()) {
-      picture.letter_line(faulty.stretch, report.letter(faulty.fault), Style {
-        color: :red,
-        bold: true,
-      })
-    }
+  match app.route() {
+    some(route) => draw_route(edit picture, app.plan().path, route)
+    none => draw_faults(edit picture, app.plan().path, app.review().faulty_stretches())
+  }
+}
+
+// Shows each crane's own way over the drawn path, which a handover may leave.
+fn draw_route(edit picture: Picture, path: [Point], route: Route) {
+  picture.lines(geometry.legs(path), faint)
+  for i, stage in route.stages {
+    picture.lines(geometry.legs(stage.path), Style {
+      color: if i == 0 { :green } else { :cyan },
+      bold: true,
+    })
   }
 
+  draw_numbers(edit picture, path, [])
+  if route.handover is some(offer) {
+    picture.mark(offer.spot, "◆", Style { color: :cyan, bold: true })
+  }
+}
+
+// Shows a path that has no route. If the sketch is unfinished, it has no faults either.
+fn draw_faults(edit picture: Picture, path: [Point], stretches: [FaultyStretch]) {
+  picture.lines(geometry.legs(path), Style { bold: true })
+  draw_stretches(edit picture, stretches)
+  draw_numbers(edit picture, path, stretches)
+  draw_unsupported_ends(edit picture, stretches)
+}
+
+// A long stretch goes underneath, so that it doesn't hide a short one.
+fn draw_stretches(edit picture: Picture, stretches: [FaultyStretch]) {
+  style = Style { color: :red, bold: true }
+  for faulty in stretches.sorted_by(each_one => -each_one.stretch.length()) {
+    picture.letter_line(faulty.stretch, report.letter(faulty.fault), style)
+  }
+}
+
+// A point's number is red if one of the stretches begins or ends there.
+fn draw_numbers(edit picture: Picture, path: [Point], stretches: [FaultyStretch]) {
   for i, point in path {
-    is_at_fault = app.route() is none
-      and app.review() is :forbidden(stretches, _)
-      and stretches.any(faulty => faulty.stretch.from == point or faulty.stretch.to == point)
+    is_at_fault =
+      stretches.any(faulty => point == faulty.stretch.from or point == faulty.stretch.to)
     picture.mark(point, "{i + 1}", Style {
       color: if is_at_fault { :red } else { :usual },
       reverse: true,
     })
   }
+}
 
-  // This fault is at just one place, so a point's number would hide it.
-  if app.review() is :forbidden(stretches, _) {
-    for faulty in stretches.filter(faulty => faulty.fault is :no_support(_)) {
-      picture.mark(faulty.stretch.from, report.letter(faulty.fault), Style {
-        color: :red,
-        reverse: true,
-      })
+// These go over the numbers, since each is at just one place, where a number would hide it.
+fn draw_unsupported_ends(edit picture: Picture, stretches: [FaultyStretch]) {
+  style = Style { color: :red, reverse: true }
+  for faulty in stretches {
+    if faulty.fault is :no_support(_) {
+      picture.mark(faulty.stretch.from, report.letter(faulty.fault), style)
     }
-  }
-
-  if app.route()?.handover is some(offer) {
-    picture.mark(offer.spot, "◆", Style { color: :cyan, bold: true })
   }
 }
 

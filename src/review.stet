@@ -29,6 +29,11 @@ pub type Review =
   | allowed(Route)
   | forbidden(stretches: List<FaultyStretch>, options: List<Route>)
 
+// There are none unless the lift is forbidden.
+pub fn Review.faulty_stretches(self) -> [FaultyStretch] {
+  if self is :forbidden(stretches, _) { stretches } else { [] }
+}
+
 // Returns the lifting crane's job, once the sketch has a crane and a load.
 pub fn job_of(sketch: Plan) -> Job? {
   if sketch.cranes.is_empty() { return none }
