@@ -1,5 +1,5 @@
-// The rules for an entered boom with the load at one place, in floats. It's written from the
-// ticket's words, and shares none of the program's checks.
+// The rules for an entered boom with the load at one place, in floats. It's written from
+// README.md's account of the boom, and shares none of the program's checks.
 import ./geometry { Point, Rect }
 import ./load { Load }
 import ./plan { Crane }

@@ -41,9 +41,18 @@ pub fn crane_at(x: Distance, y: Distance) -> Crane {
   }
 }
 
-pub fn area(from: (Distance, Distance), to: (Distance, Distance), kind: Kind) -> Area {
+pub fn named_area(
+  name: Str,
+  from: (Distance, Distance),
+  to: (Distance, Distance),
+  kind: Kind,
+) -> Area {
   rect = Rect.between(Point { x: from.0, y: from.1 }, Point { x: to.0, y: to.1 })
-  Area { name: "Area {from.0}", rect, kind }
+  Area { name, rect, kind }
+}
+
+pub fn area(from: (Distance, Distance), to: (Distance, Distance), kind: Kind) -> Area {
+  named_area("Area {from.0}", from, to, kind)
 }
 
 pub fn points(places: [(Distance, Distance)]) -> List<Point> {
@@ -62,15 +71,20 @@ pub fn long_crane(name: Str, x: Distance) -> Crane {
 
 pub const held_crate = Load { ..crate, weight: 8_000, sling_weight: 0, facing: :east_west }
 
-// On a deck of 80 by 40 m, a crane at 5 E 20 N takes the load straight from 15 E 30 N.
-pub fn lift_to(x: Distance, y: Distance, areas: [Area] = [], load: Load = held_crate) -> Plan {
+// On a deck of 80 by 40 m, the first of the cranes carries the held crate.
+pub fn lift_by(cranes: [Crane], path: [(Distance, Distance)], areas: [Area] = []) -> Plan {
   Plan {
     deck: Deck { width: 800, depth: 400 },
-    cranes: [long_crane("Crane 1", 50)],
+    cranes,
     areas,
-    load,
-    path: points([(150, 300), (x, y)]),
+    load: held_crate,
+    path: points(path),
   }
+}
+
+// A long crane at 5 E 20 N takes the load straight from 15 E 30 N.
+pub fn lift_to(x: Distance, y: Distance, areas: [Area] = [], load: Load = held_crate) -> Plan {
+  Plan { ..lift_by([long_crane("Crane 1", 50)], [(150, 300), (x, y)], areas), load }
 }
 
 // It can carry 10 t from 3 m to 28 m, with its hook up to 25 m, on a boom of 30 m from 10 m up.
@@ -80,9 +94,9 @@ pub fn boom_crane(name: Str, x: Distance) -> Crane {
   Crane { ..crane, boom: Boom { length: 300, foot: 100, drop: 20 } }
 }
 
-// On a deck of 80 by 40 m, such a crane at 5 E 20 N carries the held crate.
+// Such a crane stands at 5 E 20 N.
 pub fn boom_lift(path: [(Distance, Distance)], areas: [Area] = []) -> Plan {
-  Plan { ..lift_to(0, 0, areas), cranes: [boom_crane("Crane 1", 50)], path: points(path) }
+  lift_by([boom_crane("Crane 1", 50)], path, areas)
 }
 
 pub fn without_boom(take sketch: Plan, crane: Size = 0) -> Plan {
@@ -102,4 +116,4 @@ pub fn two_crane_lift(areas: [Area]) -> Plan {
   without_boom(sketch, 1)
 }
 
-pub const laydown = Area { ..area((250, 150), (350, 250), :landing(0)), name: "Laydown" }
+pub const laydown = named_area("Laydown", (250, 150), (350, 250), :landing(0))

@@ -1,6 +1,6 @@
 import ./example
-import ./fixtures { area }
-import ./plan { Area, Plan }
+import ./fixtures { named_area }
+import ./plan { Plan }
 
 const last_line = "Bearings run clockwise from north. Heights are of the load's underside, above the deck. In a step, swing and reach together, at steady rates."
 
@@ -34,7 +34,7 @@ test "a forbidden lift's sheet has its faults, and no steps, reminder or way out
 }
 
 test "an allowed lift's sheet says if the boom was taken as level" {
-  sketch = fixtures.without_boom(fixtures.boom_lift([(290, 140), (290, 260)]))
+  sketch = fixtures.short_lift()
   expect text(App.new(sketch, :nowhere)) == """
     ALLOWED  Crane 1 can make the whole lift.
     The boom was taken as level for Crane 1.
@@ -64,10 +64,10 @@ test "a name can't add a step to a sheet, or a control character" {
   expect not sheet.has('\x1b') and not sheet.has('\r')
 }
 
-const tank = Area { ..area((285, 255), (295, 265), :equipment(30)), name: "Tank" }
-const platform = Area { ..area((250, 220), (330, 300), :landing(30)), name: "Platform" }
-const hatch = Area { ..area((295, 195), (305, 205), :landing(0)), name: "Hatch" }
-const big = Area { ..area((200, 100), (400, 300), :landing(0)), name: "Big" }
+const tank = named_area("Tank", (285, 255), (295, 265), :equipment(30))
+const platform = named_area("Platform", (250, 220), (330, 300), :landing(30))
+const hatch = named_area("Hatch", (295, 195), (305, 205), :landing(0))
+const big = named_area("Big", (200, 100), (400, 300), :landing(0))
 
 // Returns the sheet after o has been pressed this many times.
 fn sheet_for(take sketch: Plan, option: Size = 0) -> Text {

@@ -236,7 +236,7 @@ test "a sheet has what was listed at Enter, whatever is typed straight after" {
 
 test "s offers the last name written, replaces that file, and isn't something to undo" {
   run_as_written()
-  sketch = fixtures.without_boom(fixtures.boom_lift([(290, 140), (290, 260)]))
+  sketch = fixtures.short_lift()
   io.save("deck.json", storage.to_json(sketch))
   (keys, on_screen, on_sheet) = each(
     ("", "9 t of 10 t", "8 t"),

@@ -1,7 +1,7 @@
 import ./boom { Boom }
 import ./example
 import ./fixtures {
-  area, boom_lift, closed_zone, crane_at, crate, deck, held_crate, lift_to, points,
+  area, boom_lift, closed_zone, crane_at, crate, deck, held_crate, lift_to, named_area, points,
 }
 import ./load { Load }
 import ./plan { Area, Crane }
@@ -85,11 +85,11 @@ test "a fault names what's in the way, and whether of the load or of the boom" {
     == ["B The boom hits Crane 310."]
 }
 
-const plinth = Area { ..area((180, 185), (220, 215), :equipment(10)), name: "Plinth" }
+const plinth = named_area("Plinth", (180, 185), (220, 215), :equipment(10))
 const off_the_plinth = "S No support at the set-down: the load would overhang Plinth."
 
 test "a load isn't unhooked on a vent" {
-  vent = Area { ..area((200, 200), (201, 201), :equipment(100)), name: "Vent" }
+  vent = named_area("Vent", (200, 200), (201, 201), :equipment(100))
   expect faults_in(lift_to(200, 200, [vent]))
     == ["S No support at the set-down: the load would overhang Vent."]
 }
@@ -103,7 +103,7 @@ test "a load fits a plinth of its own size, the right way round" {
 }
 
 test "a base may overhang by 0.05 m, and no more" {
-  longer = Area { ..area((180, 185), (221, 215), :equipment(10)), name: "Plinth" }
+  longer = named_area("Plinth", (180, 185), (221, 215), :equipment(10))
   load = Load { ..held_crate, length: 41 }
   expect [199, 200, 201, 202].map(x => faults_in(lift_to(x, 200, [longer], load)))
     == [[off_the_plinth], [], [], [off_the_plinth]]
@@ -119,7 +119,7 @@ test "a load isn't hooked on or unhooked over the deck's edge, though it may fly
 }
 
 fn equipment(name: Str, from: (Distance, Distance), to: (Distance, Distance), top: Int) -> Area {
-  Area { ..area(from, to, :equipment(top)), name }
+  named_area(name, from, to, :equipment(top))
 }
 
 fn lift_over_tank(top: Int) -> Plan {

@@ -1,7 +1,9 @@
 import ./boom { Boom }
 import ./chart { Chart, Entry }
 import ./example
-import ./fixtures { boom_crane, boom_lift, crane_at, lift_to, long_crane, points, without_boom }
+import ./fixtures {
+  boom_crane, boom_lift, crane_at, lift_by, lift_to, long_crane, points, without_boom,
+}
 import ./load { Load }
 import ./plan { Crane }
 import ./random_decks { with_an_end_in_landing }
@@ -136,12 +138,8 @@ test "a larger area at the set-down doesn't lose a handover because its middle n
   // Crane 1 can't come within 15 m, so it can't go straight down the area's west side.
   var near = long_crane("Crane 1", 50)
   near.chart.entries[0].radius = 150
-  sketch = Plan {
-    ..lift_to(0, 0, [fixtures.area((148, 40), (each(192, 500), 360), :landing(0))]),
-    cranes: [near, long_crane("Crane 2", 480)],
-    path: points([(100, 380), (170, 60)]),
-  }
-
+  landing = fixtures.area((148, 40), (each(192, 500), 360), :landing(0))
+  sketch = lift_by([near, long_crane("Crane 2", 480)], [(100, 380), (170, 60)], [landing])
   expect options_for(sketch) == [[0, 1]]
 }
 

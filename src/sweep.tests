@@ -69,12 +69,12 @@ fn beside(point: Point, east: F64, north: F64) -> Point {
   }
 }
 
-// Which of the ticket's first four rules are broken.
+// Which of the rules for an entered boom are broken.
 type Broken {
-  lift_over: Bool = false,
-  hold: Bool = false,
-  boom: Bool = false,
-  own_load: Bool = false,
+  lift_over: Bool = false,  // the hook can't lift the load over the thing
+  hold: Bool = false,       // it can't hold the leg's height all the way
+  boom: Bool = false,       // the boom comes too near the thing
+  own_load: Bool = false,   // or too near the load
 }
 
 // The boom is taken as `slack` shorter, and both gaps as that much wider. The load is (east, north)

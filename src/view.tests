@@ -724,7 +724,7 @@ test "a list that runs off the screen says so in its last row, until its end is 
 }
 
 test "no room at an end has an X in the list, but only the point's number on the map" {
-  tank = plan.Area { ..fixtures.area((312, 250), (332, 270), :equipment(30)), name: "Tank" }
+  tank = fixtures.named_area("Tank", (312, 250), (332, 270), :equipment(30))
   var desk = Desk.new(fixtures.short_lift([tank]))
   for words in [
     "── 1 fault:",
