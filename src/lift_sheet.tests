@@ -1,6 +1,8 @@
+import ./desk { Desk, columns_from }
 import ./example
 import ./fixtures { named_area }
 import ./plan { Plan }
+import ./random_decks
 
 const last_line = "Bearings run clockwise from north. Heights are of the load's underside, above the deck. In a step, swing and reach together, at steady rates."
 
@@ -62,6 +64,28 @@ test "a name can't add a step to a sheet, or a control character" {
   sheet = text(App.new(sketch, :nowhere))
   expect step_numbers(sheet) == [1, 2, 3, 4, 5]
   expect not sheet.has('\x1b') and not sheet.has('\r')
+}
+
+test "a lift sheet has the words of a screen that's tall enough for the whole list" {
+  var verdicts = Set<Text>()
+  for seed in 0..60 {
+    var desk = Desk.new(random_decks.with_booms(random_decks.random_sketch(seed), seed))
+    desk.session.resize((180, 100))
+    for keys in ["", "on", "op"] {
+      screen = desk.press(keys)
+      rows = screen.lines()
+      verdict = rows[0].cut_text(" Press o").0.cut_text(" No other crane").0
+      warning = rows.first_where(row => row.starts_with("The boom was taken")) else ""
+      list = rows[3..].map(row => columns_from(120, row)).join(" ")
+      (sheet, shown) = (text(desk.state), "{verdict} {warning} {list}")
+      (body, ending) = sheet.cut_text("Bearings run")
+      expect body.words().list() == shown.words().list()
+      expect (ending is none) == verdict.contains("FORBIDDEN")
+      verdicts.add(sheet.cut(' ').0)
+    }
+  }
+
+  expect verdicts.keys().sorted() == ["ALLOWED", "FORBIDDEN", "OPTION"]
 }
 
 const tank = named_area("Tank", (285, 255), (295, 265), :equipment(30))
