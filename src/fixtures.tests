@@ -117,3 +117,14 @@ pub fn two_crane_lift(areas: [Area]) -> Plan {
 }
 
 pub const laydown = named_area("Laydown", (250, 150), (350, 250), :landing(0))
+
+// The release before booms wrote this.
+pub const saved_before_booms = [
+  `{"deck":{"width":800,"depth":400},"cranes":[{"name":"Crane 1","at":{"x":50,"y":200},`,
+  `"pedestal_width":20,"hook_height":250,"chart":{"entries":[{"radius":30,"capacity":10000},`,
+  `{"radius":280,"capacity":10000}]}}],"areas":[{"name":"Module","rect":{"west":90,`,
+  `"south":190,"east":110,"north":210},"kind":{"equipment":120}}],"load":{"weight":8000,`,
+  `"sling_weight":0,"length":40,"width":30,"height":20,"sling_height":30,"facing":"east_west",`,
+  `"side_gap":5,"under_gap":10},"path":[{"x":290,"y":140},{"x":290,"y":260}],`,
+  `"lifting_crane":0}`,
+].join("")

@@ -111,7 +111,7 @@ fn run(path: Path?) -> u8 {
   code
 }
 
-// It's public so that storage.tests can run it on a simulated machine.
+// It's public so that main_saving.tests and main_sheet.tests can run it.
 pub fn main() -> u8 {
   options = cli.read<Options>("liftplan") catch e { return cli.report(e) }
 
