@@ -1,22 +1,9 @@
 #!/usr/bin/env python3
 """Opens crowded sketches in the built program, edits them, and checks the verdict and the file."""
-import fcntl
 import json
-import os
-import pty
 import re
-import select
-import struct
-import subprocess
-import termios
-import time
 
-SECONDS_ALLOWED = 30
-
-
-def area(name, west, south, width, depth, kind):
-    rect = {"west": west, "south": south, "east": west + width, "north": south + depth}
-    return {"name": name, "rect": rect, "kind": kind}
+from harness import Run, area
 
 
 def sketch(is_walled_in, landing_side=100):
@@ -52,30 +39,14 @@ def with_booms(contents, length, foot):
     return contents
 
 
-def wait_for(terminal, word):
-    started, output = time.monotonic(), b""
-    while word.encode() not in output:
-        left = started + SECONDS_ALLOWED - time.monotonic()
-        assert left > 0 and select.select([terminal], [], [], left)[0], f"no {word} in {output}"
-        output += os.read(terminal, 65_536)
-    print(f"{word}: {time.monotonic() - started:.2f} s")
-
-
 def play(contents, exchanges):
     with open("deck.json", "w") as file:
         json.dump(contents, file)
-    terminal, inner = pty.openpty()
-    fcntl.ioctl(inner, termios.TIOCSWINSZ, struct.pack("HHHH", 60, 200, 0, 0))
-    program = subprocess.Popen(
-        [os.environ["PROGRAM"], "deck.json"], stdin=inner, stdout=inner, stderr=inner,
-        start_new_session=True, env={**os.environ, "TERM": "xterm"})
-    try:
+    with Run("deck.json", rows=60, columns=200) as run:
         for keys, word in exchanges + [("q", "\x1b[?1049l")]:
-            os.write(terminal, keys.encode())
-            wait_for(terminal, word)
-        assert program.wait(SECONDS_ALLOWED) == 0
-    finally:
-        program.kill()
+            run.press(keys)
+            print(f"{word}: {run.wait_for(word):.2f} s")
+        assert run.wait_for_exit() == 0
     with open("deck.json") as file:
         return json.load(file)
 

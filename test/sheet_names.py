@@ -1,48 +1,27 @@
 #!/usr/bin/env python3
 """Names lift sheets in the built program, on a real disk with links, a pipe and a device."""
-import fcntl
 import json
 import os
-import pty
-import select
-import struct
-import subprocess
-import termios
 from pathlib import Path
+
+from harness import HELD_CRATE, Run
 
 SKETCH = json.dumps({
     "cranes": [{
         "name": "Crane 1", "at": {"x": 50, "y": 200}, "pedestal_width": 20, "hook_height": 250,
         "chart": {"entries": [{"radius": radius, "capacity": 10_000} for radius in [30, 280]]},
     }],
-    "load": {"weight": 8_000, "sling_weight": 0, "length": 40, "width": 30, "height": 20,
-             "sling_height": 30, "facing": "east_west", "side_gap": 5, "under_gap": 10},
+    "load": HELD_CRATE,
     "path": [{"x": 290, "y": 140}, {"x": 290, "y": 260}],
 })
 
 
-def wait_for(terminal, word):
-    output = b""
-    while word.encode() not in output:
-        assert select.select([terminal], [], [], 30)[0], f"no {word} in {output}"
-        output += os.read(terminal, 65_536)
-
-
 def write_sheet(name, answer, meanwhile=lambda: None):
-    terminal, inner = pty.openpty()
-    fcntl.ioctl(inner, termios.TIOCSWINSZ, struct.pack("HHHH", 24, 80, 0, 0))
-    program = subprocess.Popen(
-        [os.path.abspath(os.environ["PROGRAM"]), "deck.json"], cwd="start",
-        stdin=inner, stdout=inner, stderr=inner,
-        start_new_session=True, env={**os.environ, "TERM": "xterm"})
-    try:
-        wait_for(terminal, "ALLOWED")
+    with Run("deck.json", folder="start") as run:
+        run.wait_for("ALLOWED")
         meanwhile()
-        os.write(terminal, f"s{name}\r".encode())
-        wait_for(terminal, answer)
-    finally:
-        program.kill()
-        program.wait()
+        run.press(f"s{name}\r")
+        run.wait_for(answer)
 
 
 # The sketch is opened through a link that leads out of the working folder.
