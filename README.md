@@ -1,33 +1,77 @@
 # Platform Crane Lift Plan
-A full-screen terminal program for planning a lift across an offshore deck. Sketch the cranes,
-equipment, landing areas and no-go zones, enter the load, and draw its path. It lists the swing,
-reach and hoist steps, or marks where reach, capacity, height, a zone or a lack of support forbids
-the lift. If one crane can't finish, it looks for a landing area where another can take over.
+This is a full-screen terminal program that helps an offshore crew plan a crane lift across their
+deck. You sketch the cranes, equipment, landing areas and no-go zones, enter the load, and draw its
+path. The program lists the swing, reach and hoist steps, and writes them on a lift sheet for the
+crane's operator. If reach, capacity, height, a zone or a lack of support forbids the lift, it marks
+where. If one crane can't finish, it looks for a landing area where another can take over.
 
-It's a planning sketch. It knows nothing of wind, sea state or deck strength.
+It's a planning sketch, and knows nothing of wind, sea state or deck strength.
 
-## Running it
+## A first lift
+You need a terminal of 80 by 24 or more. Build the program, and start it on a file that doesn't
+exist yet:
+
     stet build
-    tmp/main              # an example to practise on, which isn't saved
-    tmp/main deck.json    # your own sketch, saved as it changes
+    tmp/main pump.json
 
-It needs a terminal of 80 by 24 or more, and `?` shows all the keys. In the example, `n` visits each
-fault, `o` shows the handover, and `n` then walks through its steps.
+It shows an empty deck of 60 by 40 m, and its top line says
+`SKETCH  Move the cursor to a crane's place, and press c.` The arrows move the cursor, but these
+steps use `g`, which asks how many metres east and north to go. In a form, Tab goes to the next
+field and Enter finishes.
 
-To plan a lift of your own:
+1. **Add a crane.** Type `g` `20` Tab `10` Enter, and then `c` `Aft` Tab `5:20 20:8 30:4` Tab `20`
+   Enter. That chart means 20 t at 5 m, 8 t at 20 m and 4 t at 30 m, and the hook goes up to 20 m.
+   The top line says `SKETCH  Press w to enter the load.`
+2. **Enter the load.** Type `w` `7.7` Tab `0.3` Tab `4` Tab `3` Tab `2` Tab `3` Enter. It weighs
+   7.7 t, with 0.3 t of slings. It's 4 m long, 3 m wide and 2 m high, and the slings are 3 m high.
+   The top line says `SKETCH  Press Space at the pick-up, at each turn and at the set-down.`
+3. **Draw the path.** Type `g` `13` Tab `26` Enter Space, and then `g` `27` Tab `26` Enter Space.
+   The top line says `ALLOWED  Aft can make the whole lift.`
+4. **Put a 15 m tank in the way.** Type `g` `18` Tab `24` Enter `e` for one corner, and `g` `22` Tab
+   `28` Enter Enter for the opposite one. Then type `Tank` Tab `15` Enter. The top line says
+   `FORBIDDEN  Aft can't make this lift.` The map marks the path with `X`, and the list beside it
+   says `Too high: clearing Tank needs the hook at 21.0 m, but it stops at 20.0 m.`
+5. **Make the tank 4 m high.** The cursor is still on it, so type Enter Tab `4` Enter. The lift is
+   allowed again, and the list is headed `7 steps`.
+6. **Write the lift sheet.** Type `s` Enter. Under the map, it says
+   `Wrote the lift sheet to lift.txt.` Press `q` to quit.
 
-1. Move with the arrows, and press `c` at a crane. Type its chart, as in `5:20 20:8 30:4` for 20 t
-   at 5 m, 8 t at 20 m and 4 t at 30 m, the hook's greatest height, and its boom (see below).
-2. Press `e` for equipment, `a` for a landing area or `z` for a zone at one corner, and Enter at the
-   opposite corner. A height is that of its top above the deck, even if it's on something else.
-3. Press `w`, and type the weights and sizes of the load and its slings.
-4. Press Space at the pick-up, at each turn and at the set-down. Tab changes the crane.
+The sketch was saved in pump.json as it changed, and lift.txt now holds this:
+
+    ALLOWED  Aft can make the whole lift.
+    The boom was taken as level for Aft.
+
+    Aft: 8 t of 8 t allowed
+    1 Hook on at 336.4°, 17.5 m out
+      From the deck at 0.0 m
+    2 Hoist up 5.0 m to 5.0 m
+    3 Swing right 11.3° to 347.7°
+      and reach in 1.1 m to 16.4 m
+    4 Swing right 12.3° to 0.0°
+      and reach in 0.4 m to 16.0 m
+    5 Swing right 12.3° to 12.3°
+      and reach out 0.4 m to 16.4 m
+    6 Swing right 11.3° to 23.6°
+      and reach out 1.1 m to 17.5 m
+    7 Hoist down to 0.0 m
+      Unhook on the deck
+
+    Bearings run clockwise from north. Heights are of the load's underside, above the deck. In a step, swing and reach together, at steady rates.
+
+## Planning your own
+`?` shows all the keys. If you start the program with no file, it opens an example to practise on,
+which isn't saved. There, `n` visits each fault, `o` shows the handover, and `n` then walks through
+its steps.
+
+You outline a landing area with `a` and a no-go zone with `z`, just as you do equipment with `e`. A
+height is that of the thing's top above the deck, even if it stands on something else. Tab gives the
+lift to the next crane.
 
 The map marks a forbidden stretch with `R` for reach, `W` for weight, `X` where the load is blocked,
 `B` where the boom is, and `H` where the hook can't hold the height that the leg is flown at. `S`
 marks a pick-up or a set-down where the load's base isn't supported. NOTES.md has the finer rules.
 
-## The lift sheet
+### The lift sheet
 `s` writes what's listed beside the map to a plain text file for the crane operator: the verdict, and
 every step or every fault, with nothing wrapped. For an option's steps, press `o` first.
 
@@ -41,7 +85,7 @@ The screen doesn't follow the sketch's file either. If something else changes th
 colleague's run, the screen still shows your sketch and its verdict, but no sheet is written. Quit
 and open the file again. A sketch's file that's missing or can't be read doesn't stop a sheet.
 
-## The boom
+### The boom
 A crane's form takes the boom's length, the height of its foot above the deck, and the hook's least
 drop below the tip. To take the boom off again, type `none` as both its length and its foot.
 
@@ -59,10 +103,46 @@ The checks take the boom as 0.3 m shorter and its side gap as 0.3 m wider, so th
 give are a little low. With no boom entered, it's taken as level at Highest hook, and the screen
 says so with the steps. A real boom is lower than that near its foot.
 
-## What's proved
-The proofs are about what the program works out. What each key does, and the words on the screen and
-on a sheet, are only tested. No proof says that the program can't panic.
+### Known limits
+- Once the open sketch's file is removed, a sheet can take its place by way of a link. The sketch is
+  still printed at the end.
+- A very long name can cut short the line about a level boom, or the reason after "NOT SAVED".
+- If there's no room for the load at an end, the list has an `X`, but the map has none.
 
+### How long it takes
+The program reviews the sketch when it opens and after each edit, and the screen waits meanwhile.
+Nearly all of a long review is the search for a handover, which is slowest when many cranes reach
+many large landing areas and none will do.
+
+These times were measured with `stet build`'s program, on a machine with 4 cores, and can vary by a
+third from run to run. Each deck has about 500 obstacles, 40 landing areas, 8 cranes and 100 path
+points. An edit takes about as long as opening.
+
+| The deck | Without booms | With booms |
+|-|-|-|
+| That of test/large.py, with 10 m landing areas and a handover | 0.2 s | 0.8 s |
+| The same, with a wall that leaves no handover | 0.5 s | 0.6 s |
+| That of test/signals.py, where every crane reaches every area and there's no handover | 11 s | 14 s |
+| The same, with landing areas of 50 by 50 m | 120 s | 140 s |
+
+Ctrl-C, SIGTERM and a closed terminal all wait for an edit's review, and then the edit is saved.
+
+## What's proved, in short
+It's proved that a lift which is allowed keeps within the crane's chart, keeps the load off every
+zone and clear of all equipment, and starts and ends where the load is supported. It's also proved
+that the steps are for the sketch as it is now, and that each is at a safe height.
+
+The search for a handover isn't proved, but each one that it finds must pass a proved check before
+it's offered.
+
+The rest is only tested. That includes where the steps' bearings and radii lead, that a safe lift
+isn't refused, that a sketch is never lost, what each key does, and the words on the screen and on a
+sheet. No proof says that the program can't panic.
+
+`stet prove --thorough` checks the proofs, and `stet test --thorough --scripts` runs the tests. The
+next three sections give the detail.
+
+## What's proved
 **The lift.** If it's allowed, then all along the straight lines between its drawn points:
 - The load and its slings are within the crane's chart. Between two entries they're within both.
 - The load's whole outline, with its side gap, keeps off every zone and every pedestal. It clears
@@ -153,12 +233,6 @@ a failure is a panic. It's proved that one which passes has all of these:
 - What each key does, and that a value which is typed by a label is the one that the sketch gets.
 - Where on a leg a fault is marked, what the cursor picks, and all that's drawn or worded.
 
-An edit to a deck of 500 obstacles, 40 landing areas of 10 by 10 m, 8 cranes and 100 path points
-takes under 2 seconds to review, with or without booms. If something leaves every area without a
-handover, booms can take that to 7 seconds. The time grows with the number and size of the landing
-areas that give no handover. If all 40 are 50 by 50 m and none does, it can take over 20 s.
-Ctrl-C, SIGTERM and a closed terminal all wait for an edit's review, and then the edit is saved.
-
 ## The code
 | In src/ | What's there |
 |-|-|
@@ -171,3 +245,15 @@ Ctrl-C, SIGTERM and a closed terminal all wait for an edit's review, and then th
 | view, map, picture, viewport, listing, report, dialogs, help, styles | The screen and the keys |
 | lift_sheet, sheet_file, encoding | The listed steps or faults as plain text, and writing that where it harms no sketch |
 | main, storage, example | Starting and saving. The file is JSON, in decimetres and kilograms |
+
+Most modules have their tests beside them, in a .tests file of the same name. The other tests and
+their helpers are these:
+
+| Where | What's there |
+|-|-|
+| src/main.tests, main_saving.tests, main_sheet.tests | The whole program: starting and ending, keeping a sketch, and writing a sheet |
+| src/rehearsal.tests | A model crane that follows the steps on random decks |
+| src/boom_model.tests, order_reader.tests | Models for the tests, which share none of the program's checks |
+| src/fixtures.tests, random_decks.tests | Sketches for the tests |
+| src/desk.tests, main.fakes | A screen to type at, and a fake terminal and disk |
+| test/ | Scripts that run the built program. Those in Python share harness.py |

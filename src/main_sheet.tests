@@ -250,3 +250,51 @@ test "a sheet is written just when the sketch's file holds nothing that somethin
     }
   })
 }
+
+// If this has to change, so does README.md.
+test "README.md's first lift goes from a new file to the sheet that it shows" with main {
+  run_as_written()
+  Env.arguments = ["pump.json"]
+  steps: List<(Text, Text)> = [
+    ("", "SKETCH  Move the cursor to a crane's place, and press c."),
+    ("g20\t10\rcAft\t5:20 20:8 30:4\t20\r", "SKETCH  Press w to enter the load."),
+    (
+      "w7.7\t0.3\t4\t3\t2\t3\r",
+      "SKETCH  Press Space at the pick-up, at each turn and at the set-down.",
+    ),
+    ("g13\t26\r g27\t26\r ", "ALLOWED  Aft can make the whole lift."),
+    ("g18\t24\reg22\t28\r\rTank\t15\r", "FORBIDDEN  Aft can't make this lift."),
+    ("\r\t4\r", "── 7 steps"),
+    ("s\r", "Wrote the lift sheet to lift.txt."),
+  ]
+
+  var typed = List<Text>()
+  for (keys, words) in steps {
+    io.remove("pump.json")
+    typed.push(keys)
+    expect play(typed).contains(words)
+  }
+
+  expect io.read_text("lift.txt") == """
+    ALLOWED  Aft can make the whole lift.
+    The boom was taken as level for Aft.
+
+    Aft: 8 t of 8 t allowed
+    1 Hook on at 336.4°, 17.5 m out
+      From the deck at 0.0 m
+    2 Hoist up 5.0 m to 5.0 m
+    3 Swing right 11.3° to 347.7°
+      and reach in 1.1 m to 16.4 m
+    4 Swing right 12.3° to 0.0°
+      and reach in 0.4 m to 16.0 m
+    5 Swing right 12.3° to 12.3°
+      and reach out 0.4 m to 16.4 m
+    6 Swing right 11.3° to 23.6°
+      and reach out 1.1 m to 17.5 m
+    7 Hoist down to 0.0 m
+      Unhook on the deck
+
+    Bearings run clockwise from north. Heights are of the load's underside, above the deck. In a step, swing and reach together, at steady rates.
+
+    """
+}
