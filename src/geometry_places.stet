@@ -308,6 +308,8 @@ pub proof fn farther_keeps_off(
   // The two shares are put over one denominator.
   (less, greater, both) = (part * more_whole, more * whole, whole * more_whole)
   same_is_near(toward(place, less, both), toward(place, part, whole))
+
+  // The same for the greater share.
   same_is_near(toward(place, more, more_whole), toward(place, greater, both))
   near_keeps_off(
     origin,

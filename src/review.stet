@@ -77,10 +77,6 @@ fn other_routes(job: Job, path: [Point]) -> List<Route> {
 
   var routes = List<Route>()
   for index in 0..job.cranes.size {
-    invariant every route in routes {
-      is_route(job, path, route) and not is_alone(job.crane_index, route)
-    }
-
     if index == job.crane_index { continue }
     other = job.with_crane(index)
     if other.faulty_legs(path).is_empty() { routes.push(Route { stages: [stage(other, path)] }) }

@@ -50,8 +50,10 @@ pub fn for_lift(job: Job, path: [Point]) -> List<Step> {
     // The steps so far run unbroken from the hook-on to `step`.
     invariant steps.size >= 1 and steps[0] == first and steps[steps.size - 1] == step
 
-    // Each follows from the one before, and is at a safe height.
+    // Each follows from the one before.
     invariant every j in 1..steps.size { leads_on(steps[j - 1], steps[j]) }
+
+    // Each is at a safe height.
     invariant every j in 1..steps.size { is_in_flight(job, path, steps[j]) }
     invariant step.leg < i
 

@@ -208,6 +208,8 @@ proof fn stays_near_shrunk(
   (j, k, divisor) = (position.j, position.k, whole * piece.scale)
   (exact, rounded) =
     (geometry.toward(on_piece(piece, j, k), part, whole), geometry.along(sweep.pivot, leg, j, k))
+
+  // The rounded leg keeps near the exact one from west to east.
   mean_is_nearest(
     leg.from.x - sweep.pivot.x,
     piece.from.east * part,
